@@ -1,5 +1,7 @@
-// The store in memory: a row for each item, and the baskets that change them.
+// The store in memory: a row for each item, the baskets that change the rows, and the reports
+// that read them. It says what may happen now, and leaves any waiting to its caller.
 import ./amounts { Amount, Line }
+import ./reports { Answer, Change, Question, Report }
 import ./rows { Row }
 
 // A checkout transaction. `held` is what it has in each row, which a rollback has to take out.
@@ -9,9 +11,13 @@ pub unique type Basket { held: Map<Size, Amount> }
 pub fn Basket.new() -> Basket { Basket { held: Map() } }
 
 // A row keeps its position for as long as the store is open.
-pub type Store { pub readonly rows: List<Row>, positions: Map<Text, Size> }
+pub type Store {
+  pub readonly rows: List<Row>,
+  positions: Map<Text, Size>,
+  pub readonly reports: Map<Text, Report>,
+}
 
-pub fn Store.new() -> Store { Store { rows: [], positions: Map() } }
+pub fn Store.new() -> Store { Store { rows: [], positions: Map(), reports: Map() } }
 
 // Returns the position of the item's row, which is put at the end if the item is new.
 pub fn Store.row_for(edit self, item: Str) -> Size {
@@ -22,15 +28,29 @@ pub fn Store.row_for(edit self, item: Str) -> Size {
   at
 }
 
-pub fn Store.add(edit self, edit basket: Basket, at: Size, amount: Amount) {
-  @rows[at].add(amount)
-  basket.held[at] = (basket.held.get(at) else Amount {}).plus(amount)
+// Returns the names of the reports that have too little allowance left for the change.
+pub fn Store.reports_in_the_way(self, change: Change) -> List<Text> {
+  item = @rows[change.at].item
+  @reports.filter_map((name, report) => if report.can_tolerate(change, item) { none } else { name })
 }
 
-// The basket has to hold the amount.
-pub fn Store.void(edit self, edit basket: Basket, at: Size, amount: Amount) {
-  basket.held[at] = basket.held[at].minus(amount)
-  @rows[at].take_back(amount)
+// Makes the change, and charges it to each report that it overlaps. No report may be in its way,
+// and a basket can only void what it holds.
+pub fn Store.apply(edit self, edit basket: Basket, change: Change) {
+  edit row = @rows[change.at]
+  for _, edit report in @reports { report.tolerate(change, row.item) }
+
+  edit held = basket.held.get_or_insert(change.at, Amount {})
+  match change.kind {
+    :add => {
+      held = held.plus(change.amount)
+      row.add(change.amount)
+    }
+    :void => {
+      held = held.minus(change.amount)
+      row.take_back(change.amount)
+    }
+  }
 }
 
 // Returns what was sold.
@@ -44,6 +64,7 @@ pub fn Store.commit(edit self, take basket: Basket) -> List<Line> {
   sold
 }
 
+// This is never charged, because the changes that it takes out already were.
 pub fn Store.roll_back(edit self, take basket: Basket) {
   for at, amount in basket.held { @rows[at].take_back(amount) }
 }
@@ -52,4 +73,31 @@ pub fn Store.roll_back(edit self, take basket: Basket) {
 pub fn Store.committed_lines(self) -> List<Line> {
   lines = @rows.map(row => Line { item: row.item, amount: row.committed() })
   lines.filter(line => not line.amount.is_zero())
+}
+
+pub fn Store.open_report(edit self, name: Str, take question: Question) {
+  require not @reports.has(name)
+
+  @reports[name] = Report(question)
+}
+
+// Reads on until the report has read the rows before `end`, or gets to one that it can't afford.
+pub fn Store.read_up_to(edit self, name: Str, end: Size) {
+  require end <= @rows.size
+
+  edit report = @reports[name]
+  while report.position < end and report.can_read(@rows[report.position]) {
+    report.read_row(@rows[report.position])
+  }
+}
+
+pub fn Store.start_report_over(edit self, name: Str) { @reports[name].start_over() }
+
+// The report has to have read every row, including any that were added after it opened.
+pub fn Store.finish_report(edit self, name: Str) -> Answer {
+  require @reports.has(name) and @reports[name].position == @rows.size
+
+  answer = @reports[name].answer
+  @reports.swap_remove(name)
+  answer
 }

@@ -2,11 +2,15 @@ fn bottles(count: u8) -> Amount { Amount { units: count, cents: Int(count) * 100
 
 fn milk(count: u8) -> Line { Line { item: "milk", amount: bottles(count) } }
 
+fn add(at: Size, count: u8) -> Change { Change { kind: :add, at, amount: bottles(count) } }
+
+fn void(at: Size, count: u8) -> Change { Change { kind: :void, at, amount: bottles(count) } }
+
 test "a change is made in place, but only counts once it's committed" {
   var store = Store(), basket = Basket()
   at = store.row_for("milk")
-  store.add(edit basket, at, bottles(3))
-  store.void(edit basket, at, bottles(1))
+  store.apply(edit basket, add(at, 3))
+  store.apply(edit basket, void(at, 1))
   expect store.rows[at].value == bottles(2)
   expect store.committed_lines().is_empty()
 
@@ -17,8 +21,8 @@ test "a change is made in place, but only counts once it's committed" {
 test "a rollback leaves what another basket has in the same row" {
   var store = Store(), kept = Basket(), dropped = Basket()
   at = store.row_for("milk")
-  store.add(edit dropped, at, bottles(5))
-  store.add(edit kept, at, bottles(2))
+  store.apply(edit dropped, add(at, 5))
+  store.apply(edit kept, add(at, 2))
   store.roll_back(dropped)
   expect store.rows[at].value == bottles(2)
 
@@ -29,8 +33,60 @@ test "a rollback leaves what another basket has in the same row" {
 test "an item that was all voided isn't sold" {
   var store = Store(), basket = Basket()
   at = store.row_for("milk")
-  store.add(edit basket, at, bottles(1))
-  store.void(edit basket, at, bottles(1))
+  store.apply(edit basket, add(at, 1))
+  store.apply(edit basket, void(at, 1))
   expect store.commit(basket).is_empty()
   expect store.committed_lines().is_empty()
+}
+
+test "a report reads through an open basket, and stays charged when that rolls back" {
+  var store = Store(), basket = Basket()
+  store.apply(edit basket, add(store.row_for("milk"), 2))
+  store.open_report("sales", Question { measure: :cents, allowance: 200 })
+  store.read_up_to("sales", 1)
+  store.roll_back(basket)
+  expect store.finish_report("sales") == Answer { total: 200, low: 0, high: 200, charged: 200 }
+}
+
+test "a read stops at the first row that the report can't afford" {
+  var store = Store(), basket = Basket()
+  for item in ["milk", "tea", "jam"] { store.apply(edit basket, add(store.row_for(item), 2)) }
+  store.open_report("sales", Question { measure: :units, allowance: 5 })
+  store.read_up_to("sales", 3)
+  expect store.reports["sales"].position == 2
+}
+
+test "a change behind a report is charged to it, until its allowance runs out" {
+  var store = Store(), basket = Basket()
+  at = store.row_for("milk")
+  store.open_report("sales", Question { measure: :units, allowance: 4 })
+  store.read_up_to("sales", 1)
+  store.apply(edit basket, add(at, 3))
+  expect store.reports_in_the_way(void(at, 2)) == ["sales"]
+  expect store.reports_in_the_way(void(at, 1)).is_empty()
+
+  store.apply(edit basket, void(at, 1))
+  _ = store.commit(basket)
+  expect store.finish_report("sales") == Answer { total: 0, low: 0, high: 3, charged: 4 }
+}
+
+test "a report isn't charged for an item that it doesn't cover" {
+  var store = Store(), basket = Basket()
+  at = store.row_for("milk")
+  store.apply(edit basket, add(at, 1))
+  store.open_report("sales", Question { measure: :cents, allowance: 0, items: Set.of(["tea"]) })
+  store.read_up_to("sales", 1)
+  store.apply(edit basket, add(at, 1))
+  expect store.finish_report("sales") == Answer {}
+}
+
+test "a report that starts over is in nobody's way" {
+  var store = Store()
+  at = store.row_for("milk")
+  store.open_report("sales", Question { measure: :cents, allowance: 0 })
+  store.read_up_to("sales", 1)
+  expect store.reports_in_the_way(add(at, 1)) == ["sales"]
+
+  store.start_report_over("sales")
+  expect store.reports_in_the_way(add(at, 1)).is_empty()
 }

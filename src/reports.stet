@@ -1,0 +1,80 @@
+// A report's running total, and what has been charged against its allowance.
+import ./amounts { Amount, Measure, Quantity }
+import ./rows { Row }
+
+// What a report asks for. With no items, it covers the whole store.
+pub data Question { measure: Measure, allowance: Quantity, items: Set<Text> = Set() }
+
+pub fn Question.covers(self, item: Str) -> Bool { @items.is_empty() or @items.has(item) }
+
+// How much an amount of the item adds to the total that was asked for.
+pub fn Question.share(self, item: Str, amount: Amount) -> Quantity {
+  if @covers(item) { amount.counted_in(@measure) } else { 0 }
+}
+
+// `total` is the sum of the values that were read, unfinished changes and all. The committed total
+// is at least `low` and at most `high`.
+pub data Answer { total: Quantity = 0, low: Quantity = 0, high: Quantity = 0, charged: Quantity = 0 }
+
+// A report reads the rows in order, and has read those before `position`.
+pub type Report {
+  pub readonly question: Question,
+  pub readonly position: Size = 0,
+  pub readonly answer: Answer = Answer {},
+}
+
+pub fn Report.new(take question: Question) -> Report { Report { question } }
+
+fn Report.has_room_for(self, charge: Quantity) -> Bool {
+  charge <= @question.allowance - @answer.charged
+}
+
+pub fn Report.can_read(self, row: Row) -> Bool {
+  @has_room_for(@question.share(row.item, row.unfinished))
+}
+
+// Reads the next row. Its unfinished part may roll back, so the lower bound leaves that out.
+pub fn Report.read_row(edit self, row: Row) {
+  require @can_read(row)
+
+  value = @question.share(row.item, row.value)
+  unfinished = @question.share(row.item, row.unfinished)
+  @answer = Answer {
+    total: @answer.total + value,
+    low: @answer.low + (value - unfinished),
+    high: @answer.high + value,
+    charged: @answer.charged + unfinished,
+  }
+
+  @position += 1
+}
+
+// A basket's change to the row at `at`.
+pub data Change { kind: ChangeKind, at: Size, amount: Amount }
+
+pub type ChangeKind = add | void
+
+// A change to a row that's still to be read costs nothing yet. It's charged when the row is read,
+// if it's unfinished then.
+fn Report.charge_for(self, change: Change, item: Str) -> Quantity {
+  if change.at < @position { @question.share(item, change.amount) } else { 0 }
+}
+
+pub fn Report.can_tolerate(self, change: Change, item: Str) -> Bool {
+  @has_room_for(@charge_for(change, item))
+}
+
+// A void can't move the bounds, since they already allow for its basket to roll back.
+pub fn Report.tolerate(edit self, change: Change, item: Str) {
+  require @can_tolerate(change, item)
+
+  charge = @charge_for(change, item)
+  @answer.charged += charge
+  if change.kind is :add { @answer.high += charge }
+}
+
+// Forgets every read, which frees the whole allowance.
+pub fn Report.start_over(edit self) {
+  @position = 0
+  @answer = Answer {}
+}
