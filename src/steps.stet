@@ -1,0 +1,80 @@
+// The steps that baskets and reports take, and how a line of a script spells one.
+import ./amounts { Amount, Measure }
+import ./reports { ChangeKind, Question }
+
+pub type Count = Int where it >= 1
+pub type Price = Int where it >= 0
+
+// Some units of an item, at a price in cents for each.
+pub data Scan { item: Text, units: Count, price: Price }
+
+pub fn Scan.amount(self) -> Amount { Amount { units: @units, cents: i128(@units) * @price } }
+
+pub type BasketStep = change(ChangeKind, Scan) | commit | abort
+pub type ReportStep = open(Question) | read_items(Count) | finish
+pub type Step = basket(name: Text, BasketStep) | report(name: Text, ReportStep)
+
+pub table Mistake | message: LogLine {
+  not_text        | "the line isn't printable UTF-8"
+  unknown_step    | "expected a name, and then add, void, commit, abort, report, read or finish"
+  bad_scan        | "expected ITEM UNITS PRICE, with 1 or more units and a price in whole cents"
+  scan_too_large  | "the units times the price has to be less than 2^63"
+  bad_question    | "expected cents or units, and then an allowance from 0 to 2^63 - 1"
+  bad_count       | "expected the number of items to read, from 1 to 2^63 - 1"
+  extra_words     | "expected the end of the line"
+  no_such_basket  | "no basket of that name is open"
+  not_in_basket   | "the basket doesn't hold that many of the item at that price"
+  no_such_report  | "no report of that name is open"
+  report_is_open  | "a report of that name is already open"
+}
+
+// Returns none for a blank line or a comment. The name comes first, so that a line which was cut
+// short can't commit some other basket.
+pub fn parse(line: [u8]) -> Step? {
+  text = line.utf8() else fail Mistake.not_text
+  words = text.words().list()
+  name = try words.first()
+  if name.starts_with("#") { return none }
+  if words.any(word => word.chars.any(c => c.is_unsafe_to_print())) { fail Mistake.not_text }
+
+  verb = words.get(1) else fail Mistake.unknown_step
+  rest = words[2..]
+  if verb is "commit" | "abort" | "finish" and not rest.is_empty() { fail Mistake.extra_words }
+  match verb {
+    "add" => Step.basket(name, :change(:add, parse_scan(rest)))
+    "void" => Step.basket(name, :change(:void, parse_scan(rest)))
+    "commit" => Step.basket(name, :commit)
+    "abort" => Step.basket(name, :abort)
+    "report" => Step.report(name, :open(parse_question(rest)))
+    "read" => Step.report(name, :read_items(parse_count(rest)))
+    "finish" => Step.report(name, :finish)
+    else => fail Mistake.unknown_step
+  }
+}
+
+fn parse_scan(words: [Str]) -> Scan {
+  [item, units_word, price_word] = words else fail Mistake.bad_scan
+  units = parse_number(units_word, at_least: 1) else fail Mistake.bad_scan
+  price = parse_number(price_word, at_least: 0) else fail Mistake.bad_scan
+  if units.checked_mul(price) is none { fail Mistake.scan_too_large }
+  Scan { item, units, price }
+}
+
+fn parse_question(words: [Str]) -> Question {
+  [measure_word, allowance_word, ..] = words else fail Mistake.bad_question
+  measure = Measure.from_name(measure_word) else fail Mistake.bad_question
+  allowance = parse_number(allowance_word, at_least: 0) else fail Mistake.bad_question
+  var items = Set<Text>()
+  for item in words[2..] { items.add(item) }
+  Question { measure, allowance, items }
+}
+
+fn parse_count(words: [Str]) -> Count {
+  [word] = words else fail Mistake.bad_count
+  parse_number(word, at_least: 1) else fail Mistake.bad_count
+}
+
+fn parse_number(word: Str, at_least: Int) -> Int? {
+  number = try Int.of(try word.to_u64())
+  if number >= at_least { number } else { none }
+}

@@ -1,0 +1,28 @@
+test "each kind of step" {
+  scan = Scan { item: "crème", units: 2, price: 129 }
+  expect parse("ann add crème 2 129") == Step.basket("ann", :change(:add, scan))
+  expect parse("  ann\tvoid  crème 2 129 ") == Step.basket("ann", :change(:void, scan))
+  expect parse("ann commit") == Step.basket("ann", :commit)
+  expect parse("ann abort") == Step.basket("ann", :abort)
+
+  question = Question { measure: :units, allowance: 0, items: Set.of(["milk", "tea"]) }
+  expect parse("sales report units 0 milk tea milk") == Step.report("sales", :open(question))
+  expect parse("sales read 3") == Step.report("sales", :read_items(3))
+  expect parse("sales finish") == Step.report("sales", :finish)
+}
+
+test "blank lines and comments hold no step" {
+  expect parse(each("", " \t", "# ann commit", "  #note")) is none
+}
+
+test "each mistake in a line" {
+  expect parse([0xff]) fails :not_text
+  expect parse("ann add mi\u{1b}lk 1 1") fails :not_text
+  expect parse(each("ann", "ann pay", "commit ann")) fails :unknown_step
+  expect parse("ann commit now") fails :extra_words
+  expect parse("ann add milk {each("1", "0 1", "-1 1", "1 -1", "1 1.29", "1 1 1")}") fails :bad_scan
+  expect parse("ann add milk 9223372036854775808 0") fails :bad_scan
+  expect parse("ann add milk 2 4611686018427387904") fails :scan_too_large
+  expect parse("sales report {each("", "cents", "euros 1", "cents -1")}") fails :bad_question
+  expect parse("sales read {each("", "0", "1 2", "milk")}") fails :bad_count
+}
