@@ -81,6 +81,18 @@ pub fn Store.open_report(edit self, name: Str, take question: Question) {
   @reports[name] = Report(question)
 }
 
+// Returns the position after the next `count` items that the report covers, or after the last row.
+pub fn Store.end_of_next_items(self, name: Str, count: Int) -> Size {
+  report = @reports[name]
+  var end = report.position, found = 0
+  while end < @rows.size and found < count {
+    if report.question.covers(@rows[end].item) { found += 1 }
+    end += 1
+  }
+
+  end
+}
+
 // Reads on until the report has read the rows before `end`, or gets to one that it can't afford.
 pub fn Store.read_up_to(edit self, name: Str, end: Size) {
   require end <= @rows.size

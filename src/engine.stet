@@ -1,0 +1,163 @@
+// Runs steps on the store, and makes a basket or a report wait when an allowance runs out.
+//
+// Each name takes its steps in order, so those after a step that waits are queued behind it.
+// A report waits for the baskets in a row, and a basket waits for a report, but never for one
+// that's waiting itself. That report starts over instead, so there can't be a deadlock.
+import ./events { Event }
+import ./reports { Change }
+import ./steps { BasketStep, ReportStep, Step }
+import ./store { Basket, Store }
+
+// The open basket of one name. The first of its queued steps is the one that's waiting.
+type Lane { basket: Basket = Basket(), queue: Deque<BasketStep> = Deque() }
+
+// How far a report has been asked to read.
+type Goal = up_to(Size) | finish
+
+// The open report of one name. It's waiting if it's stuck at a row, and otherwise it may be holding
+// lanes up.
+type Reader {
+  goal: Goal = :up_to(0),
+  queue: Deque<ReportStep> = Deque(),
+  stuck_at: Size? = none,
+  held_lanes: List<Text> = [],
+}
+
+pub type Engine {
+  pub readonly store: Store = Store(),
+  pub readonly sale_count: Int = 0,
+  lanes: Map<Text, Lane> = Map(),
+  readers: Map<Text, Reader> = Map(),
+  ready_lanes: Deque<Text> = Deque(),
+  events: List<Event> = [],
+}
+
+pub fn Engine.new() -> Engine { Engine {} }
+
+// Takes a step that a Script has accepted, runs all that can run, and returns what happened.
+pub fn Engine.submit(edit self, take step: Step) -> List<Event> {
+  match take step {
+    :basket(name, action) => {
+      edit lane = @lanes.get_or_insert_by(name, () => Lane {})
+      lane.queue.push_back(action)
+      if lane.queue.size == 1 { @ready_lanes.push_back(name) }
+    }
+    :report(name, action) => {
+      edit reader = @readers.get_or_insert(name, Reader {})
+      reader.queue.push_back(action)
+      if reader.stuck_at is none { @run_reader(name) }
+    }
+  }
+
+  while @ready_lanes.pop_front() is some(name) {
+    @run_next_step(name)
+    @wake_readers()
+  }
+
+  replace(edit @events, [])
+}
+
+// Runs the lane's first queued step, unless it has to wait.
+fn Engine.run_next_step(edit self, name: Str) {
+  step = @lanes[name].queue[0]
+  match step {
+    :change(kind, scan) => {
+      change = Change { kind, at: @store.row_for(scan.item), amount: scan.amount() }
+      if not @clear_the_way(name, change) { return }
+      @store.apply(edit @lanes[name].basket, change)
+    }
+    :commit => {
+      sold = @store.commit(replace(edit @lanes[name].basket, Basket()))
+      @sale_count += 1
+      @events.push(:committed(name, @sale_count, sold))
+    }
+    :abort => {
+      @store.roll_back(replace(edit @lanes[name].basket, Basket()))
+      @events.push(:rolled_back(name))
+    }
+  }
+
+  edit queue = @lanes[name].queue
+  queue.pop_front()
+  if not queue.is_empty() {
+    @ready_lanes.push_front(name)
+  } else if step is :commit | :abort {
+    _ = @lanes.swap_remove(name)
+  }
+}
+
+// Returns true once no report is in the way of the change, or false if the lane has to wait.
+fn Engine.clear_the_way(edit self, lane: Str, change: Change) -> Bool {
+  in_the_way = @store.reports_in_the_way(change)
+  if in_the_way.first_where(report => @readers[report].stuck_at is none) is some(report) {
+    @readers[report].held_lanes.push(lane)
+    @events.push(:basket_waits(lane, report, @store.rows[change.at].item))
+    return false
+  }
+
+  for report in in_the_way {
+    @store.start_report_over(report)
+    @events.push(:report_starts_over(report, lane))
+  }
+
+  true
+}
+
+// A report that has started over also waits until it can afford the row that stopped it. Reading
+// the rows before that any sooner would only put it in the lanes' way again.
+fn Engine.wake_readers(edit self) {
+  woken: List<Text> = @readers.filter_map((name, reader) => {
+    at = try reader.stuck_at
+    if @store.reports[name].can_read(@store.rows[at]) { name } else { none }
+  })
+
+  for name in woken {
+    @readers[name].stuck_at = none
+    @run_reader(name)
+  }
+}
+
+// Runs the reader's steps until it has none left, or is stuck.
+fn Engine.run_reader(edit self, name: Str) {
+  while not @store.reports.has(name) or @reach_goal(name) {
+    edit reader = @readers[name]
+    step = reader.queue.pop_front() else break
+    reader.goal = match take step {
+      :open(question) => {
+        @store.open_report(name, question)
+        :up_to(0)
+      }
+      :read_items(count) => :up_to(@store.end_of_next_items(name, count))
+      :finish => :finish
+    }
+  }
+
+  if not @store.reports.has(name) { @readers.swap_remove(name) }
+}
+
+// Returns false if the report gets stuck on the way.
+fn Engine.reach_goal(edit self, name: Str) -> Bool {
+  goal = @readers[name].goal
+  end = if goal is :up_to(position) { position } else { @store.rows.size }
+  @store.read_up_to(name, end)
+
+  at = @store.reports[name].position
+  if at < end {
+    @readers[name].stuck_at = at
+    @events.push(:report_waits(name, @store.rows[at].item))
+    @release_lanes(name)
+    return false
+  }
+
+  if goal is :finish {
+    question = @store.reports[name].question
+    @events.push(:answered(name, question, @store.finish_report(name)))
+    @release_lanes(name)
+  }
+
+  true
+}
+
+fn Engine.release_lanes(edit self, report: Str) {
+  for lane in take replace(edit @readers[report].held_lanes, []) { @ready_lanes.push_back(lane) }
+}

@@ -1,0 +1,31 @@
+// What the engine tells its user, and the line that's printed for each event.
+import ./amounts { Amount, Line }
+import ./reports { Answer, Question }
+
+pub type Event =
+  | committed(basket: Text, sale_number: Int, sold: List<Line>)
+  | rolled_back(basket: Text)
+  | basket_waits(basket: Text, report: Text, item: Text)
+  | report_waits(report: Text, item: Text)
+  | report_starts_over(report: Text, basket: Text)
+  | answered(report: Text, Question, Answer)
+
+pub fn describe(event: Event) -> Text {
+  match event {
+    :committed(basket, number, sold) => "{basket} commits sale {number}: {describe_sum(sold)}"
+    :rolled_back(basket) => "{basket} rolls back"
+    :basket_waits(basket, report, item) => "{basket} waits for {report}, which has read {item}"
+    :report_waits(report, item) => "{report} waits to read {item}"
+    :report_starts_over(report, basket) => "{report} starts over to let {basket} through"
+    :answered(report, question, answer) => {
+      total = "{question.measure.name} {answer.total}, between {answer.low} and {answer.high}"
+      "{report} reports {total}, charged {answer.charged} of {question.allowance}"
+    }
+  }
+}
+
+fn describe_sum(lines: [Line]) -> Text {
+  var sum = Amount {}
+  for line in lines { sum = sum.plus(line.amount) }
+  "units {sum.units}, cents {sum.cents}"
+}
