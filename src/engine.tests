@@ -1,3 +1,6 @@
+import random
+import ./reports
+import ./steps
 import ./scripts { Script }
 
 // Runs the lines, without closing what they leave open, and returns what would be printed.
@@ -83,4 +86,181 @@ test "the next report of a name queues behind one that's waiting" {
     "r reports units 1, between 1 and 1, charged 0 of 0",
     "r reports cents 5, between 5 and 5, charged 0 of 9",
   ]
+}
+
+// The tests below interleave three lanes and two reports at random, on four items.
+
+const lane_names: List<Text> = ["a", "b", "c"]
+const report_names: List<Text> = ["r", "s"]
+const item_names: List<Text> = ["tea", "jam", "oil", "bag"]
+
+fn pick(edit rng: random.Rng, names: [Text]) -> Text { names[rng.below(names.size)] }
+
+fn random_line(edit rng: random.Rng, allowances: [Text]) -> Text {
+  lane = pick(edit rng, lane_names)
+  report = pick(edit rng, report_names)
+  scan = "{pick(edit rng, item_names)} {1 + rng.below(2)} {pick(edit rng, ["0", "3"])}"
+  match rng.below(16) {
+    0..=3 => "{lane} add {scan}"
+    4..=7 => "{lane} void {scan}"
+    8..=9 => "{lane} commit"
+    10 => "{lane} abort"
+    11..=12 => {
+      limit = "{pick(edit rng, ["units", "cents"])} {pick(edit rng, allowances)}"
+      "{report} report {limit} {pick(edit rng, ["", "", "jam", "tea bag"])}"
+    }
+    13..=14 => "{report} read {1 + rng.below(3)}"
+    else => "{report} finish"
+  }
+}
+
+// Returns the lines that the script accepts, and the steps that close it.
+fn random_script(seed: u64, allowances: [Text]) -> List<Step> {
+  var rng = random.new(seed), script = Script(), accepted = List<Step>()
+  for _ in 0..rng.below(400) {
+    step = script.accept(random_line(edit rng, allowances)) catch _ { continue }
+    accepted.push(step else panic("no line is blank"))
+  }
+
+  accepted + script.closing_steps()
+}
+
+// The model's record of an add, or of a void if its units are negative.
+data Entry { item: Text, units: Int, price: Int }
+
+fn entry_for(kind: reports.ChangeKind, scan: steps.Scan) -> Entry {
+  Entry {
+    item: scan.item,
+    units: if kind is :add { scan.units } else { -scan.units },
+    price: scan.price,
+  }
+}
+
+fn worth(entries: [Entry], question: reports.Question) -> Int {
+  asked_for = entries.filter(entry => question.items.size == 0 or question.items.has(entry.item))
+  asked_for.sum(entry => if question.measure is :units {
+    entry.units
+  } else {
+    entry.units * entry.price
+  })
+}
+
+// Whoever is waiting can't afford to go on, and no basket waits for a report that's waiting.
+fn expect_only_needed_waits(engine: Engine) {
+  for name, reader in engine.readers {
+    at = reader.stuck_at else continue
+    expect not engine.store.reports[name].can_read(engine.store.rows[at])
+    expect reader.held_lanes.is_empty()
+  }
+
+  for name, lane in engine.lanes {
+    step = lane.queue.first() else continue
+    :change(kind, scan) = step else panic("only a change waits")
+    at = engine.store.rows.find_where(row => row.item == scan.item) else panic("it has a row")
+    in_the_way = engine.store.reports_in_the_way(Change { kind, at, amount: scan.amount() })
+    expect in_the_way.any(report => engine.readers[report].held_lanes.has(name))
+  }
+}
+
+test "every report's bounds hold the sum of the baskets committed before it, and everyone ends" (
+  seed: u64,
+) {
+  var engine = Engine(), sales = List<Entry>()
+  var scanned = Map<Text, List<Entry>>(), paying = Map<Text, Deque<List<Entry>>>()
+  var asked = Map<Text, Deque<reports.Question>>()
+  for step in random_script(seed, ["0", "0", "1", "3", "7", "20"]) {
+    match step {
+      :basket(name, :change(kind, scan)) =>
+        scanned.get_or_insert(name, []).push(entry_for(kind, scan))
+      :basket(name, :commit) => {
+        paying.get_or_insert(name, Deque()).push_back(replace(edit scanned[name], []))
+      }
+      :basket(name, :abort) => scanned[name].clear()
+      :report(name, :open(question)) => asked.get_or_insert(name, Deque()).push_back(question)
+      :report(_, _) => {}
+    }
+
+    for event in engine.submit(step) {
+      if event is :committed(name, _, _) {
+        sales.append(paying[name].pop_front() else panic("it asked to commit"))
+      } else if event is :answered(name, _, answer) {
+        question = asked[name].pop_front() else panic("it was asked")
+        truth = worth(sales, question)
+        expect answer.low <= truth <= answer.high and answer.low <= answer.total <= answer.high
+        expect answer.high - answer.low <= question.allowance
+        expect question.allowance > 0 or answer.total == truth
+      }
+    }
+
+    expect_only_needed_waits(engine)
+  }
+
+  expect paying.all((_, queue) => queue.is_empty()) and asked.all((_, queue) => queue.is_empty())
+  expect engine.lanes.is_empty() and engine.readers.is_empty()
+  for row in engine.store.rows {
+    of_item = sales.filter(entry => entry.item == row.item)
+    expect row.value.units == of_item.sum(entry => entry.units)
+    expect row.value.cents == of_item.sum(entry => entry.units * entry.price)
+    expect row.unfinished.is_zero()
+  }
+}
+
+data ModelReport {
+  question: reports.Question,
+  seen: List<Text> = [],
+  total: Int = 0,
+  charged: Int = 0,
+}
+
+test "with room to spare, nobody waits, and a report is charged for exactly its overlaps" (
+  seed: u64,
+) {
+  var engine = Engine(), items = List<Text>(), sales = List<Entry>()
+  var baskets = Map<Text, List<Entry>>(), open = Map<Text, ModelReport>()
+  for step in random_script(seed, ["1000000"]) {
+    happened = engine.submit(step)
+    match step {
+      :basket(name, :change(kind, scan)) => {
+        expect happened.is_empty()
+        entry = entry_for(kind, scan)
+        items.push_unique(entry.item)
+        baskets.get_or_insert(name, []).push(entry)
+        for _, edit report in open {
+          if report.seen.has(entry.item) { report.charged += worth([entry], report.question).abs() }
+        }
+      }
+      :basket(name, ending) => {
+        expect happened.size == 1
+        if ending is :commit { sales.extend(baskets[name]) }
+        baskets[name].clear()
+      }
+      :report(name, :open(question)) => open[name] = ModelReport { question }
+      :report(name, action) => {
+        edit report = open[name]
+        covered =
+          items.filter(item => report.question.items.size == 0 or report.question.items.has(item))
+        unread = covered.filter(item => not report.seen.has(item))
+        for item in unread.first_items(
+          if action is :read_items(count) { count } else { unread.size }
+        ) {
+          unfinished =
+            baskets.values().flat_map(basket => basket.filter(entry => entry.item == item))
+          report.total += worth(
+            sales.filter(entry => entry.item == item) + unfinished,
+            report.question,
+          )
+          report.charged += worth(unfinished, report.question)
+          report.seen.push(item)
+        }
+
+        if action is :finish {
+          expect happened is [:answered(_, _, answer)]
+            and answer.total == report.total
+            and answer.charged == report.charged
+        } else {
+          expect happened.is_empty()
+        }
+      }
+    }
+  }
 }
