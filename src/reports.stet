@@ -14,7 +14,12 @@ pub fn Question.share(self, item: Str, amount: Amount) -> Quantity {
 
 // `total` is the sum of the values that were read, unfinished changes and all. The committed total
 // is at least `low` and at most `high`.
-pub data Answer { total: Quantity = 0, low: Quantity = 0, high: Quantity = 0, charged: Quantity = 0 }
+pub data Answer {
+  total: Quantity = 0,
+  low: Quantity = 0,
+  high: Quantity = 0,
+  charged: Quantity = 0,
+}
 
 // A report reads the rows in order, and has read those before `position`.
 pub type Report {
@@ -22,6 +27,8 @@ pub type Report {
   pub readonly position: Size = 0,
   pub readonly answer: Answer = Answer {},
 }
+  claim @answer.low <= @answer.total <= @answer.high
+  claim @answer.high - @answer.low <= @answer.charged <= @question.allowance
 
 pub fn Report.new(take question: Question) -> Report { Report { question } }
 
@@ -67,6 +74,7 @@ pub fn Report.can_tolerate(self, change: Change, item: Str) -> Bool {
 // A void can't move the bounds, since they already allow for its basket to roll back.
 pub fn Report.tolerate(edit self, change: Change, item: Str) {
   require @can_tolerate(change, item)
+  claim is_charged(old self, self, change, item)
 
   charge = @charge_for(change, item)
   @answer.charged += charge
@@ -77,4 +85,42 @@ pub fn Report.tolerate(edit self, change: Change, item: Str) {
 pub fn Report.start_over(edit self) {
   @position = 0
   @answer = Answer {}
+}
+
+// The terms that claims are stated in. They're written apart from `Question.share`, to check it.
+
+pub spec fn worth(question: Question, item: Str, amount: Amount) -> Int {
+  if question.items.size > 0 and not question.items.has(item) { return 0 }
+  if question.measure is :units { amount.units } else { amount.cents }
+}
+
+// The total that was asked for, if every open basket were to commit.
+pub spec fn current_total(question: Question, rows: [Row]) -> Int {
+  rows.sum(row => worth(question, row.item, row.value))
+}
+
+// The true answer to the question.
+pub spec fn committed_total(question: Question, rows: [Row]) -> Int {
+  rows.sum(row => worth(question, row.item, row.value) - worth(question, row.item, row.unfinished))
+}
+
+// The bounds hold for the rows that have been read, whichever of the open baskets go on to commit.
+pub spec fn has_firm_bounds(report: Report, rows: [Row]) -> Bool {
+  report.position <= rows.size
+    and report.answer.low <= committed_total(report.question, rows[..report.position])
+    and current_total(report.question, rows[..report.position]) <= report.answer.high
+}
+
+// What a change has to be charged: all of its worth, if the report has already read its row.
+pub spec fn overlap(report: Report, change: Change, item: Str) -> Int {
+  if change.at < report.position { worth(report.question, item, change.amount) } else { 0 }
+}
+
+pub spec fn is_charged(before: Report, after: Report, change: Change, item: Str) -> Bool {
+  cost = overlap(before, change, item)
+  identical(after.question, before.question)
+    and after.position == before.position
+    and after.answer.charged == before.answer.charged + cost
+    and after.answer.low == before.answer.low
+    and after.answer.high == before.answer.high + if change.kind is :add { cost } else { 0 }
 }

@@ -1,7 +1,9 @@
 // The store in memory: a row for each item, the baskets that change the rows, and the reports
 // that read them. It says what may happen now, and leaves any waiting to its caller.
 import ./amounts { Amount, Line }
-import ./reports { Answer, Change, Question, Report }
+import ./reports {
+  Answer, Change, Question, Report, committed_total, has_firm_bounds, is_charged, worth,
+}
 import ./rows { Row }
 
 // A checkout transaction. `held` is what it has in each row, which a rollback has to take out.
@@ -16,6 +18,7 @@ pub type Store {
   positions: Map<Text, Size>,
   pub readonly reports: Map<Text, Report>,
 }
+  claim every _, report in @reports { has_firm_bounds(report, @rows) }
 
 pub fn Store.new() -> Store { Store { rows: [], positions: Map(), reports: Map() } }
 
@@ -37,20 +40,30 @@ pub fn Store.reports_in_the_way(self, change: Change) -> List<Text> {
 // Makes the change, and charges it to each report that it overlaps. No report may be in its way,
 // and a basket can only void what it holds.
 pub fn Store.apply(edit self, edit basket: Basket, change: Change) {
-  edit row = @rows[change.at]
-  for _, edit report in @reports { report.tolerate(change, row.item) }
+  claim every name, report in old @reports {
+    @reports.has(name) and is_charged(report, @reports[name], change, @rows[change.at].item)
+  }
+
+  charge_all(edit @reports, change, @rows[change.at].item)
 
   edit held = basket.held.get_or_insert(change.at, Amount {})
   match change.kind {
     :add => {
       held = held.plus(change.amount)
-      row.add(change.amount)
+      @rows[change.at].add(change.amount)
     }
     :void => {
       held = held.minus(change.amount)
-      row.take_back(change.amount)
+      @rows[change.at].take_back(change.amount)
     }
   }
+}
+
+fn charge_all(edit open: Map<Text, Report>, change: Change, item: Str) {
+  claim every name: Text { open.has(name) == (old open).has(name) }
+  claim every name, report in open { is_charged((old open)[name], report, change, item) }
+
+  for _, edit report in open { report.tolerate(change, item) }
 }
 
 // Returns what was sold.
@@ -108,6 +121,10 @@ pub fn Store.start_report_over(edit self, name: Str) { @reports[name].start_over
 // The report has to have read every row, including any that were added after it opened.
 pub fn Store.finish_report(edit self, name: Str) -> Answer {
   require @reports.has(name) and @reports[name].position == @rows.size
+  spec question = (old @reports)[name].question
+  claim result.low <= committed_total(question, @rows) <= result.high
+  claim result.high - result.low <= question.allowance
+  claim if question.allowance == 0 { result.total == committed_total(question, @rows) }
 
   answer = @reports[name].answer
   @reports.swap_remove(name)
