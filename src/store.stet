@@ -8,7 +8,7 @@ import ./rows { Row }
 
 // A checkout transaction. `held` is what it has in each row, which a rollback has to take out.
 // Adds commute, so baskets share rows and never wait for each other.
-pub unique type Basket { held: Map<Size, Amount> }
+pub unique type Basket { pub readonly held: Map<Size, Amount> }
 
 pub fn Basket.new() -> Basket { Basket { held: Map() } }
 
@@ -24,6 +24,10 @@ pub fn Store.new() -> Store { Store { rows: [], positions: Map(), reports: Map()
 
 // Returns the position of the item's row, which is put at the end if the item is new.
 pub fn Store.row_for(edit self, item: Str) -> Size {
+  claim every question: Question {
+    committed_total(question, @rows) == committed_total(question, old @rows)
+  }
+
   if @positions.get(item) is some(at) { return at }
   at = @rows.size
   @rows.push(Row(item))
@@ -40,6 +44,7 @@ pub fn Store.reports_in_the_way(self, change: Change) -> List<Text> {
 // Makes the change, and charges it to each report that it overlaps. No report may be in its way,
 // and a basket can only void what it holds.
 pub fn Store.apply(edit self, edit basket: Basket, change: Change) {
+  claim has_same_sales(@rows, old @rows)
   claim every name, report in old @reports {
     @reports.has(name) and is_charged(report, @reports[name], change, @rows[change.at].item)
   }
@@ -68,8 +73,20 @@ fn charge_all(edit open: Map<Text, Report>, change: Change, item: Str) {
 
 // Returns what was sold.
 pub fn Store.commit(edit self, take basket: Basket) -> List<Line> {
+  claim @rows.size == (old @rows).size
+  claim every at, row in old @rows {
+    @rows[at].item == row.item
+      and @rows[at].committed() == row.committed().plus((old basket).held.get(at) else Amount {})
+  }
+
   var sold = List<Line>()
   for at, amount in basket.held {
+    invariant @rows.size == (old @rows).size
+    invariant every i, row in old @rows {
+      done = if _rest.has(i) { Amount {} } else { basket.held.get(i) else Amount {} }
+      @rows[i].item == row.item and @rows[i].committed() == row.committed().plus(done)
+    }
+
     @rows[at].commit(amount)
     if not amount.is_zero() { sold.push(Line { item: @rows[at].item, amount }) }
   }
@@ -79,17 +96,25 @@ pub fn Store.commit(edit self, take basket: Basket) -> List<Line> {
 
 // This is never charged, because the changes that it takes out already were.
 pub fn Store.roll_back(edit self, take basket: Basket) {
+  claim has_same_sales(@rows, old @rows)
+
   for at, amount in basket.held { @rows[at].take_back(amount) }
 }
 
 // Returns all that has been sold, with no trace of any basket that's open or was rolled back.
 pub fn Store.committed_lines(self) -> List<Line> {
+  claim every line in result {
+    not line.amount.is_zero()
+      and any row in @rows { row.item == line.item and row.committed() == line.amount }
+  }
+
   lines = @rows.map(row => Line { item: row.item, amount: row.committed() })
   lines.filter(line => not line.amount.is_zero())
 }
 
 pub fn Store.open_report(edit self, name: Str, take question: Question) {
   require not @reports.has(name)
+  claim identical(@reports[name].question, old question)
 
   @reports[name] = Report(question)
 }
@@ -109,6 +134,12 @@ pub fn Store.end_of_next_items(self, name: Str, count: Int) -> Size {
 // Reads on until the report has read the rows before `end`, or gets to one that it can't afford.
 pub fn Store.read_up_to(edit self, name: Str, end: Size) {
   require end <= @rows.size
+  spec before = (old @reports)[name]
+  claim identical(@reports[name].question, before.question)
+  claim @reports[name].answer.charged
+    == before.answer.charged + @rows[before.position..@reports[name].position].sum(
+      row => worth(before.question, row.item, row.unfinished)
+    )
 
   edit report = @reports[name]
   while report.position < end and report.can_read(@rows[report.position]) {
@@ -129,4 +160,10 @@ pub fn Store.finish_report(edit self, name: Str) -> Answer {
   answer = @reports[name].answer
   @reports.swap_remove(name)
   answer
+}
+
+spec fn has_same_sales(now: [Row], before: [Row]) -> Bool {
+  now.size == before.size and every at, row in before {
+    now[at].item == row.item and now[at].committed() == row.committed()
+  }
 }
