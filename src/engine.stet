@@ -3,6 +3,7 @@
 // Each name takes its steps in order, so those after a step that waits are queued behind it.
 // A report waits for the baskets in a row, and a basket waits for a report, but never for one
 // that's waiting itself. That report starts over instead, so there can't be a deadlock.
+import ./amounts { Line }
 import ./events { Event }
 import ./reports { Change }
 import ./steps { BasketStep, ReportStep, Step }
@@ -25,7 +26,7 @@ type Reader {
 
 pub type Engine {
   pub readonly store: Store = Store(),
-  pub readonly sale_count: Int = 0,
+  pub readonly sale_count: Size = 0,
   lanes: Map<Text, Lane> = Map(),
   readers: Map<Text, Reader> = Map(),
   ready_lanes: Deque<Text> = Deque(),
@@ -33,6 +34,18 @@ pub type Engine {
 }
 
 pub fn Engine.new() -> Engine { Engine {} }
+
+// Adds sales from an earlier run, before this one's first step.
+pub fn Engine.restore(edit self, sale_count: Size, sold: [Line]) {
+  var basket = Basket()
+  for line in sold {
+    at = @store.row_for(line.item)
+    @store.apply(edit basket, Change { kind: :add, at, amount: line.amount })
+  }
+
+  _ = @store.commit(basket)
+  @sale_count += sale_count
+}
 
 // Takes a step that a Script has accepted, runs all that can run, and returns what happened.
 pub fn Engine.submit(edit self, take step: Step) -> List<Event> {

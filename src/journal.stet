@@ -1,0 +1,64 @@
+// The store's files: a write-ahead log of committed sales. A basket's changes stay in memory until
+// it commits, so a kill leaves nothing to undo.
+import bytes { Bytes }
+import server/wal
+import ./amounts { Line }
+import ./engine { Engine }
+import ./events { Event }
+
+const log_name = "sales"
+const lines_per_checkpoint_record = 4096
+
+// A record of the log, which adds to all those before it. It's kept whole or not at all.
+data Sales { count: Size = 0, lines: List<Line> = [] }
+
+Sales is Bytes { is_saved = true }
+
+pub type Journal { log: wal.BlockingLog }
+
+// Opens or creates the store, which no other run can then open, and loads it into a new engine.
+pub fn open(folder: Path) -> (Journal, Engine) {
+  var loaded = Engine()
+  log = wal.open_blocking(folder, log_name, record => replay(edit loaded, record))
+  (Journal { log }, loaded)
+}
+
+// Loads the store without changing it, even while a run has it open.
+pub fn read(folder: Path) -> Engine {
+  var loaded = Engine()
+  wal.read(folder, log_name, record => replay(edit loaded, record))
+  loaded
+}
+
+fn replay(edit loaded: Engine, record: [u8]) -> Bool {
+  sales = bytes.try_decode<Sales>(record) else return false
+  loaded.restore(sales.count, sales.lines)
+  true
+}
+
+// Makes the sales among these events durable, with one sync for them all. `after` is the engine
+// that they happened in, and it can't have taken a step since.
+pub fn Journal.save(edit self, happened: [Event], after: Engine) {
+  claim if succeeds and happened.any(event => event is :committed(_, _, _)) {
+    wal.BlockingLog.append returned _
+  }
+
+  var sales = Sales {}
+  for event in happened {
+    :committed(_, _, sold) = event else continue
+    sales.count += 1
+    sales.lines.extend(sold)
+  }
+
+  if sales.count == 0 { return }
+  @log.append(bytes.encode(sales))
+  @log.checkpoint_if_due(put => dump(after, put))
+}
+
+// Open baskets have changed the rows in place, so this has to leave their part out.
+fn dump(state: Engine, put: fn([u8])) {
+  put(bytes.encode(Sales { count: state.sale_count }))
+  for lines in state.store.committed_lines().chunks(lines_per_checkpoint_record) {
+    put(bytes.encode(Sales { lines }))
+  }
+}
