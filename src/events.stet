@@ -27,5 +27,15 @@ pub fn describe(event: Event) -> Text {
 fn describe_sum(lines: [Line]) -> Text {
   var sum = Amount {}
   for line in lines { sum = sum.plus(line.amount) }
-  "units {sum.units}, cents {sum.cents}"
+  describe_amount(sum)
+}
+
+fn describe_amount(amount: Amount) -> Text { "units {amount.units}, cents {amount.cents}" }
+
+// Returns a line for each item in order of name, and then one for them all.
+pub fn describe_sales(sale_count: Int, take sold: List<Line>) -> List<Text> {
+  sold.sort_by(line => line.item[..])
+  var lines = sold.map(line => "{line.item}: {describe_amount(line.amount)}")
+  lines.push("total of {sale_count.with_noun("sale", "sales")}: {describe_sum(sold)}")
+  lines
 }

@@ -1,6 +1,7 @@
 // The store's files: a write-ahead log of committed sales. A basket's changes stay in memory until
 // it commits, so a kill leaves nothing to undo.
 import bytes { Bytes }
+import error
 import server/wal
 import ./amounts { Line }
 import ./engine { Engine }
@@ -8,6 +9,7 @@ import ./events { Event }
 
 const log_name = "sales"
 const lines_per_checkpoint_record = 4096
+const read_retries = 4
 
 // A record of the log, which adds to all those before it. It's kept whole or not at all.
 data Sales { count: Size = 0, lines: List<Line> = [] }
@@ -25,6 +27,15 @@ pub fn open(folder: Path) -> (Journal, Engine) {
 
 // Loads the store without changing it, even while a run has it open.
 pub fn read(folder: Path) -> Engine {
+  // The log is busy if that run's checkpoint overtook this read.
+  for _ in 0..read_retries {
+    return read_once(folder) catch error.Error { cause: :busy, .. } { continue }
+  }
+
+  read_once(folder)
+}
+
+fn read_once(folder: Path) -> Engine {
   var loaded = Engine()
   wal.read(folder, log_name, record => replay(edit loaded, record))
   loaded

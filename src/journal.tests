@@ -1,5 +1,3 @@
-import error
-import io
 import system { FakeDisk }
 import ./amounts { Amount }
 import ./steps
