@@ -82,6 +82,7 @@ fn report_failure(failure: Failure) -> u8 {
     :mistake(line_number, mistake) => io.report(1, "totals: line {line_number}: {mistake.message}")
     :cant_read(e) => io.report(2, "totals: can't read the script: {e}")
     :cant_open(e) if e.cause is :missing => io.report(2, "totals: there's no store in that folder")
+    :cant_open(e) if e.cause is :busy => io.report(2, "totals: another run has the store open")
     :cant_open(e) => {
       io.report(2, "totals: can't open the store: {system.unquoted_line(e.operator_message())}")
     }

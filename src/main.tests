@@ -1,5 +1,8 @@
 // These tests run the real main on a simulated machine.
-import server/scenarios { CommandResult, run_command, start_command, write_file }
+import server/scenarios {
+  CommandResult, becomes_true, check_all_or_nothing, check_concurrent, power_loss, run_command,
+  set_disk_fault, start_command, wait, write_file,
+}
 
 // Runs a test's commands on a machine that has an empty store named shop.
 fn with_tool(scene: fn()) {
@@ -96,5 +99,92 @@ test "a run stops when its output is lost" with scenarios {
     process.close_output()
     process.type_text("a add tea 1 50\na commit\n")
     expect process.wait_for_exit(1m) == 4
+  })
+}
+
+test "an unfinished basket leaves nothing after a kill, though a report has read it"
+    with scenarios {
+  with_tool(() => {
+    process = start_command("run shop")
+    process.type_text(lines([
+      "b add tea 7 50", "b add jam 1 70", "a add tea 1 50", "a commit", "r report units 8",
+      "r finish",
+    ]))
+    expect becomes_true(1s, () => process.stdout().contains("r reports units 9, between 1 and 9"))
+
+    process.signal(:kill)
+    _ = process.wait_for_exit(1s)
+    if each(false, true) { power_loss() }
+    expect run_command("show shop")
+      == prints(["tea: units 1, cents 50", "total of 1 sale: units 1, cents 50"])
+  })
+}
+
+// What `show` prints after this many baskets of one tea and one jam.
+fn shown_after(sales: Int) -> CommandResult {
+  if sales == 0 { return prints(["total of 0 sales: units 0, cents 0"]) }
+  prints([
+    "jam: units {sales}, cents {sales * 70}",
+    "tea: units {sales}, cents {sales * 50}",
+    "total of {sales} {if sales == 1 { "sale" } else { "sales" }}: units {sales * 2}, cents {sales * 120}",
+  ])
+}
+
+test "whatever fails, each sale that was printed is kept, and each basket is whole or absent"
+    with scenarios {
+  with_tool(() => {
+    sale =
+      lines(["b add tea 9 50", "b add oil 1 30", "a add tea 1 50", "a add jam 1 70", "a commit"])
+    process = simulate(() => {
+      running = start_command("run shop")
+      for _ in 0..3 {
+        running.type_text(sale)
+        wait(1s)
+      }
+
+      running.close_input()
+      _ = running.wait_for_exit(1m)
+      running
+    })
+
+    power_loss()
+    printed = process.stdout().count("commits sale")
+    shown = run_command("show shop")
+    kept = [0, 1, 2, 3].find_where(sales => shown == shown_after(sales))
+    expect kept is some(sales) and sales >= printed
+  })
+}
+
+test "a basket is all or nothing, even if the recovery fails too" with scenarios {
+  with_tool(() => {
+    script = lines(["b add tea 9 50", "a add tea 1 50", "a add jam 1 70", "a commit"])
+    check_all_or_nothing("run shop", input: script, reads: ["show shop"])
+  })
+}
+
+test "a sale that can't be saved isn't printed" with scenarios {
+  with_tool(() => {
+    process = start_command("run shop")
+    process.type_text("a add tea 1 50\na add jam 1 70\na commit\n")
+    expect becomes_true(1s, () => process.stdout().contains("sale 1"))
+
+    set_disk_fault(:error)
+    process.type_text("a add tea 1 50\na add jam 1 70\na commit\nr report cents 0\nr finish\n")
+    expect process.wait_for_exit(1m) == 3
+    expect process.stdout() == "a commits sale 1: units 2, cents 120\n"
+    expect process.stderr().contains("totals: the sales after the last one printed")
+  })
+}
+
+test "two commands at once act as if one ran after the other" with scenarios {
+  with_tool(() => {
+    write_file("tea", "a add tea 1 50\na commit\n")
+    write_file("jam", "b add jam 1 70\nb commit\n")
+    check_concurrent(
+      each("run shop tea", "show shop"),
+      each("run shop jam", "show shop"),
+      reads: ["show shop"],
+      busy: ["another run has the store open"],
+    )
   })
 }
