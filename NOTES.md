@@ -5,8 +5,9 @@
   stricter reading: the upper bound is at most the allowance above the lower one.
 - **Who waits when an allowance runs out?** Whoever asked for the overlap that doesn't fit, but the
   lanes come first. A basket only waits for a report that isn't itself waiting. A waiting report
-  that's in a basket's way starts over, and holds no new basket back. So a report with a small
-  allowance may wait for as long as the lanes stay busy. The other choice is to stop the lanes for it.
+  that's in a basket's way starts over. So a report with a small allowance may wait for as long as
+  the lanes stay busy, unless it's opened as `urgent`, which holds new baskets back. That isn't the
+  default, because one abandoned basket would then stop every lane.
 - **Is a void charged?** Yes, since the spec says every overlapping change. The bounds would be firm
   without that charge, so it doesn't widen them, and dropping it would make lanes wait less.
 - **Can a basket void an earlier sale?** No, only what it has added itself. There are no refunds.
@@ -17,5 +18,5 @@
 3. Every change that overlaps a report is charged to it, even one that later rolls back.
 4. A basket counts whole or not at all, and an unfinished one leaves nothing behind, even after a kill.
 5. A sale that I was told of, or that a report counted as committed, survives a kill or a power cut.
-6. Nobody waits while the allowance has room, and baskets and reports never wait for each other in
-   a circle.
+6. Nobody waits unless an allowance has run out, and baskets and reports never wait for each other
+   in a circle.

@@ -2,11 +2,13 @@
 //
 // Each name takes its steps in order, so those after a step that waits are queued behind it.
 // A report waits for the baskets in a row, and a basket waits for a report, but never for one
-// that's waiting itself. That report starts over instead, so there can't be a deadlock.
+// that's waiting itself. That report starts over instead, so there can't be a deadlock. The
+// exception is a basket that has yet to start, which waits for an urgent report. It holds nothing,
+// so no report waits for it.
 import ./amounts { Line }
 import ./events { Event }
 import ./reports { Change }
-import ./steps { BasketStep, ReportStep, Step }
+import ./steps { BasketStep, Priority, ReportStep, Step }
 import ./store { Basket, Store }
 
 // The open basket of one name. The first of its queued steps is the one that's waiting.
@@ -15,13 +17,15 @@ type Lane { basket: Basket = Basket(), queue: Deque<BasketStep> = Deque() }
 // How far a report has been asked to read.
 type Goal = up_to(Size) | finish
 
-// The open report of one name. It's waiting if it's stuck at a row, and otherwise it may be holding
-// lanes up.
+// The open report of one name. It's waiting if it's stuck at a row. `deferred_lanes` are waiting to
+// start while it's stuck, and `held_lanes` are waiting to change a row while it isn't.
 type Reader {
+  priority: Priority = :lanes_first,
   goal: Goal = :up_to(0),
   queue: Deque<ReportStep> = Deque(),
   stuck_at: Size? = none,
   held_lanes: List<Text> = [],
+  deferred_lanes: List<Text> = [],
 }
 
 pub type Engine {
@@ -75,6 +79,7 @@ fn Engine.run_next_step(edit self, name: Str) {
   step = @lanes[name].queue[0]
   match step {
     :change(kind, scan) => {
+      if @defer_start(name) { return }
       change = Change { kind, at: @store.row_for(scan.item), amount: scan.amount() }
       if not @clear_the_way(name, change) { return }
       @store.apply(edit @lanes[name].basket, change)
@@ -97,6 +102,20 @@ fn Engine.run_next_step(edit self, name: Str) {
   } else if step is :commit | :abort {
     _ = @lanes.swap_remove(name)
   }
+}
+
+// Returns true if the lane's basket is new, and has to wait for an urgent report.
+fn Engine.defer_start(edit self, lane: Str) -> Bool {
+  if not @lanes[lane].basket.held.is_empty() { return false }
+  for name, edit reader in @readers {
+    if reader.priority is :urgent and reader.stuck_at is not none {
+      reader.deferred_lanes.push(lane)
+      @events.push(:basket_waits_to_start(lane, name))
+      return true
+    }
+  }
+
+  false
 }
 
 // Returns true once no report is in the way of the change, or false if the lane has to wait.
@@ -136,7 +155,8 @@ fn Engine.run_reader(edit self, name: Str) {
     edit reader = @readers[name]
     step = reader.queue.pop_front() else break
     reader.goal = match take step {
-      :open(question) => {
+      :open(question, priority) => {
+        reader.priority = priority
         @store.open_report(name, question)
         :up_to(0)
       }
@@ -158,19 +178,20 @@ fn Engine.reach_goal(edit self, name: Str) -> Bool {
   if at < end {
     @readers[name].stuck_at = at
     @events.push(:report_waits(name, @store.rows[at].item))
-    @release_lanes(name)
+    release(edit @readers[name].held_lanes, edit @ready_lanes)
     return false
   }
 
+  release(edit @readers[name].deferred_lanes, edit @ready_lanes)
   if goal is :finish {
     question = @store.reports[name].question
     @events.push(:answered(name, question, @store.finish_report(name)))
-    @release_lanes(name)
+    release(edit @readers[name].held_lanes, edit @ready_lanes)
   }
 
   true
 }
 
-fn Engine.release_lanes(edit self, report: Str) {
-  for lane in take replace(edit @readers[report].held_lanes, []) { @ready_lanes.push_back(lane) }
+fn release(edit waiting: List<Text>, edit ready: Deque<Text>) {
+  for lane in take replace(edit waiting, []) { ready.push_back(lane) }
 }

@@ -88,6 +88,30 @@ test "the next report of a name queues behind one that's waiting" {
   ]
 }
 
+// Two lanes whose baskets overlap, so that there's always tea in an open one.
+fn with_busy_lanes(opening: Str) -> List<Text> {
+  var lines: List<Str> = ["a add tea 1 5", opening, "r finish"]
+  for _ in 0..50 {
+    lines.extend(["b add tea 1 5", "a commit", "a add tea 1 5", "b commit"])
+  }
+
+  play(lines)
+}
+
+test "busy lanes keep a report waiting, unless it's urgent" {
+  printed = with_busy_lanes("r report units 0")
+  expect printed[0] == "r waits to read tea" and printed[1..].all(line => line.contains("commits"))
+
+  expect with_busy_lanes("r urgent units 0").first_items(5).join("\n")
+    == [
+      "r waits to read tea",
+      "b waits to start, as r is urgent",
+      "a commits sale 1: units 1, cents 5",
+      "r reports units 1, between 1 and 1, charged 0 of 0",
+      "b commits sale 2: units 1, cents 5",
+    ].join("\n")
+}
+
 // The tests below interleave three lanes and two reports at random, on four items.
 
 const lane_names: List<Text> = ["a", "b", "c"]
@@ -107,7 +131,8 @@ fn random_line(edit rng: random.Rng, allowances: [Text]) -> Text {
     10 => "{lane} abort"
     11..=12 => {
       limit = "{pick(edit rng, ["units", "cents"])} {pick(edit rng, allowances)}"
-      "{report} report {limit} {pick(edit rng, ["", "", "jam", "tea bag"])}"
+      verb = pick(edit rng, ["report", "urgent"])
+      "{report} {verb} {limit} {pick(edit rng, ["", "", "jam", "tea bag"])}"
     }
     13..=14 => "{report} read {1 + rng.below(3)}"
     else => "{report} finish"
@@ -145,9 +170,12 @@ fn worth(entries: [Entry], question: reports.Question) -> Int {
   })
 }
 
-// Whoever is waiting can't afford to go on, and no basket waits for a report that's waiting.
+// Whoever is waiting can't afford to go on, and a basket only waits for a report that's waiting
+// if it has yet to start, and the report is urgent.
 fn expect_only_needed_waits(engine: Engine) {
   for name, reader in engine.readers {
+    expect reader.deferred_lanes.is_empty()
+      or (reader.priority is :urgent and reader.stuck_at is not none)
     at = reader.stuck_at else continue
     expect not engine.store.reports[name].can_read(engine.store.rows[at])
     expect reader.held_lanes.is_empty()
@@ -155,6 +183,11 @@ fn expect_only_needed_waits(engine: Engine) {
 
   for name, lane in engine.lanes {
     step = lane.queue.first() else continue
+    if engine.readers.any((_, reader) => reader.deferred_lanes.has(name)) {
+      expect lane.basket.held.is_empty()
+      continue
+    }
+
     :change(kind, scan) = step else panic("only a change waits")
     at = engine.store.rows.find_where(row => row.item == scan.item) else panic("it has a row")
     in_the_way = engine.store.reports_in_the_way(Change { kind, at, amount: scan.amount() })
@@ -176,7 +209,7 @@ test "every report's bounds hold the sum of the baskets committed before it, and
         paying.get_or_insert(name, Deque()).push_back(replace(edit scanned[name], []))
       }
       :basket(name, :abort) => scanned[name].clear()
-      :report(name, :open(question)) => asked.get_or_insert(name, Deque()).push_back(question)
+      :report(name, :open(question, _)) => asked.get_or_insert(name, Deque()).push_back(question)
       :report(_, _) => {}
     }
 
@@ -234,7 +267,7 @@ test "with room to spare, nobody waits, and a report is charged for exactly its 
         if ending is :commit { sales.extend(baskets[name]) }
         baskets[name].clear()
       }
-      :report(name, :open(question)) => open[name] = ModelReport { question }
+      :report(name, :open(question, _)) => open[name] = ModelReport { question }
       :report(name, action) => {
         edit report = open[name]
         covered =

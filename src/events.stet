@@ -6,6 +6,7 @@ pub type Event =
   | committed(basket: Text, sale_number: Int, sold: List<Line>)
   | rolled_back(basket: Text)
   | basket_waits(basket: Text, report: Text, item: Text)
+  | basket_waits_to_start(basket: Text, report: Text)
   | report_waits(report: Text, item: Text)
   | report_starts_over(report: Text, basket: Text)
   | answered(report: Text, Question, Answer)
@@ -15,6 +16,7 @@ pub fn describe(event: Event) -> Text {
     :committed(basket, number, sold) => "{basket} commits sale {number}: {describe_sum(sold)}"
     :rolled_back(basket) => "{basket} rolls back"
     :basket_waits(basket, report, item) => "{basket} waits for {report}, which has read {item}"
+    :basket_waits_to_start(basket, report) => "{basket} waits to start, as {report} is urgent"
     :report_waits(report, item) => "{report} waits to read {item}"
     :report_starts_over(report, basket) => "{report} starts over to let {basket} through"
     :answered(report, question, answer) => {

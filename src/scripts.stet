@@ -40,7 +40,7 @@ fn Script.accept_basket_step(edit self, name: Str, step: BasketStep) {
 
 fn Script.accept_report_step(edit self, name: Str, step: ReportStep) {
   match step {
-    :open(_) => if not @reports.add(name) { fail Mistake.report_is_open }
+    :open(_, _) => if not @reports.add(name) { fail Mistake.report_is_open }
     :read_items(_) => if not @reports.has(name) { fail Mistake.no_such_report }
     :finish => if not @reports.swap_remove(name) { fail Mistake.no_such_report }
   }

@@ -10,13 +10,16 @@ pub data Scan { item: Text, units: Count, price: Price }
 
 pub fn Scan.amount(self) -> Amount { Amount { units: @units, cents: i128(@units) * @price } }
 
+// While an urgent report is waiting, no new basket starts, so busy lanes can't keep it waiting.
+pub type Priority = lanes_first | urgent
+
 pub type BasketStep = change(ChangeKind, Scan) | commit | abort
-pub type ReportStep = open(Question) | read_items(Count) | finish
+pub type ReportStep = open(Question, Priority) | read_items(Count) | finish
 pub type Step = basket(name: Text, BasketStep) | report(name: Text, ReportStep)
 
 pub table Mistake | message: LogLine {
   not_text        | "the line isn't printable UTF-8"
-  unknown_step    | "expected a name, and then add, void, commit, abort, report, read or finish"
+  unknown_step    | "expected a name, and then add, void, commit, abort, report, urgent, read or finish"
   bad_scan        | "expected ITEM UNITS PRICE, with 1 or more units and a price in whole cents"
   scan_too_large  | "the units times the price has to be less than 2^63"
   bad_question    | "expected cents or units, and then an allowance from 0 to 2^63 - 1"
@@ -45,7 +48,8 @@ pub fn parse(line: [u8]) -> Step? {
     "void" => Step.basket(name, :change(:void, parse_scan(rest)))
     "commit" => Step.basket(name, :commit)
     "abort" => Step.basket(name, :abort)
-    "report" => Step.report(name, :open(parse_question(rest)))
+    "report" => Step.report(name, :open(parse_question(rest), :lanes_first))
+    "urgent" => Step.report(name, :open(parse_question(rest), :urgent))
     "read" => Step.report(name, :read_items(parse_count(rest)))
     "finish" => Step.report(name, :finish)
     else => fail Mistake.unknown_step

@@ -6,7 +6,9 @@ test "each kind of step" {
   expect parse("ann abort") == Step.basket("ann", :abort)
 
   question = Question { measure: :units, allowance: 0, items: Set.of(["milk", "tea"]) }
-  expect parse("sales report units 0 milk tea milk") == Step.report("sales", :open(question))
+  expect parse("sales report units 0 milk tea milk")
+    == Step.report("sales", :open(question, :lanes_first))
+  expect parse("sales urgent units 0 milk tea") == Step.report("sales", :open(question, :urgent))
   expect parse("sales read 3") == Step.report("sales", :read_items(3))
   expect parse("sales finish") == Step.report("sales", :finish)
 }
