@@ -38,6 +38,6 @@ fn describe_amount(amount: Amount) -> Text { "units {amount.units}, cents {amoun
 pub fn describe_sales(sale_count: Int, take sold: List<Line>) -> List<Text> {
   sold.sort_by(line => line.item[..])
   var lines = sold.map(line => "{line.item}: {describe_amount(line.amount)}")
-  lines.push("total of {sale_count.with_noun("sale", "sales")}: {describe_sum(sold)}")
+  lines.push("in all: sales {sale_count}, {describe_sum(sold)}")
   lines
 }

@@ -31,7 +31,7 @@ test "sales are kept from one run to the next" with scenarios {
     expect run_command("show shop") == prints([
       "jam: units 1, cents 70",
       "tea: units 3, cents 140",
-      "total of 2 sales: units 4, cents 210",
+      "in all: sales 2, units 4, cents 210",
     ])
   })
 }
@@ -44,7 +44,7 @@ test "the end of a script rolls back its open baskets, and answers its open repo
       "a rolls back",
       "r reports cents 0, between 0 and 0, charged 0 of 0",
     ])
-    expect run_command("show shop") == prints(["total of 0 sales: units 0, cents 0"])
+    expect run_command("show shop") == prints(["in all: sales 0, units 0, cents 0"])
   })
 }
 
@@ -116,17 +116,17 @@ test "an unfinished basket leaves nothing after a kill, though a report has read
     _ = process.wait_for_exit(1s)
     if each(false, true) { power_loss() }
     expect run_command("show shop")
-      == prints(["tea: units 1, cents 50", "total of 1 sale: units 1, cents 50"])
+      == prints(["tea: units 1, cents 50", "in all: sales 1, units 1, cents 50"])
   })
 }
 
 // What `show` prints after this many baskets of one tea and one jam.
 fn shown_after(sales: Int) -> CommandResult {
-  if sales == 0 { return prints(["total of 0 sales: units 0, cents 0"]) }
+  if sales == 0 { return prints(["in all: sales 0, units 0, cents 0"]) }
   prints([
     "jam: units {sales}, cents {sales * 70}",
     "tea: units {sales}, cents {sales * 50}",
-    "total of {sales} {if sales == 1 { "sale" } else { "sales" }}: units {sales * 2}, cents {sales * 120}",
+    "in all: sales {sales}, units {sales * 2}, cents {sales * 120}",
   ])
 }
 
