@@ -44,7 +44,17 @@ pub fn Store.reports_in_the_way(self, change: Change) -> List<Text> {
 // Makes the change, and charges it to each report that it overlaps. No report may be in its way,
 // and a basket can only void what it holds.
 pub fn Store.apply(edit self, edit basket: Basket, change: Change) {
+  spec held_before = (old basket).held.get(change.at) else Amount {}
   claim has_same_sales(@rows, old @rows)
+  claim match change.kind {
+    :add => basket.held[change.at] == held_before.plus(change.amount)
+    :void => basket.held[change.at].plus(change.amount) == held_before
+  }
+
+  claim every at: Size {
+    at == change.at or basket.held.get(at) == (old basket).held.get(at)
+  }
+
   claim every name, report in old @reports {
     @reports.has(name) and is_charged(report, @reports[name], change, @rows[change.at].item)
   }
@@ -106,6 +116,10 @@ pub fn Store.committed_lines(self) -> List<Line> {
   claim every line in result {
     not line.amount.is_zero()
       and any row in @rows { row.item == line.item and row.committed() == line.amount }
+  }
+
+  claim every row in @rows {
+    row.committed().is_zero() or result.has(Line { item: row.item, amount: row.committed() })
   }
 
   lines = @rows.map(row => Line { item: row.item, amount: row.committed() })

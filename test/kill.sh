@@ -15,7 +15,7 @@ for round in 1 2 3 4 5; do
   endless_script | "$PROGRAM" run shop > out 2> err &
   pid=$!
 
-  # This many sales fill the log enough for a checkpoint, with basket b open.
+  # The later rounds fill the log enough for a checkpoint, with basket b open.
   tries=0
   while [ "$(wc -l < out)" -lt $((round * 60000)) ]; do
     tries=$((tries + 1))
