@@ -20,3 +20,19 @@
 5. A sale that I was told of, or that a report counted as committed, survives a kill or a power cut.
 6. Nobody waits unless an allowance has run out, and baskets and reports never wait for each other
    in a circle.
+
+## Other rules that a user would notice
+- Names and items are single words of printable UTF-8, and are compared exactly. A basket and a
+  report may share a name.
+- Any word is an item. One that nobody has bought has no sales, so a misspelled one reports 0.
+- A number in a script, and a scan's units times its price, is below 2^63. Totals can be larger.
+- A report reads items in the order that the store first met them, and gets to new ones at its finish.
+  That order can differ after a restart, which forgets the items that were never sold.
+- A basket whose items were all voided still commits as a sale.
+- An abort takes its turn behind its basket's waiting steps.
+- Sales are numbered from 1 for the life of the store. A kill can keep a sale that wasn't printed
+  yet, and the count from `show` says how many were kept.
+- During a run, `show` may include the latest sales a moment before they're safe from a power cut.
+- A store that's damaged is refused. Damage in the last batch that was saved looks like a write that
+  a crash cut short, so that batch is dropped, with a message.
+- The totals of all items are held in memory.

@@ -188,3 +188,20 @@ test "two commands at once act as if one ran after the other" with scenarios {
     )
   })
 }
+
+const morning: [u8] = embed "../examples/morning.txt"
+
+test "the README's example" with scenarios {
+  with_tool(() => {
+    expect run_command("run shop", input: morning) == prints([
+      "ann commits sale 1: units 3, cents 508",
+      "rough reports cents 637, between 508 and 766, charged 258 of 500",
+      "exact waits to read milk",
+      "bob commits sale 2: units 1, cents 129",
+      "exact reports cents 637, between 637 and 637, charged 0 of 0",
+      "cy waits for count, which has read milk",
+      "count reports units 3, between 3 and 3, charged 0 of 1",
+      "cy commits sale 3: units 2, cents 258",
+    ])
+  })
+}
