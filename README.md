@@ -76,8 +76,8 @@ Proved of the store in memory, for any order of steps:
 - Adds, voids and rollbacks leave committed sales alone, and a commit adds just what its basket holds.
 - The list that a checkpoint or `show` is made from has each item's committed sales, and nothing else.
 
-It's also proved that a run prints a batch of events only after the log has accepted a record for
-it, if there's a sale among them.
+It's also proved that a batch of events is printed only after saving it has succeeded, and that saving
+one with a sale in it adds a record to the log.
 
 Checked on every call: no read or change goes ahead that a report can't afford, and no basket takes
 out more than it put in.
