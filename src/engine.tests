@@ -1,6 +1,5 @@
-import random
+import ./drawn { Entry, entry_for, random_script, worth }
 import ./reports
-import ./steps
 import ./scripts { Script }
 
 // Runs the lines, without closing what they leave open, and returns what would be printed.
@@ -112,64 +111,6 @@ test "busy lanes keep a report waiting, unless it's urgent" {
     ].join("\n")
 }
 
-// The tests below interleave three lanes and two reports at random, on four items.
-
-const lane_names: List<Text> = ["a", "b", "c"]
-const report_names: List<Text> = ["r", "s"]
-const item_names: List<Text> = ["tea", "jam", "oil", "bag"]
-
-fn pick(edit rng: random.Rng, names: [Text]) -> Text { names[rng.below(names.size)] }
-
-fn random_line(edit rng: random.Rng, allowances: [Text]) -> Text {
-  lane = pick(edit rng, lane_names)
-  report = pick(edit rng, report_names)
-  scan = "{pick(edit rng, item_names)} {1 + rng.below(2)} {pick(edit rng, ["0", "3"])}"
-  match rng.below(16) {
-    0..=3 => "{lane} add {scan}"
-    4..=7 => "{lane} void {scan}"
-    8..=9 => "{lane} commit"
-    10 => "{lane} abort"
-    11..=12 => {
-      limit = "{pick(edit rng, ["units", "cents"])} {pick(edit rng, allowances)}"
-      verb = pick(edit rng, ["report", "urgent"])
-      "{report} {verb} {limit} {pick(edit rng, ["", "", "jam", "tea bag"])}"
-    }
-    13..=14 => "{report} read {1 + rng.below(3)}"
-    else => "{report} finish"
-  }
-}
-
-// Returns the lines that the script accepts, and the steps that close it.
-fn random_script(seed: u64, allowances: [Text]) -> List<Step> {
-  var rng = random.new(seed), script = Script(), accepted = List<Step>()
-  for _ in 0..rng.below(400) {
-    step = script.accept(random_line(edit rng, allowances)) catch _ { continue }
-    accepted.push(step else panic("no line is blank"))
-  }
-
-  accepted + script.closing_steps()
-}
-
-// The model's record of an add, or of a void if its units are negative.
-data Entry { item: Text, units: Int, price: Int }
-
-fn entry_for(kind: reports.ChangeKind, scan: steps.Scan) -> Entry {
-  Entry {
-    item: scan.item,
-    units: if kind is :add { scan.units } else { -scan.units },
-    price: scan.price,
-  }
-}
-
-fn worth(entries: [Entry], question: reports.Question) -> Int {
-  asked_for = entries.filter(entry => question.items.size == 0 or question.items.has(entry.item))
-  asked_for.sum(entry => if question.measure is :units {
-    entry.units
-  } else {
-    entry.units * entry.price
-  })
-}
-
 // Whoever is waiting can't afford to go on, and a basket only waits for a report that's waiting
 // if it has yet to start, and the report is urgent.
 fn expect_only_needed_waits(engine: Engine) {
@@ -201,7 +142,7 @@ test "every report's bounds hold the sum of the baskets committed before it, and
   var engine = Engine(), sales = List<Entry>()
   var scanned = Map<Text, List<Entry>>(), paying = Map<Text, Deque<List<Entry>>>()
   var asked = Map<Text, Deque<reports.Question>>()
-  for step in random_script(seed, ["0", "0", "1", "3", "7", "20"]) {
+  for step in random_script(seed, drawn.tight_allowances) {
     match step {
       :basket(name, :change(kind, scan)) =>
         scanned.get_or_insert(name, []).push(entry_for(kind, scan))

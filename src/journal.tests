@@ -1,5 +1,7 @@
+import random
 import system { FakeDisk }
 import ./amounts { Amount }
+import ./drawn
 import ./steps
 
 with Fs, Disk, FileInfo, FileControl = FakeDisk.new()
@@ -17,6 +19,16 @@ fn tea(units: u16) -> Line {
 
 fn has_file_with(text: Str) -> Bool { Fs.files.any((_, contents) => contents.contains(text)) }
 
+fn count_records() -> Int {
+  var count = 0
+  wal.read("shop", log_name, _ => {
+    count += 1
+    true
+  })
+
+  count
+}
+
 test "only committed baskets reach the files" {
   var (journal, running) = open("shop")
   play(edit journal, edit running, ["a add tea 2 5", "b add tea 7 5", "b add jam 1 9", "a commit"])
@@ -33,17 +45,53 @@ test "a checkpoint leaves out the baskets that are open, and keeps the count of 
     play(edit journal, edit running, ["a add tea 1 5", "a commit"])
   }
 
-  var record_count = 0
-  wal.read("shop", log_name, _ => {
-    record_count += 1
-    true
-  })
-
-  expect record_count < 200
+  expect count_records() < 200
 
   saved = read("shop")
   expect saved.sale_count == 200 and saved.store.committed_lines() == [tea(200)]
   expect not has_file_with("jam")
+}
+
+fn sales_of(state: Engine) -> (Int, List<Line>) {
+  (state.sale_count, state.store.committed_lines().sorted_by(line => line.item[..]))
+}
+
+test "after every save, the files hold just what the run has committed" (
+  seeds: [u64; 3],
+  has_checkpoints: Bool,
+) {
+  var saved = sales_of(Engine())
+  for seed in seeds {
+    var (journal, running) = open("shop")
+    expect sales_of(running) == saved
+    if has_checkpoints { journal.log.set_checkpoint_size(1) }
+
+    // Each run is killed at some step, and loses the batch that it hasn't saved.
+    var rng = random.new(seed), batch = List<Event>()
+    script = drawn.random_script(seed, drawn.tight_allowances)
+    for step in script.first_items(rng.below(script.size + 1)) {
+      batch.append(running.submit(step))
+      if rng.below(8) > 0 { continue }
+      journal.save(replace(edit batch, []), running)
+      saved = sales_of(running)
+      expect sales_of(read("shop")) == saved
+    }
+
+    wal.ended(journal.log)
+  }
+}
+
+test "a checkpoint keeps every item, when they take several records" {
+  item_count = each(0, 1) + 2 * lines_per_checkpoint_record
+  var (journal, running) = open("shop")
+  journal.log.set_checkpoint_size(1)
+  adds = List.filled_by(item_count, i => "a add item{i} 1 {i % 2}")
+  play(edit journal, edit running, adds.map(line => line[..]) + ["a commit"])
+
+  // One record has the count of sales, and the others have the lines.
+  expect count_records() == 1 + item_count.ceil_div(lines_per_checkpoint_record)
+  expect running.store.committed_lines().size == item_count
+  expect sales_of(read("shop")) == sales_of(running)
 }
 
 test "a record that holds something else is damage" {

@@ -3,6 +3,7 @@ import server/scenarios {
   CommandResult, becomes_true, check_all_or_nothing, check_concurrent, power_loss, run_command,
   set_disk_fault, start_command, wait, write_file,
 }
+import ./drawn
 
 // Runs a test's commands on a machine that has an empty store named shop.
 fn with_tool(scene: fn()) {
@@ -33,6 +34,31 @@ test "sales are kept from one run to the next" with scenarios {
       "tea: units 3, cents 140",
       "in all: sales 2, units 4, cents 210",
     ])
+  })
+}
+
+test "a free item and a sale of nothing are kept too" with scenarios {
+  with_tool(() => {
+    expect run_script(["a add bag 2 0", "a commit"]).exit_code == 0
+    expect run_script(["a add tea 1 50", "a void tea 1 50", "a commit"])
+      == prints(["a commits sale 2: units 0, cents 0"])
+    expect run_command("show shop")
+      == prints(["bag: units 2, cents 0", "in all: sales 2, units 2, cents 0"])
+  })
+}
+
+test "after each run, the store holds what the scripts have committed" (seeds: [u64; 3])
+    with scenarios {
+  with_tool(() => {
+    var ledger = drawn.Ledger()
+    for seed in seeds {
+      script = drawn.random_lines(seed, drawn.tight_allowances)
+      expect run_command("run shop", input: script.join("\n")).exit_code == 0
+      ledger.add_run(script)
+
+      power_loss()
+      expect run_command("show shop") == CommandResult { stdout: ledger.shown() }
+    }
   })
 }
 

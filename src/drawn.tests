@@ -1,0 +1,114 @@
+// Random scripts for the tests to share. They interleave three lanes and two reports on four items,
+// and about half of their scans are free.
+import random
+import ./reports
+import ./scripts { Script }
+import ./steps { Step }
+
+const lane_names: List<Text> = ["a", "b", "c"]
+const report_names: List<Text> = ["r", "s"]
+const item_names: List<Text> = ["tea", "jam", "oil", "bag"]
+
+// With these, baskets and reports often have to wait.
+pub const tight_allowances: List<Text> = ["0", "0", "1", "3", "7", "20"]
+
+fn pick(edit rng: random.Rng, names: [Text]) -> Text { names[rng.below(names.size)] }
+
+fn random_line(edit rng: random.Rng, allowances: [Text]) -> Text {
+  lane = pick(edit rng, lane_names)
+  report = pick(edit rng, report_names)
+  scan = "{pick(edit rng, item_names)} {1 + rng.below(2)} {pick(edit rng, ["0", "3"])}"
+  match rng.below(16) {
+    0..=3 => "{lane} add {scan}"
+    4..=7 => "{lane} void {scan}"
+    8..=9 => "{lane} commit"
+    10 => "{lane} abort"
+    11..=12 => {
+      limit = "{pick(edit rng, ["units", "cents"])} {pick(edit rng, allowances)}"
+      verb = pick(edit rng, ["report", "urgent"])
+      "{report} {verb} {limit} {pick(edit rng, ["", "", "jam", "tea bag"])}"
+    }
+    13..=14 => "{report} read {1 + rng.below(3)}"
+    else => "{report} finish"
+  }
+}
+
+// Returns lines that make no mistake. They may leave baskets and reports open.
+pub fn random_lines(seed: u64, allowances: [Text]) -> List<Text> {
+  var rng = random.new(seed), script = Script(), accepted = List<Text>()
+  for _ in 0..rng.below(400) {
+    line = random_line(edit rng, allowances)
+    _ = script.accept(line) catch _ { continue }
+    accepted.push(line)
+  }
+
+  accepted
+}
+
+// Returns the steps of those lines, and then the steps that close what they leave open.
+pub fn random_script(seed: u64, allowances: [Text]) -> List<Step> {
+  var script = Script(), accepted = List<Step>()
+  for line in random_lines(seed, allowances) {
+    accepted.push(script.accept(line) else panic("no line is blank"))
+  }
+
+  accepted + script.closing_steps()
+}
+
+// A model's record of an add, or of a void if its units are negative.
+pub data Entry { item: Text, units: Int, price: Int }
+
+pub fn entry_for(kind: reports.ChangeKind, scan: steps.Scan) -> Entry {
+  Entry {
+    item: scan.item,
+    units: if kind is :add { scan.units } else { -scan.units },
+    price: scan.price,
+  }
+}
+
+pub fn worth(entries: [Entry], question: reports.Question) -> Int {
+  asked_for = entries.filter(entry => question.items.size == 0 or question.items.has(entry.item))
+  asked_for.sum(entry => if question.measure is :units {
+    entry.units
+  } else {
+    entry.units * entry.price
+  })
+}
+
+// What has been sold, going by the script alone.
+pub type Ledger { sale_count: Int = 0, sold: List<Entry> = [] }
+
+pub fn Ledger.new() -> Ledger { Ledger {} }
+
+// Follows a whole run. Every commit in it goes through in the end, however long it waits.
+pub fn Ledger.add_run(edit self, lines: [Text]) {
+  var baskets = Map<Text, List<Entry>>()
+  for line in lines {
+    match steps.parse(line) else continue {
+      :basket(name, :change(kind, scan)) =>
+        baskets.get_or_insert(name, []).push(entry_for(kind, scan))
+      :basket(name, :commit) => {
+        @sold.append(replace(edit baskets[name], []))
+        @sale_count += 1
+      }
+      :basket(name, :abort) => baskets[name].clear()
+      :report(_, _) => {}
+    }
+  }
+}
+
+// What `show` has to print.
+pub fn Ledger.shown(self) -> Text {
+  var text = ""
+  for item in item_names.sorted() {
+    of_item = @sold.filter(entry => entry.item == item)
+    if of_item.sum(entry => entry.units) > 0 { text.add("{item}: {describe(of_item)}\n") }
+  }
+
+  text + "in all: sales {@sale_count}, {describe(@sold)}\n"
+}
+
+fn describe(entries: [Entry]) -> Text {
+  cents = entries.sum(entry => entry.units * entry.price)
+  "units {entries.sum(entry => entry.units)}, cents {cents}"
+}
