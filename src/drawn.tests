@@ -1,12 +1,12 @@
-// Random scripts for the tests to share. They interleave three lanes and two reports on four items,
-// and about half of their scans are free.
+// Random scripts for the tests to share. They interleave three lanes and three reports on four
+// items, and about half of their scans are free.
 import random
 import ./reports
 import ./scripts { Script }
 import ./steps { Step }
 
 const lane_names: List<Text> = ["a", "b", "c"]
-const report_names: List<Text> = ["r", "s"]
+const report_names: List<Text> = ["r", "s", "t"]
 const item_names: List<Text> = ["tea", "jam", "oil", "bag"]
 
 // With these, baskets and reports often have to wait.
@@ -108,7 +108,7 @@ pub fn Ledger.shown(self) -> Text {
   text + "in all: sales {@sale_count}, {describe(@sold)}\n"
 }
 
-fn describe(entries: [Entry]) -> Text {
+pub fn describe(entries: [Entry]) -> Text {
   cents = entries.sum(entry => entry.units * entry.price)
   "units {entries.sum(entry => entry.units)}, cents {cents}"
 }

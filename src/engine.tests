@@ -1,4 +1,5 @@
 import ./drawn { Entry, entry_for, random_script, worth }
+import ./model { Model }
 import ./reports
 import ./scripts { Script }
 
@@ -58,6 +59,24 @@ test "a report and a basket that would wait for each other don't, whichever asks
 
   printed = play(start + ["a add tea 1 50", "a commit", "r finish"])
   expect printed[1] == "a waits for r, which has read tea" and printed[2..] == ending
+}
+
+test "a waiting report that isn't in a basket's way keeps what it has read, and its charges" {
+  lines = [
+    "a add tea 1 5", "b add jam 3 5",
+    "r report units 2", "r finish",
+    "s report units 1", "s finish",
+    "a add tea 1 5", "a abort", "b abort",
+  ]
+  expect play(lines) == [
+    "r waits to read jam",
+    "s waits to read jam",
+    "s starts over to let a through",
+    "a rolls back",
+    "b rolls back",
+    "r reports units 1, between 0 and 2, charged 2 of 2",
+    "s reports units 0, between 0 and 0, charged 0 of 1",
+  ]
 }
 
 test "a rollback never waits, and wakes a report that was waiting for it" {
@@ -236,5 +255,28 @@ test "with room to spare, nobody waits, and a report is charged for exactly its 
         }
       }
     }
+  }
+}
+
+// Returns all that's printed.
+fn compare_with_model(seed: u64) -> Text {
+  var engine = Engine(), plain = Model(), printed = List<Text>()
+  for step in random_script(seed, drawn.tight_allowances) {
+    lines = engine.submit(step).map(event => events.describe(event))
+    expect lines == plain.submit(step)
+    printed.append(lines)
+  }
+
+  printed.join("\n")
+}
+
+test "every wait, restart, charge and bound is the plain model's" (seed: u64) {
+  _ = compare_with_model(seed)
+}
+
+test "the model agrees on a thousand fixed scripts, which often wait in every way" {
+  printed = List.filled_by(1000, seed => compare_with_model(u64(seed)))
+  for words in ["waits to read", "waits for", "waits to start", "starts over"] {
+    expect printed.count(text => text.contains(words)) >= 200
   }
 }

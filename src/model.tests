@@ -1,0 +1,192 @@
+// A slow, plain version of README.md's rules for charges and waits, which the engine is tested
+// against. It has no rows or running totals: it keeps every scan, and adds them up each time. Where
+// README.md leaves open who goes first, it takes turns in the order that the engine does.
+import ./drawn { Entry, entry_for, worth }
+import ./reports { Question }
+import ./steps { BasketStep, ReportStep, Step }
+
+data Lane { scans: List<Entry> = [], todo: List<BasketStep> = [] }
+
+// `passed` are the items that it has gone by since it opened or started over. It has been asked to
+// go by `goal` of them, or with none, to finish.
+data Report {
+  question: Question,
+  is_urgent: Bool,
+  goal: Int? = 0,
+  passed: List<Text> = [],
+  total: Int = 0,
+  read_unfinished: Int = 0,
+  added_behind: Int = 0,
+  voided_behind: Int = 0,
+  waits_for: Text? = none,
+}
+
+fn Report.charged(self) -> Int { @read_unfinished + @added_behind + @voided_behind }
+
+fn Report.can_afford(self, cost: Int) -> Bool { @charged() + cost <= @question.allowance }
+
+fn Report.cost_of(self, scan: Entry) -> Int {
+  if @passed.has(scan.item) { worth([scan], @question).abs() } else { 0 }
+}
+
+data Wait { lane: Text, report: Text, is_to_start: Bool }
+
+pub type Model {
+  items: List<Text> = [],
+  sold: List<Entry> = [],
+  sale_count: Int = 0,
+  lanes: Map<Text, Lane> = Map(),
+  report_steps: Map<Text, List<ReportStep>> = Map(),
+  open: Map<Text, Report> = Map(),
+  waits: List<Wait> = [],
+  turns: List<Text> = [],
+  printed: List<Text> = [],
+}
+
+pub fn Model.new() -> Model { Model {} }
+
+// Returns the lines that are printed.
+pub fn Model.submit(edit self, step: Step) -> List<Text> {
+  match step {
+    :basket(name, action) => {
+      if @lanes.get_or_insert(name, Lane {}).todo.is_empty() { @turns.push(name) }
+      @lanes[name].todo.push(action)
+    }
+    :report(name, action) => {
+      @report_steps.get_or_insert(name, []).push(action)
+      if not @is_waiting(name) { @run_report(name) }
+    }
+  }
+
+  while not @turns.is_empty() {
+    lane = @turns.remove(0)
+    while not @lanes[lane].todo.is_empty() and @try_step(lane) {
+      @lanes[lane].todo.remove(0)
+      @wake_reports()
+    }
+  }
+
+  replace(edit @printed, [])
+}
+
+fn Model.is_waiting(self, report: Str) -> Bool { @open.get(report)?.waits_for is not none }
+
+fn Model.unfinished(self, item: Str) -> List<Entry> {
+  @lanes.values().flat_map(lane => lane.scans.filter(scan => scan.item == item))
+}
+
+// Returns false if the lane has to wait.
+fn Model.try_step(edit self, lane: Str) -> Bool {
+  match @lanes[lane].todo[0] {
+    :change(kind, scan) => return @try_scan(lane, entry_for(kind, scan))
+    :commit => {
+      @sale_count += 1
+      @printed.push("{lane} commits sale {@sale_count}: {drawn.describe(@lanes[lane].scans)}")
+      @sold.extend(@lanes[lane].scans)
+    }
+    :abort => @printed.push("{lane} rolls back")
+  }
+
+  @lanes[lane].scans.clear()
+  true
+}
+
+fn Model.try_scan(edit self, lane: Str, scan: Entry) -> Bool {
+  urgent = @report_steps.keys().filter(name => @is_waiting(name) and @open[name].is_urgent)
+  if @lanes[lane].scans.is_empty() and urgent.first() is some(report) {
+    @waits.push(Wait { lane, report, is_to_start: true })
+    @printed.push("{lane} waits to start, as {report} is urgent")
+    return false
+  }
+
+  @items.push_unique(scan.item)
+  short = @open.keys().filter(name => not @open[name].can_afford(@open[name].cost_of(scan)))
+  if short.first_where(name => not @is_waiting(name)) is some(report) {
+    @waits.push(Wait { lane, report, is_to_start: false })
+    @printed.push("{lane} waits for {report}, which has read {scan.item}")
+    return false
+  }
+
+  for name in short {
+    Report { question, is_urgent, goal, waits_for, .. } = @open[name]
+    @open[name] = Report { question, is_urgent, goal, waits_for }
+    @printed.push("{name} starts over to let {lane} through")
+  }
+
+  for _, edit report in @open {
+    cost = report.cost_of(scan)
+    if scan.units > 0 { report.added_behind += cost } else { report.voided_behind += cost }
+  }
+
+  @lanes[lane].scans.push(scan)
+  true
+}
+
+fn Model.wake_reports(edit self) {
+  for name in @report_steps.keys() {
+    item = @open.get(name)?.waits_for else continue
+    if @open[name].can_afford(worth(@unfinished(item), @open[name].question)) {
+      @open[name].waits_for = none
+      @run_report(name)
+    }
+  }
+}
+
+fn Model.run_report(edit self, name: Str) {
+  loop {
+    if @open.has(name) and not @try_reading(name) { return }
+    if @report_steps[name].is_empty() { break }
+    match @report_steps[name].remove(0) {
+      :open(question, priority) => @open[name] = Report { question, is_urgent: priority is :urgent }
+      :read_items(count) => {
+        asked_for = @open[name].question.items
+        unread = @items[@open[name].passed.size..]
+        last = unread.filter(item => asked_for.is_empty() or asked_for.has(item)).get(count - 1)
+        @open[name].goal =
+          @items.find_where(item => last == item).map(at => at + 1) else @items.size
+      }
+      :finish => @open[name].goal = none
+    }
+  }
+
+  if not @open.has(name) { @report_steps.swap_remove(name) }
+}
+
+// Returns false if the report has to wait.
+fn Model.try_reading(edit self, name: Str) -> Bool {
+  var report = @open[name]
+  for item in copy @items[report.passed.size..(report.goal else @items.size)] {
+    unfinished = worth(@unfinished(item), report.question)
+    if not report.can_afford(unfinished) {
+      @open[name] = Report { ..report, waits_for: item }
+      @printed.push("{name} waits to read {item}")
+      @end_waits(name, is_to_start: false)
+      return false
+    }
+
+    report.total += worth(@sold.filter(scan => scan.item == item), report.question) + unfinished
+    report.read_unfinished += unfinished
+    report.passed.push(item)
+  }
+
+  @open[name] = report
+  @end_waits(name, is_to_start: true)
+  if report.goal is none {
+    @printed.push("{name} reports {report.describe()}")
+    @open.swap_remove(name)
+    @end_waits(name, is_to_start: false)
+  }
+
+  true
+}
+
+fn Report.describe(self) -> Text {
+  bounds = "between {@total - @read_unfinished} and {@total + @added_behind}"
+  "{@question.measure.name} {@total}, {bounds}, charged {@charged()} of {@question.allowance}"
+}
+
+fn Model.end_waits(edit self, report: Str, is_to_start: Bool) {
+  ended = @waits.filter(wait => wait.report == report and wait.is_to_start == is_to_start)
+  @turns.append(ended.map(wait => wait.lane))
+  @waits.retain(wait => not ended.has(wait))
+}
