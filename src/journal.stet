@@ -8,6 +8,7 @@ import ./engine { Engine }
 import ./events { Event }
 
 const log_name = "sales"
+pub const usual_checkpoint_bytes = 4 * 1024 * 1024
 const lines_per_checkpoint_record = 4096
 const read_retries = 4
 
@@ -19,9 +20,11 @@ Sales is Bytes { is_saved = true }
 pub type Journal { log: wal.BlockingLog }
 
 // Opens or creates the store, which no other run can then open, and loads it into a new engine.
-pub fn open(folder: Path) -> (Journal, Engine) {
+// A checkpoint is made once the log has grown by at least `checkpoint_bytes`.
+pub fn open(folder: Path, checkpoint_bytes: Int = usual_checkpoint_bytes) -> (Journal, Engine) {
   var loaded = Engine()
-  log = wal.open_blocking(folder, log_name, record => replay(edit loaded, record))
+  var log = wal.open_blocking(folder, log_name, record => replay(edit loaded, record))
+  log.set_checkpoint_size(checkpoint_bytes)
   (Journal { log }, loaded)
 }
 

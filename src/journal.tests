@@ -38,8 +38,7 @@ test "only committed baskets reach the files" {
 }
 
 test "a checkpoint leaves out the baskets that are open, and keeps the count of sales" {
-  var (journal, running) = open("shop")
-  journal.log.set_checkpoint_size(1)
+  var (journal, running) = open("shop", checkpoint_bytes: 1)
   play(edit journal, edit running, ["b add tea 7 5", "b add jam 1 9"])
   for _ in 0..200 {
     play(edit journal, edit running, ["a add tea 1 5", "a commit"])
@@ -62,9 +61,8 @@ test "after every save, the files hold just what the run has committed" (
 ) {
   var saved = sales_of(Engine())
   for seed in seeds {
-    var (journal, running) = open("shop")
+    var (journal, running) = open("shop", if has_checkpoints { 1 } else { usual_checkpoint_bytes })
     expect sales_of(running) == saved
-    if has_checkpoints { journal.log.set_checkpoint_size(1) }
 
     // Each run is killed at some step, and loses the batch that it hasn't saved.
     var rng = random.new(seed), batch = List<Event>()
@@ -83,8 +81,7 @@ test "after every save, the files hold just what the run has committed" (
 
 test "a checkpoint keeps every item, when they take several records" {
   item_count = each(0, 1) + 2 * lines_per_checkpoint_record
-  var (journal, running) = open("shop")
-  journal.log.set_checkpoint_size(1)
+  var (journal, running) = open("shop", checkpoint_bytes: 1)
   adds = List.filled_by(item_count, i => "a add item{i} 1 {i % 2}")
   play(edit journal, edit running, adds.map(line => line[..]) + ["a commit"])
 

@@ -59,9 +59,9 @@ fn Session.follow(edit self, edit script: Script, take input: io.Reader) -> Fail
   }
 }
 
-fn run(folder: Path, script_file: Path?) {
+fn run(folder: Path, script_file: Path?, checkpoint_bytes: Int) {
   input = io.reader_or_stdin(script_file) catch e { fail Failure.cant_read(e) }
-  (log, loaded) = journal.open(folder) catch e { fail Failure.cant_open(e) }
+  (log, loaded) = journal.open(folder, checkpoint_bytes) catch e { fail Failure.cant_open(e) }
   var session = Session { engine: loaded, journal: log }, script = Script()
   stopped_by = session.follow(edit script, input)
 
@@ -97,10 +97,10 @@ fn report_failure(failure: Failure) -> u8 {
   }
 }
 
-fn main() -> u8 {
+fn obey_command(checkpoint_bytes: Int) -> u8 {
   command = cli.read<Command>("totals") catch e { return cli.report(e) }
   match command {
-    :run(store, script) => run(store.path(), script?.path())
+    :run(store, script) => run(store.path(), script?.path(), checkpoint_bytes)
     :show(store) => show(store.path())
   } catch failure {
     return report_failure(failure)
@@ -108,3 +108,5 @@ fn main() -> u8 {
 
   0
 }
+
+fn main() -> u8 { obey_command(journal.usual_checkpoint_bytes) }

@@ -1,13 +1,21 @@
 // These tests run the real main on a simulated machine.
 import server/scenarios {
-  CommandResult, becomes_true, check_all_or_nothing, check_concurrent, power_loss, run_command,
-  set_disk_fault, start_command, wait, write_file,
+  CommandResult, becomes_true, check_all_or_nothing, check_concurrent, main_host, power_loss,
+  run_command, set_disk_fault, start_command, wait, write_file,
 }
 import ./drawn
 
 // Runs a test's commands on a machine that has an empty store named shop.
 fn with_tool(scene: fn()) {
   scenarios.run(main, autostart: false, () => {
+    expect run_command("run shop").exit_code == 0
+    scene()
+  })
+}
+
+// The same, but the log doesn't have to grow by megabytes before a checkpoint.
+fn with_frequent_checkpoints(scene: fn()) {
+  scenarios.run(() => obey_command(checkpoint_bytes: 1), autostart: false, () => {
     expect run_command("run shop").exit_code == 0
     scene()
   })
@@ -156,28 +164,41 @@ fn shown_after(sales: Int) -> CommandResult {
   ])
 }
 
+// One such basket, while another stays open on the tea and on some oil.
+const one_sale = "b add tea 9 50\nb add oil 1 30\na add tea 1 50\na add jam 1 70\na commit\n"
+
+// Makes the sales in one run, each in a batch of its own. Returns how many were printed.
+fn sell(count: Int) -> Int {
+  running = start_command("run shop")
+  for _ in 0..count {
+    running.type_text(one_sale)
+    wait(1s)
+  }
+
+  running.close_input()
+  _ = running.wait_for_exit(1m)
+  running.stdout().count("commits sale")
+}
+
+// Returns how many sales the store has, all of which have to be whole.
+fn count_whole_sales(at_most: Int) -> Int {
+  shown = run_command("show shop")
+  kept = List.filled_by(at_most + 1, sales => shown_after(sales)).find(shown)
+  expect kept is not none
+  kept else 0
+}
+
+// Each sale's record names the jam, and a checkpoint replaces those records with one.
+fn count_records_of_jam() -> Int {
+  main_host().edit_disk(disk => disk.files.values().sum(file => file.utf8_lossy().count("jam")))
+}
+
 test "whatever fails, each sale that was printed is kept, and each basket is whole or absent"
     with scenarios {
   with_tool(() => {
-    sale =
-      lines(["b add tea 9 50", "b add oil 1 30", "a add tea 1 50", "a add jam 1 70", "a commit"])
-    process = simulate(() => {
-      running = start_command("run shop")
-      for _ in 0..3 {
-        running.type_text(sale)
-        wait(1s)
-      }
-
-      running.close_input()
-      _ = running.wait_for_exit(1m)
-      running
-    })
-
+    printed = simulate(() => sell(3))
     power_loss()
-    printed = process.stdout().count("commits sale")
-    shown = run_command("show shop")
-    kept = [0, 1, 2, 3].find_where(sales => shown == shown_after(sales))
-    expect kept is some(sales) and sales >= printed
+    expect count_whole_sales(at_most: 3) >= printed
   })
 }
 
@@ -185,6 +206,44 @@ test "a basket is all or nothing, even if the recovery fails too" with scenarios
   with_tool(() => {
     script = lines(["b add tea 9 50", "a add tea 1 50", "a add jam 1 70", "a commit"])
     check_all_or_nothing("run shop", input: script, reads: ["show shop"])
+  })
+}
+
+test "whatever fails around a checkpoint, no sale is lost, split or counted twice" with scenarios {
+  with_frequent_checkpoints(() => {
+    // With no fault, the first sale and the fourth are followed by a checkpoint.
+    printed = simulate(() => sell(5))
+    power_loss()
+    kept = count_whole_sales(at_most: 5)
+    expect kept >= printed
+
+    // The next run builds on whatever was left, through checkpoints of its own.
+    expect sell(4) == 4
+    power_loss()
+    expect run_command("show shop") == shown_after(kept + 4)
+  })
+}
+
+test "a basket that sets off a checkpoint is all or nothing, even if the recovery fails too"
+    with scenarios {
+  with_frequent_checkpoints(() => {
+    expect sell(3) == 3
+
+    // The sale may be kept without its checkpoint, which leaves the same sales in other bytes.
+    check_all_or_nothing("run shop", input: one_sale, reads: ["show shop"], ignored_files: [
+      "shop/sales.0", "shop/sales.1",
+    ])
+  })
+}
+
+test "the sales in those two tests do reach a checkpoint" with scenarios {
+  with_frequent_checkpoints(() => {
+    if each(true, false) {
+      expect sell(5) == 5 and count_records_of_jam() == 2
+    } else {
+      expect sell(3) == 3 and count_records_of_jam() == 3
+      expect sell(1) == 1 and count_records_of_jam() == 1
+    }
   })
 }
 
