@@ -33,6 +33,8 @@
 - Sales are numbered from 1 for the life of the store. A kill can keep a sale that wasn't printed
   yet, and the count from `show` says how many were kept.
 - During a run, `show` may include the latest sales a moment before they're safe from a power cut.
+- After a crash or a failed save, `run` needs room on the disk for a copy of the log. Without it the
+  store is refused, even to a script that only reports. `show` still works.
 - A store that's damaged is refused. Damage in the last batch that was saved looks like a write that
   a crash cut short, so that batch is dropped, with a message.
 - The totals of all items are held in memory.

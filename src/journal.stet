@@ -22,8 +22,17 @@ pub type Journal { log: wal.BlockingLog }
 // Opens or creates the store, which no other run can then open, and loads it into a new engine.
 // A checkpoint is made once the log has grown by at least `checkpoint_bytes`.
 pub fn open(folder: Path, checkpoint_bytes: Int = usual_checkpoint_bytes) -> (Journal, Engine) {
+  claim if succeeds { wal.BlockingLog.is_ok returned true }
+
   var loaded = Engine()
   var log = wal.open_blocking(folder, log_name, record => replay(edit loaded, record))
+
+  // A sale whose sync failed can be replayed, and is only safe once the log has been copied. Until
+  // then, a report mustn't count it.
+  if not log.is_ok() {
+    fail error.failed("the disk has no room to recover it after a crash", :full, :store)
+  }
+
   log.set_checkpoint_size(checkpoint_bytes)
   (Journal { log }, loaded)
 }

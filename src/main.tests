@@ -261,6 +261,54 @@ test "a sale that can't be saved isn't printed" with scenarios {
   })
 }
 
+fn count_jam() -> CommandResult { run_script(["r report units 0 jam", "r finish"]) }
+
+fn exact_count(units: Int) -> Text {
+  "r reports units {units}, between {units} and {units}, charged 0 of 0\n"
+}
+
+test "whatever stopped the last run, a sale that a report counts is kept" with scenarios {
+  with_frequent_checkpoints(() => {
+    _ = simulate(() => sell(2))
+    counted = count_jam()
+    power_loss()
+    expect counted.stdout == exact_count(count_whole_sales(at_most: 2))
+  })
+}
+
+// Leaves a sale that reads back but will never reach the disk: its sync fails, and so does every
+// try at taking it out again. Its item's long name takes it into a new block of the file.
+fn strand_a_sale() {
+  running = start_command("run shop")
+  running.type_text(one_sale)
+  wait(1s)
+  main_host().edit_disk(disk => {
+    disk.lose_added_bytes()
+    disk.failing_changes = [1] + List.filled(20, 0)
+  })
+
+  running.type_text("a add jam 1 70\na add {"x".repeat(5000)} 1 1\na commit\n")
+  expect running.wait_for_exit(1m) == 3 and running.stderr().contains("may or may not be saved")
+  main_host().edit_disk(disk => disk.failing_changes = [])
+}
+
+test "no report counts a sale that a full disk keeps from being made safe" with scenarios {
+  with_tool(() => {
+    strand_a_sale()
+    set_disk_fault(:full)
+    refused = count_jam()
+    expect refused.exit_code == 2 and refused.stdout == ""
+    expect refused.stderr.ends_with(
+      "totals: can't open the store: the disk has no room to recover it after a crash\n"
+    )
+
+    set_disk_fault(:ok)
+    expect count_jam().stdout == exact_count(2)
+    power_loss()
+    expect count_jam().stdout == exact_count(2)
+  })
+}
+
 test "two commands at once act as if one ran after the other" with scenarios {
   with_tool(() => {
     write_file("tea", "a add tea 1 50\na commit\n")
