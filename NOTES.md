@@ -11,6 +11,9 @@
 - **Is a void charged?** Yes, since the spec says every overlapping change. The bounds would be firm
   without that charge, so it doesn't widen them, and dropping it would make lanes wait less.
 - **Can a basket void an earlier sale?** No, only what it has added itself. There are no refunds.
+- **May `show` count a sale that a run failed to save?** It may, since it never writes to the store.
+  If a run's sync fails, the sale can still read back, and `show` can't tell it from one that's safe.
+  So after a run says that sales "may or may not be saved", start another run before trusting `show`.
 
 ## Rules that must always hold
 1. The true committed total at a report's finish lies within the bounds that it states.
@@ -32,7 +35,8 @@
 - An abort takes its turn behind its basket's waiting steps.
 - Sales are numbered from 1 for the life of the store. A kill can keep a sale that wasn't printed
   yet, and the count from `show` says how many were kept.
-- During a run, `show` may include the latest sales a moment before they're safe from a power cut.
+- `show` syncs what it has read before it prints, and may include sales that a run hasn't printed
+  yet.
 - After a crash or a failed save, `run` needs room on the disk for a copy of the log. Without it the
   store is refused, even to a script that only reports. `show` still works.
 - A store that's damaged is refused. Damage in the last batch that was saved looks like a write that

@@ -2,6 +2,7 @@
 // it commits, so a kill leaves nothing to undo.
 import bytes { Bytes }
 import error
+import io
 import server/wal
 import ./amounts { Line }
 import ./engine { Engine }
@@ -50,7 +51,19 @@ pub fn read(folder: Path) -> Engine {
 fn read_once(folder: Path) -> Engine {
   var loaded = Engine()
   wal.read(folder, log_name, record => replay(edit loaded, record))
+  sync_log(folder)
   loaded
+}
+
+// A run may have written sales that it hasn't synced, or was killed before it could.
+fn sync_log(folder: Path) {
+  for file in 0..2 {
+    io.sync("{folder}/{log_name}.{file}") catch e {
+      // A disk that can't be written to has nothing waiting for a sync.
+      if e.reason is :read_only | :unsupported | :invalid { continue }
+      fail error.other("its latest sales can't be synced: {e}")
+    }
+  }
 }
 
 fn replay(edit loaded: Engine, record: [u8]) -> Bool {

@@ -1,3 +1,4 @@
+import file_details
 import random
 import system { FakeDisk }
 import ./amounts { Amount }
@@ -97,5 +98,18 @@ test "a record that holds something else is damage" {
     log.append("not sales")
   }
 
+  expect read("shop") fails error.Error { .. }
+}
+
+test "a read needs no right to write, but fails if the disk does" {
+  var (journal, running) = open("shop")
+  play(edit journal, edit running, ["a add tea 2 5", "a commit"])
+  for file in 0..2 { file_details.chmod("shop/sales.{file}", 0o400) }
+  expect read("shop").sale_count == 1
+
+  Disk.sync_yielding.answer_next(:failed(each(:read_only, :unsupported, :invalid)))
+  expect read("shop").sale_count == 1
+
+  Disk.sync_yielding.answer_next(:failed(:other))
   expect read("shop") fails error.Error { .. }
 }

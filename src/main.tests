@@ -276,6 +276,15 @@ test "whatever stopped the last run, a sale that a report counts is kept" with s
   })
 }
 
+test "whatever stopped the last run, a sale that show prints is kept" with scenarios {
+  with_frequent_checkpoints(() => {
+    _ = simulate(() => sell(2))
+    shown = count_whole_sales(at_most: 2)
+    power_loss()
+    expect count_whole_sales(at_most: 2) == shown
+  })
+}
+
 // Leaves a sale that reads back but will never reach the disk: its sync fails, and so does every
 // try at taking it out again. Its item's long name takes it into a new block of the file.
 fn strand_a_sale() {
