@@ -331,6 +331,20 @@ test "two commands at once act as if one ran after the other" with scenarios {
   })
 }
 
+test "show works wherever a run's checkpoint overtakes it" with scenarios {
+  with_frequent_checkpoints(() => {
+    expect sell(3) == 3
+    write_file("sale", one_sale)
+
+    // There are no `busy` words, so neither may give way to the other.
+    if each(true, false) {
+      check_concurrent("show shop", "run shop sale", reads: ["show shop"])
+    } else {
+      check_concurrent("run shop sale", "show shop", reads: ["show shop"])
+    }
+  })
+}
+
 const morning: [u8] = embed "../examples/morning.txt"
 
 test "the README's example" with scenarios {
