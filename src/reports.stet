@@ -1,5 +1,5 @@
 // A report's running total, and what has been charged against its allowance.
-import ./amounts { Amount, Measure, Quantity }
+import ./amounts { Amount, Line, Measure, Quantity }
 import ./rows { Row }
 
 // What a report asks for. With no items, it covers the whole store.
@@ -102,6 +102,11 @@ pub spec fn current_total(question: Question, rows: [Row]) -> Int {
 // The true answer to the question.
 pub spec fn committed_total(question: Question, rows: [Row]) -> Int {
   rows.sum(row => worth(question, row.item, row.value) - worth(question, row.item, row.unfinished))
+}
+
+// What the lines add to the true answer, once they're sold.
+pub spec fn total_of(question: Question, lines: [Line]) -> Int {
+  lines.sum(line => worth(question, line.item, line.amount))
 }
 
 // The bounds hold for the rows that have been read, whichever of the open baskets go on to commit.

@@ -2,7 +2,7 @@
 // that read them. It says what may happen now, and leaves any waiting to its caller.
 import ./amounts { Amount, Line }
 import ./reports {
-  Answer, Change, Question, Report, committed_total, has_firm_bounds, is_charged, worth,
+  Answer, Change, Question, Report, committed_total, has_firm_bounds, is_charged, total_of, worth,
 }
 import ./rows { Row }
 
@@ -20,10 +20,16 @@ pub type Store {
 }
   claim every _, report in @reports { has_firm_bounds(report, @rows) }
 
+  // Each item has one row.
+  claim every item, at in @positions { at < @rows.size and @rows[at].item == item }
+  claim every at, row in @rows { @positions.get(row.item) == at }
+
 pub fn Store.new() -> Store { Store { rows: [], positions: Map(), reports: Map() } }
 
 // Returns the position of the item's row, which is put at the end if the item is new.
 pub fn Store.row_for(edit self, item: Str) -> Size {
+  claim result < @rows.size and @rows[result].item == item
+  claim @rows == old @rows or @rows == old @rows + [Row(item)]
   claim every question: Question {
     committed_total(question, @rows) == committed_total(question, old @rows)
   }
@@ -89,8 +95,18 @@ pub fn Store.commit(edit self, take basket: Basket) -> List<Line> {
       and @rows[at].committed() == row.committed().plus((old basket).held.get(at) else Amount {})
   }
 
+  claim every question: Question {
+    committed_total(question, @rows)
+      == committed_total(question, old @rows) + total_of(question, result)
+  }
+
   var sold = List<Line>()
   for at, amount in basket.held {
+    invariant every question: Question {
+      committed_total(question, @rows)
+        == committed_total(question, old @rows) + total_of(question, sold)
+    }
+
     invariant @rows.size == (old @rows).size
     invariant every i, row in old @rows {
       done = if _rest.has(i) { Amount {} } else { basket.held.get(i) else Amount {} }
@@ -120,6 +136,10 @@ pub fn Store.committed_lines(self) -> List<Line> {
 
   claim every row in @rows {
     row.committed().is_zero() or result.has(Line { item: row.item, amount: row.committed() })
+  }
+
+  claim every question: Question {
+    total_of(question, result) == committed_total(question, @rows)
   }
 
   lines = @rows.map(row => Line { item: row.item, amount: row.committed() })
