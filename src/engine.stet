@@ -5,7 +5,7 @@
 // that's waiting itself. That report starts over instead, so there can't be a deadlock. The
 // exception is a basket that has yet to start, which waits for an urgent report. It holds nothing,
 // so no report waits for it.
-import ./amounts { Line }
+import ./amounts { Line, Measure }
 import ./events { Event }
 import ./reports { Change }
 import ./steps { BasketStep, Priority, ReportStep, Step }
@@ -36,6 +36,15 @@ pub type Engine {
   ready_lanes: Deque<Text> = Deque(),
   events: List<Event> = [],
 }
+  // A row's unfinished part is exactly what the open baskets hold of it.
+  claim every at, row in @store.rows {
+    row.unfinished.units == held_of(at, :units, @lanes)
+      and row.unfinished.cents == held_of(at, :cents, @lanes)
+  }
+
+  claim every _, lane in @lanes {
+    every at, _ in lane.basket.held { at < @store.rows.size }
+  }
 
 pub fn Engine.new() -> Engine { Engine {} }
 
@@ -43,6 +52,13 @@ pub fn Engine.new() -> Engine { Engine {} }
 pub fn Engine.restore(edit self, sale_count: Size, sold: [Line]) {
   var basket = Basket()
   for line in sold {
+    invariant every at, _ in basket.held { at < @store.rows.size }
+    invariant @store.rows.size >= (old @store.rows).size
+    invariant every at, row in @store.rows {
+      row.unfinished.units == held_of(at, :units, @lanes) + basket.part_of(at).units
+        and row.unfinished.cents == held_of(at, :cents, @lanes) + basket.part_of(at).cents
+    }
+
     at = @store.row_for(line.item)
     @store.apply(edit basket, Change { kind: :add, at, amount: line.amount })
   }
@@ -194,4 +210,9 @@ fn Engine.reach_goal(edit self, name: Str) -> Bool {
 
 fn release(edit waiting: List<Text>, edit ready: Deque<Text>) {
   for lane in take replace(edit waiting, []) { ready.push_back(lane) }
+}
+
+// How much the open baskets hold of the row at `at`.
+spec fn held_of(at: Int, measure: Measure, lanes: Map<Text, Lane>) -> Int {
+  lanes.entry_list().sum(lane => lane.value.basket.part_of(at).counted_in(measure))
 }

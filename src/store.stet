@@ -12,6 +12,8 @@ pub unique type Basket { pub readonly held: Map<Size, Amount> }
 
 pub fn Basket.new() -> Basket { Basket { held: Map() } }
 
+pub spec fn Basket.part_of(self, at: Int) -> Amount { @held.get(at) else Amount {} }
+
 // A row keeps its position for as long as the store is open.
 pub type Store {
   pub readonly rows: List<Row>,
@@ -61,6 +63,10 @@ pub fn Store.apply(edit self, edit basket: Basket, change: Change) {
     at == change.at or basket.held.get(at) == (old basket).held.get(at)
   }
 
+  claim every at, row in old @rows {
+    follows_basket(row, @rows[at], (old basket).part_of(at), basket.part_of(at))
+  }
+
   claim every name, report in old @reports {
     @reports.has(name) and is_charged(report, @reports[name], change, @rows[change.at].item)
   }
@@ -95,6 +101,10 @@ pub fn Store.commit(edit self, take basket: Basket) -> List<Line> {
       and @rows[at].committed() == row.committed().plus((old basket).held.get(at) else Amount {})
   }
 
+  claim every at, row in old @rows {
+    follows_basket(row, @rows[at], (old basket).part_of(at), Amount {})
+  }
+
   claim every question: Question {
     committed_total(question, @rows)
       == committed_total(question, old @rows) + total_of(question, result)
@@ -110,7 +120,9 @@ pub fn Store.commit(edit self, take basket: Basket) -> List<Line> {
     invariant @rows.size == (old @rows).size
     invariant every i, row in old @rows {
       done = if _rest.has(i) { Amount {} } else { basket.held.get(i) else Amount {} }
-      @rows[i].item == row.item and @rows[i].committed() == row.committed().plus(done)
+      @rows[i].item == row.item
+        and @rows[i].committed() == row.committed().plus(done)
+        and follows_basket(row, @rows[i], done, Amount {})
     }
 
     @rows[at].commit(amount)
@@ -124,7 +136,23 @@ pub fn Store.commit(edit self, take basket: Basket) -> List<Line> {
 pub fn Store.roll_back(edit self, take basket: Basket) {
   claim has_same_sales(@rows, old @rows)
 
-  for at, amount in basket.held { @rows[at].take_back(amount) }
+  claim every at, row in old @rows {
+    follows_basket(row, @rows[at], (old basket).part_of(at), Amount {})
+  }
+
+  for at, amount in basket.held {
+    invariant has_same_sales(@rows, old @rows)
+    invariant every i, row in old @rows {
+      follows_basket(
+        row,
+        @rows[i],
+        if _rest.has(i) { Amount {} } else { basket.part_of(i) },
+        Amount {},
+      )
+    }
+
+    @rows[at].take_back(amount)
+  }
 }
 
 // Returns all that has been sold, with no trace of any basket that's open or was rolled back.
@@ -200,4 +228,10 @@ spec fn has_same_sales(now: [Row], before: [Row]) -> Bool {
   now.size == before.size and every at, row in before {
     now[at].item == row.item and now[at].committed() == row.committed()
   }
+}
+
+// The row's unfinished part has changed by just as much as a basket's part of it has.
+spec fn follows_basket(before: Row, after: Row, held_before: Amount, held_after: Amount) -> Bool {
+  after.unfinished.units - before.unfinished.units == held_after.units - held_before.units
+    and after.unfinished.cents - before.unfinished.cents == held_after.cents - held_before.cents
 }
