@@ -7,7 +7,7 @@
 // so no report waits for it.
 import ./amounts { Line, Measure }
 import ./events { Event }
-import ./reports { Change }
+import ./reports { Change, Question, committed_total, current_total, total_of }
 import ./steps { BasketStep, Priority, ReportStep, Step }
 import ./store { Basket, Store }
 
@@ -50,8 +50,24 @@ pub fn Engine.new() -> Engine { Engine {} }
 
 // Adds sales from an earlier run, before this one's first step.
 pub fn Engine.restore(edit self, sale_count: Size, sold: [Line]) {
+  require @lanes.is_empty()
+  claim @sale_count == old @sale_count + sale_count
+  claim every question: Question {
+    committed_total(question, @store.rows)
+      == committed_total(question, old @store.rows) + total_of(question, sold)
+  }
+
+  prove every question: Question {
+    committed_total(question, @store.rows) == current_total(question, @store.rows)
+  }
+
   var basket = Basket()
-  for line in sold {
+  for done, line in sold {
+    invariant every question: Question {
+      current_total(question, @store.rows)
+        == current_total(question, old @store.rows) + total_of(question, sold[..done])
+    }
+
     invariant every at, _ in basket.held { at < @store.rows.size }
     invariant @store.rows.size >= (old @store.rows).size
     invariant every at, row in @store.rows {
@@ -64,6 +80,11 @@ pub fn Engine.restore(edit self, sale_count: Size, sold: [Line]) {
   }
 
   _ = @store.commit(basket)
+  prove every row in @store.rows { row.unfinished.is_zero() }
+  prove every question: Question {
+    committed_total(question, @store.rows) == current_total(question, @store.rows)
+  }
+
   @sale_count += sale_count
 }
 

@@ -1,6 +1,6 @@
 // What the engine tells its user, and the line that's printed for each event.
 import ./amounts { Amount, Line }
-import ./reports { Answer, Question }
+import ./reports { Answer, Question, total_of }
 
 pub type Event =
   | committed(basket: Text, sale_number: Int, sold: List<Line>)
@@ -40,4 +40,13 @@ pub fn describe_sales(sale_count: Int, take sold: List<Line>) -> List<Text> {
   var lines = sold.map(line => "{line.item}: {describe_amount(line.amount)}")
   lines.push("in all: sales {sale_count}, {describe_sum(sold)}")
   lines
+}
+
+pub spec fn count_sales(happened: [Event]) -> Int {
+  happened.count(event => event is :committed(_, _, _))
+}
+
+// What the sales among these events add to the true answer.
+pub spec fn total_sold(question: Question, happened: [Event]) -> Int {
+  happened.sum(event => if event is :committed(_, _, sold) { total_of(question, sold) } else { 0 })
 }

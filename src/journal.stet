@@ -6,7 +6,8 @@ import io
 import server/wal
 import ./amounts { Line }
 import ./engine { Engine }
-import ./events { Event }
+import ./events { Event, count_sales, total_sold }
+import ./reports { Question, committed_total, total_of }
 
 const log_name = "sales"
 pub const usual_checkpoint_bytes = 4 * 1024 * 1024
@@ -67,6 +68,14 @@ fn sync_log(folder: Path) {
 }
 
 fn replay(edit loaded: Engine, record: [u8]) -> Bool {
+  claim result == (bytes.try_decode<Sales>(record) is not none)
+  claim if bytes.try_decode<Sales>(record) is some(sales) {
+    loaded.sale_count == (old loaded).sale_count + sales.count and every question: Question {
+      committed_total(question, loaded.store.rows)
+        == committed_total(question, (old loaded).store.rows) + total_of(question, sales.lines)
+    }
+  }
+
   sales = bytes.try_decode<Sales>(record) else return false
   loaded.restore(sales.count, sales.lines)
   true
@@ -79,8 +88,23 @@ pub fn Journal.save(edit self, happened: [Event], after: Engine) {
     wal.BlockingLog.append returned _
   }
 
+  // The one record reads back as all of those sales, and nothing else.
+  claim wal.BlockingLog.append.calls.size <= 1
+  claim before wal.BlockingLog.append(_, record) {
+    bytes.try_decode<Sales>(record) is some(saved)
+      and saved.count == count_sales(happened)
+      and every question: Question {
+        total_of(question, saved.lines) == total_sold(question, happened)
+      }
+  }
+
   var sales = Sales {}
-  for event in happened {
+  for done, event in happened {
+    invariant sales.count == count_sales(happened[..done])
+    invariant every question: Question {
+      total_of(question, sales.lines) == total_sold(question, happened[..done])
+    }
+
     :committed(_, _, sold) = event else continue
     sales.count += 1
     sales.lines.extend(sold)

@@ -2,7 +2,8 @@
 // that read them. It says what may happen now, and leaves any waiting to its caller.
 import ./amounts { Amount, Line }
 import ./reports {
-  Answer, Change, Question, Report, committed_total, has_firm_bounds, is_charged, total_of, worth,
+  Answer, Change, Question, Report, committed_total, current_total, has_firm_bounds, is_charged,
+  total_of, worth,
 }
 import ./rows { Row }
 
@@ -34,6 +35,7 @@ pub fn Store.row_for(edit self, item: Str) -> Size {
   claim @rows == old @rows or @rows == old @rows + [Row(item)]
   claim every question: Question {
     committed_total(question, @rows) == committed_total(question, old @rows)
+      and current_total(question, @rows) == current_total(question, old @rows)
   }
 
   if @positions.get(item) is some(at) { return at }
@@ -65,6 +67,12 @@ pub fn Store.apply(edit self, edit basket: Basket, change: Change) {
 
   claim every at, row in old @rows {
     follows_basket(row, @rows[at], (old basket).part_of(at), basket.part_of(at))
+  }
+
+  claim every question: Question {
+    added = worth(question, @rows[change.at].item, change.amount)
+    current_total(question, @rows)
+      == current_total(question, old @rows) + if change.kind is :add { added } else { -added }
   }
 
   claim every name, report in old @reports {
@@ -107,14 +115,16 @@ pub fn Store.commit(edit self, take basket: Basket) -> List<Line> {
 
   claim every question: Question {
     committed_total(question, @rows)
-      == committed_total(question, old @rows) + total_of(question, result)
+        == committed_total(question, old @rows) + total_of(question, result)
+      and current_total(question, @rows) == current_total(question, old @rows)
   }
 
   var sold = List<Line>()
   for at, amount in basket.held {
     invariant every question: Question {
       committed_total(question, @rows)
-        == committed_total(question, old @rows) + total_of(question, sold)
+          == committed_total(question, old @rows) + total_of(question, sold)
+        and current_total(question, @rows) == current_total(question, old @rows)
     }
 
     invariant @rows.size == (old @rows).size
