@@ -112,13 +112,31 @@ pub fn Journal.save(edit self, happened: [Event], after: Engine) {
 
   if sales.count == 0 { return }
   @log.append(bytes.encode(sales))
-  @log.checkpoint_if_due(put => dump(after, put))
+  @log.checkpoint_if_due(put => {
+    for record in checkpoint_of(after) { put(bytes.encode(record)) }
+  })
 }
 
 // Open baskets have changed the rows in place, so this has to leave their part out.
-fn dump(state: Engine, put: fn([u8])) {
-  put(bytes.encode(Sales { count: state.sale_count }))
-  for lines in state.store.committed_lines().chunks(lines_per_checkpoint_record) {
-    put(bytes.encode(Sales { lines }))
+fn checkpoint_of(state: Engine) -> List<Sales> {
+  claim result.sum(record => record.count) == state.sale_count
+  claim every question: Question {
+    result.sum(record => total_of(question, record.lines))
+      == committed_total(question, state.store.rows)
   }
+
+  sold = state.store.committed_lines()
+  var records: List<Sales> = [Sales { count: state.sale_count }]
+  for lines in sold.chunks(lines_per_checkpoint_record) {
+    invariant records.sum(record => record.count) == state.sale_count
+    invariant every question: Question {
+      left = _rest.remaining().flat_map(chunk => chunk)
+      records.sum(record => total_of(question, record.lines)) + total_of(question, left)
+        == total_of(question, sold)
+    }
+
+    records.push(Sales { lines })
+  }
+
+  records
 }
