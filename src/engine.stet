@@ -6,8 +6,8 @@
 // exception is a basket that has yet to start, which waits for an urgent report. It holds nothing,
 // so no report waits for it.
 import ./amounts { Line, Measure }
-import ./events { Event }
-import ./reports { Change, Question, committed_total, current_total, total_of }
+import ./events { Event, count_sales, total_sold }
+import ./reports { Change, Question, committed_total, current_total, is_right, total_of }
 import ./steps { BasketStep, Priority, ReportStep, Step }
 import ./store { Basket, Store }
 
@@ -46,11 +46,25 @@ pub type Engine {
     every at, _ in lane.basket.held { at < @store.rows.size }
   }
 
+  // Each answer is right for the sales that came before it.
+  claim every at, event in @events {
+    if event is :answered(_, question, answer) {
+      is_right(
+        question,
+        answer,
+        total_before(question, @store, @events) + total_sold(question, @events[..at]),
+      )
+    }
+  }
+
+  // Sales only change by an event that tells of it.
+  claim every method except [restore, submit] { tells_of_each_sale(old self, self) }
+
 pub fn Engine.new() -> Engine { Engine {} }
 
 // Adds sales from an earlier run, before this one's first step.
 pub fn Engine.restore(edit self, sale_count: Size, sold: [Line]) {
-  require @lanes.is_empty()
+  require @lanes.is_empty() and @events.is_empty()
   claim @sale_count == old @sale_count + sale_count
   claim every question: Question {
     committed_total(question, @store.rows)
@@ -90,6 +104,23 @@ pub fn Engine.restore(edit self, sale_count: Size, sold: [Line]) {
 
 // Takes a step that a Script has accepted, runs all that can run, and returns what happened.
 pub fn Engine.submit(edit self, take step: Step) -> List<Event> {
+  require @events.is_empty()
+
+  // The sales among the events are all that has been committed meanwhile.
+  claim @sale_count == old @sale_count + count_sales(result)
+  claim every question: Question {
+    committed_total(question, @store.rows)
+      == committed_total(question, old @store.rows) + total_sold(question, result)
+  }
+
+  // Each answer is right for what was committed at its own moment, though more sales may follow it.
+  claim every at, event in result {
+    if event is :answered(_, question, answer) {
+      earlier = committed_total(question, old @store.rows)
+      is_right(question, answer, earlier + total_sold(question, result[..at]))
+    }
+  }
+
   match take step {
     :basket(name, action) => {
       edit lane = @lanes.get_or_insert_by(name, () => Lane {})
@@ -104,6 +135,8 @@ pub fn Engine.submit(edit self, take step: Step) -> List<Event> {
   }
 
   while @ready_lanes.pop_front() is some(name) {
+    invariant tells_of_each_sale(old self, self)
+
     @run_next_step(name)
     @wake_readers()
   }
@@ -165,6 +198,8 @@ fn Engine.clear_the_way(edit self, lane: Str, change: Change) -> Bool {
   }
 
   for report in in_the_way {
+    invariant tells_of_each_sale(old self, self)
+
     @store.start_report_over(report)
     @events.push(:report_starts_over(report, lane))
   }
@@ -181,6 +216,8 @@ fn Engine.wake_readers(edit self) {
   })
 
   for name in woken {
+    invariant tells_of_each_sale(old self, self)
+
     @readers[name].stuck_at = none
     @run_reader(name)
   }
@@ -189,6 +226,8 @@ fn Engine.wake_readers(edit self) {
 // Runs the reader's steps until it has none left, or is stuck.
 fn Engine.run_reader(edit self, name: Str) {
   while not @store.reports.has(name) or @reach_goal(name) {
+    invariant tells_of_each_sale(old self, self)
+
     edit reader = @readers[name]
     step = reader.queue.pop_front() else break
     reader.goal = match take step {
@@ -236,4 +275,17 @@ fn release(edit waiting: List<Text>, edit ready: Deque<Text>) {
 // How much the open baskets hold of the row at `at`.
 spec fn held_of(at: Int, measure: Measure, lanes: Map<Text, Lane>) -> Int {
   lanes.entry_list().sum(lane => lane.value.basket.part_of(at).counted_in(measure))
+}
+
+// What the true answer was before these events, which are the store's latest.
+spec fn total_before(question: Question, store: Store, latest: [Event]) -> Int {
+  committed_total(question, store.rows) - total_sold(question, latest)
+}
+
+spec fn tells_of_each_sale(before: Engine, after: Engine) -> Bool {
+  after.sale_count - count_sales(after.events) == before.sale_count - count_sales(before.events)
+    and every question: Question {
+      total_before(question, after.store, after.events)
+        == total_before(question, before.store, before.events)
+    }
 }

@@ -109,6 +109,14 @@ pub spec fn total_of(question: Question, lines: [Line]) -> Int {
   lines.sum(line => worth(question, line.item, line.amount))
 }
 
+// Rules 1 and 2 of NOTES.md, for an answer whose true total is `truth`.
+pub spec fn is_right(question: Question, answer: Answer, truth: Int) -> Bool {
+  answer.low <= truth <= answer.high
+    and answer.low <= answer.total <= answer.high
+    and answer.high - answer.low <= answer.charged <= question.allowance
+    and if question.allowance == 0 { answer.total == truth }
+}
+
 // The bounds hold for the rows that have been read, whichever of the open baskets go on to commit.
 pub spec fn has_firm_bounds(report: Report, rows: [Row]) -> Bool {
   report.position <= rows.size

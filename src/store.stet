@@ -56,6 +56,10 @@ pub fn Store.reports_in_the_way(self, change: Change) -> List<Text> {
 pub fn Store.apply(edit self, edit basket: Basket, change: Change) {
   spec held_before = (old basket).held.get(change.at) else Amount {}
   claim has_same_sales(@rows, old @rows)
+  claim every question: Question {
+    committed_total(question, @rows) == committed_total(question, old @rows)
+  }
+
   claim match change.kind {
     :add => basket.held[change.at] == held_before.plus(change.amount)
     :void => basket.held[change.at].plus(change.amount) == held_before
@@ -145,6 +149,9 @@ pub fn Store.commit(edit self, take basket: Basket) -> List<Line> {
 // This is never charged, because the changes that it takes out already were.
 pub fn Store.roll_back(edit self, take basket: Basket) {
   claim has_same_sales(@rows, old @rows)
+  claim every question: Question {
+    committed_total(question, @rows) == committed_total(question, old @rows)
+  }
 
   claim every at, row in old @rows {
     follows_basket(row, @rows[at], (old basket).part_of(at), Amount {})
@@ -152,6 +159,10 @@ pub fn Store.roll_back(edit self, take basket: Basket) {
 
   for at, amount in basket.held {
     invariant has_same_sales(@rows, old @rows)
+    invariant every question: Question {
+      committed_total(question, @rows) == committed_total(question, old @rows)
+    }
+
     invariant every i, row in old @rows {
       follows_basket(
         row,
