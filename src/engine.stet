@@ -6,9 +6,11 @@
 // exception is a basket that has yet to start, which waits for an urgent report. It holds nothing,
 // so no report waits for it.
 import ./amounts { Line, Measure }
-import ./events { Event, count_sales, total_sold }
-import ./reports { Change, Question, committed_total, current_total, is_right, total_of }
-import ./steps { BasketStep, Priority, ReportStep, Step }
+import ./events { Event, count_sales, questions_answered, total_sold }
+import ./reports {
+  Change, ChangeKind, Question, committed_total, current_total, is_right, total_of,
+}
+import ./steps { BasketStep, Priority, ReportStep, Scan, Step }
 import ./store { Basket, Store }
 
 // The open basket of one name. The first of its queued steps is the one that's waiting.
@@ -59,6 +61,9 @@ pub type Engine {
 
   // Sales only change by an event that tells of it.
   claim every method except [restore, submit] { tells_of_each_sale(old self, self) }
+
+  // No question is changed, dropped or answered out of turn.
+  claim every method except [submit] { keeps_questions(old self, self) }
 
 pub fn Engine.new() -> Engine { Engine {} }
 
@@ -121,6 +126,14 @@ pub fn Engine.submit(edit self, take step: Step) -> List<Event> {
     }
   }
 
+  // A name's answers are to the questions that it asked, in order.
+  claim every name: Text {
+    identical(
+      questions_answered(name, result) + @unanswered(name),
+      (old self).unanswered(name) + questions_in(name, old step),
+    )
+  }
+
   match take step {
     :basket(name, action) => {
       edit lane = @lanes.get_or_insert_by(name, () => Lane {})
@@ -134,8 +147,10 @@ pub fn Engine.submit(edit self, take step: Step) -> List<Event> {
     }
   }
 
+  spec queued = self
   while @ready_lanes.pop_front() is some(name) {
     invariant tells_of_each_sale(old self, self)
+    invariant keeps_questions(queued, self)
 
     @run_next_step(name)
     @wake_readers()
@@ -148,21 +163,9 @@ pub fn Engine.submit(edit self, take step: Step) -> List<Event> {
 fn Engine.run_next_step(edit self, name: Str) {
   step = @lanes[name].queue[0]
   match step {
-    :change(kind, scan) => {
-      if @defer_start(name) { return }
-      change = Change { kind, at: @store.row_for(scan.item), amount: scan.amount() }
-      if not @clear_the_way(name, change) { return }
-      @store.apply(edit @lanes[name].basket, change)
-    }
-    :commit => {
-      sold = @store.commit(replace(edit @lanes[name].basket, Basket()))
-      @sale_count += 1
-      @events.push(:committed(name, @sale_count, sold))
-    }
-    :abort => {
-      @store.roll_back(replace(edit @lanes[name].basket, Basket()))
-      @events.push(:rolled_back(name))
-    }
+    :change(kind, scan) => if @defer_start(name) or not @try_change(name, kind, scan) { return }
+    :commit => @commit(name)
+    :abort => @roll_back(name)
   }
 
   edit queue = @lanes[name].queue
@@ -172,6 +175,29 @@ fn Engine.run_next_step(edit self, name: Str) {
   } else if step is :commit | :abort {
     _ = @lanes.swap_remove(name)
   }
+}
+
+// Returns false if the lane has to wait for a report.
+fn Engine.try_change(edit self, lane: Str, kind: ChangeKind, scan: Scan) -> Bool {
+  change = Change { kind, at: @store.row_for(scan.item), amount: scan.amount() }
+  if not @clear_the_way(lane, change) { return false }
+  @store.apply(edit @lanes[lane].basket, change)
+  true
+}
+
+fn Engine.commit(edit self, lane: Str) {
+  claim @lanes[lane].basket.held.is_empty()
+
+  sold = @store.commit(replace(edit @lanes[lane].basket, Basket()))
+  @sale_count += 1
+  @events.push(:committed(lane, @sale_count, sold))
+}
+
+fn Engine.roll_back(edit self, lane: Str) {
+  claim @lanes[lane].basket.held.is_empty()
+
+  @store.roll_back(replace(edit @lanes[lane].basket, Basket()))
+  @events.push(:rolled_back(lane))
 }
 
 // Returns true if the lane's basket is new, and has to wait for an urgent report.
@@ -199,6 +225,7 @@ fn Engine.clear_the_way(edit self, lane: Str, change: Change) -> Bool {
 
   for report in in_the_way {
     invariant tells_of_each_sale(old self, self)
+    invariant keeps_questions(old self, self)
 
     @store.start_report_over(report)
     @events.push(:report_starts_over(report, lane))
@@ -217,6 +244,7 @@ fn Engine.wake_readers(edit self) {
 
   for name in woken {
     invariant tells_of_each_sale(old self, self)
+    invariant keeps_questions(old self, self)
 
     @readers[name].stuck_at = none
     @run_reader(name)
@@ -227,6 +255,7 @@ fn Engine.wake_readers(edit self) {
 fn Engine.run_reader(edit self, name: Str) {
   while not @store.reports.has(name) or @reach_goal(name) {
     invariant tells_of_each_sale(old self, self)
+    invariant keeps_questions(old self, self)
 
     edit reader = @readers[name]
     step = reader.queue.pop_front() else break
@@ -246,6 +275,8 @@ fn Engine.run_reader(edit self, name: Str) {
 
 // Returns false if the report gets stuck on the way.
 fn Engine.reach_goal(edit self, name: Str) -> Bool {
+  claim result or @store.reports.has(name)
+
   goal = @readers[name].goal
   end = if goal is :up_to(position) { position } else { @store.rows.size }
   @store.read_up_to(name, end)
@@ -288,4 +319,35 @@ spec fn tells_of_each_sale(before: Engine, after: Engine) -> Bool {
       total_before(question, after.store, after.events)
         == total_before(question, before.store, before.events)
     }
+}
+
+// The question of the name's open report, and then those that are queued behind it.
+pub spec fn Engine.unanswered(self, name: Str) -> [Question] {
+  open_question(name, @store) + queued_questions(name, @readers)
+}
+
+spec fn open_question(name: Str, store: Store) -> [Question] {
+  if store.question_of(name) is some(question) { [question] } else { [] }
+}
+
+spec fn queued_questions(name: Str, readers: Map<Text, Reader>) -> [Question] {
+  reader = readers.get(name) else return []
+  reader.queue.items().flat_map(step => opened_by(step))
+}
+
+spec fn opened_by(step: ReportStep) -> [Question] {
+  if step is :open(question, _) { [question] } else { [] }
+}
+
+pub spec fn questions_in(name: Str, step: Step) -> [Question] {
+  if step is :report(asker, action) and asker == name { opened_by(action) } else { [] }
+}
+
+spec fn keeps_questions(before: Engine, after: Engine) -> Bool {
+  every name: Text {
+    identical(
+      questions_answered(name, after.events) + after.unanswered(name),
+      questions_answered(name, before.events) + before.unanswered(name),
+    )
+  }
 }

@@ -50,3 +50,11 @@ pub spec fn count_sales(happened: [Event]) -> Int {
 pub spec fn total_sold(question: Question, happened: [Event]) -> Int {
   happened.sum(event => if event is :committed(_, _, sold) { total_of(question, sold) } else { 0 })
 }
+
+pub spec fn questions_answered(name: Str, happened: [Event]) -> [Question] {
+  happened.flat_map(event => if event is :answered(report, question, _) and report == name {
+    [question]
+  } else {
+    []
+  })
+}

@@ -27,6 +27,11 @@ pub type Store {
   claim every item, at in @positions { at < @rows.size and @rows[at].item == item }
   claim every at, row in @rows { @positions.get(row.item) == at }
 
+  // An open report stays open, on the same question, until it's finished.
+  claim every method except [open_report, finish_report] {
+    every name: Text { identical(@question_of(name), (old self).question_of(name)) }
+  }
+
 pub fn Store.new() -> Store { Store { rows: [], positions: Map(), reports: Map() } }
 
 // Returns the position of the item's row, which is put at the end if the item is new.
@@ -244,6 +249,8 @@ pub fn Store.finish_report(edit self, name: Str) -> Answer {
   @reports.swap_remove(name)
   answer
 }
+
+pub spec fn Store.question_of(self, name: Str) -> Question? { @reports.get(name)?.question }
 
 spec fn has_same_sales(now: [Row], before: [Row]) -> Bool {
   now.size == before.size and every at, row in before {
