@@ -8,10 +8,10 @@
 import ./amounts { Line, Measure }
 import ./events { Event, count_sales, questions_answered, total_sold }
 import ./reports {
-  Change, ChangeKind, Question, committed_total, current_total, is_right, total_of,
+  Change, ChangeKind, Question, Report, committed_total, current_total, is_right, total_of,
 }
 import ./steps { BasketStep, Priority, ReportStep, Scan, Step }
-import ./store { Basket, Store }
+import ./store { Basket, Store, is_blocked, is_in_the_way }
 
 // The open basket of one name. The first of its queued steps is the one that's waiting.
 type Lane { basket: Basket = Basket(), queue: Deque<BasketStep> = Deque() }
@@ -47,6 +47,9 @@ pub type Engine {
   claim every _, lane in @lanes {
     every at, _ in lane.basket.held { at < @store.rows.size }
   }
+
+  // A report that's waiting holds up no change, so the two never wait for each other.
+  claim every _, reader in @readers { (reader.stuck_at is none or reader.held_lanes.is_empty()) }
 
   // Each answer is right for the sales that came before it.
   claim every at, event in @events {
@@ -216,6 +219,16 @@ fn Engine.defer_start(edit self, lane: Str) -> Bool {
 
 // Returns true once no report is in the way of the change, or false if the lane has to wait.
 fn Engine.clear_the_way(edit self, lane: Str, change: Change) -> Bool {
+  claim result == every name, report in old @store.reports {
+    not is_in_the_way(report, change, @store.rows) or @readers.get(name)?.stuck_at is not none
+  }
+
+  // Only those that are in the way start over, and only if the change then goes ahead.
+  claim every name, report in old @store.reports {
+    starts_over = result and is_in_the_way(report, change, @store.rows)
+    identical(@store.reports[name], if starts_over { Report(report.question) } else { report })
+  }
+
   in_the_way = @store.reports_in_the_way(change)
   if in_the_way.first_where(report => @readers[report].stuck_at is none) is some(report) {
     @readers[report].held_lanes.push(lane)
@@ -223,7 +236,14 @@ fn Engine.clear_the_way(edit self, lane: Str, change: Change) -> Bool {
     return false
   }
 
-  for report in in_the_way {
+  for done, report in in_the_way {
+    invariant every name, was in old @store.reports {
+      identical(
+        @store.reports[name],
+        if in_the_way[..done].has(name) { Report(was.question) } else { was },
+      )
+    }
+
     invariant tells_of_each_sale(old self, self)
     invariant keeps_questions(old self, self)
 
@@ -275,7 +295,7 @@ fn Engine.run_reader(edit self, name: Str) {
 
 // Returns false if the report gets stuck on the way.
 fn Engine.reach_goal(edit self, name: Str) -> Bool {
-  claim result or @store.reports.has(name)
+  claim result or (@store.reports.has(name) and is_blocked(@store.reports[name], @store.rows))
 
   goal = @readers[name].goal
   end = if goal is :up_to(position) { position } else { @store.rows.size }

@@ -129,6 +129,10 @@ pub spec fn overlap(report: Report, change: Change, item: Str) -> Int {
   if change.at < report.position { worth(report.question, item, change.amount) } else { 0 }
 }
 
+pub spec fn can_afford(report: Report, cost: Int) -> Bool {
+  report.answer.charged + cost <= report.question.allowance
+}
+
 pub spec fn is_charged(before: Report, after: Report, change: Change, item: Str) -> Bool {
   cost = overlap(before, change, item)
   identical(after.question, before.question)

@@ -2,8 +2,8 @@
 // that read them. It says what may happen now, and leaves any waiting to its caller.
 import ./amounts { Amount, Line }
 import ./reports {
-  Answer, Change, Question, Report, committed_total, current_total, has_firm_bounds, is_charged,
-  total_of, worth,
+  Answer, Change, Question, Report, can_afford, committed_total, current_total, has_firm_bounds,
+  is_charged, overlap, total_of, worth,
 }
 import ./rows { Row }
 
@@ -52,6 +52,10 @@ pub fn Store.row_for(edit self, item: Str) -> Size {
 
 // Returns the names of the reports that have too little allowance left for the change.
 pub fn Store.reports_in_the_way(self, change: Change) -> List<Text> {
+  claim every name: Text {
+    result.has(name) == (@reports.has(name) and is_in_the_way(@reports[name], change, @rows))
+  }
+
   item = @rows[change.at].item
   @reports.filter_map((name, report) => if report.can_tolerate(change, item) { none } else { name })
 }
@@ -229,6 +233,8 @@ pub fn Store.read_up_to(edit self, name: Str, end: Size) {
       row => worth(before.question, row.item, row.unfinished)
     )
 
+  claim @reports[name].position >= end or is_blocked(@reports[name], @rows)
+
   edit report = @reports[name]
   while report.position < end and report.can_read(@rows[report.position]) {
     report.read_row(@rows[report.position])
@@ -251,6 +257,16 @@ pub fn Store.finish_report(edit self, name: Str) -> Answer {
 }
 
 pub spec fn Store.question_of(self, name: Str) -> Question? { @reports.get(name)?.question }
+
+pub spec fn is_in_the_way(report: Report, change: Change, rows: [Row]) -> Bool {
+  change.at < rows.size and not can_afford(report, overlap(report, change, rows[change.at].item))
+}
+
+// The report can't afford the next row.
+pub spec fn is_blocked(report: Report, rows: [Row]) -> Bool {
+  row = rows.get(report.position) else return false
+  not can_afford(report, worth(report.question, row.item, row.unfinished))
+}
 
 spec fn has_same_sales(now: [Row], before: [Row]) -> Bool {
   now.size == before.size and every at, row in before {
