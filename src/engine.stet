@@ -182,6 +182,18 @@ fn Engine.run_next_step(edit self, name: Str) {
 
 // Returns false if the lane has to wait for a report.
 fn Engine.try_change(edit self, lane: Str, kind: ChangeKind, scan: Scan) -> Bool {
+  proved require @lanes.has(lane)
+
+  // The scan goes into this lane's basket, once, and under its own item.
+  spec units = if not result { 0 } else if kind is :add { scan.units } else { -scan.units }
+  claim any row in @store.rows { row.item == scan.item }
+  claim every at, row in @store.rows {
+    before = (old @lanes)[lane].basket.part_of(at)
+    after = @lanes[lane].basket.part_of(at)
+    after.units - before.units == (if row.item == scan.item { units } else { 0 })
+      and after.cents - before.cents == (after.units - before.units) * scan.price
+  }
+
   change = Change { kind, at: @store.row_for(scan.item), amount: scan.amount() }
   if not @clear_the_way(lane, change) { return false }
   @store.apply(edit @lanes[lane].basket, change)
@@ -190,6 +202,9 @@ fn Engine.try_change(edit self, lane: Str, kind: ChangeKind, scan: Scan) -> Bool
 
 fn Engine.commit(edit self, lane: Str) {
   claim @lanes[lane].basket.held.is_empty()
+  claim every at, row in old @store.rows {
+    @store.rows[at].committed() == row.committed().plus((old @lanes)[lane].basket.part_of(at))
+  }
 
   sold = @store.commit(replace(edit @lanes[lane].basket, Basket()))
   @sale_count += 1
@@ -198,6 +213,10 @@ fn Engine.commit(edit self, lane: Str) {
 
 fn Engine.roll_back(edit self, lane: Str) {
   claim @lanes[lane].basket.held.is_empty()
+  claim @sale_count == old @sale_count
+  claim every question: Question {
+    committed_total(question, @store.rows) == committed_total(question, old @store.rows)
+  }
 
   @store.roll_back(replace(edit @lanes[lane].basket, Basket()))
   @events.push(:rolled_back(lane))
