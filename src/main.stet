@@ -60,6 +60,9 @@ fn Session.follow(edit self, edit script: Script, take input: io.Reader) -> Fail
 }
 
 fn run(folder: Path, script_file: Path?, checkpoint_bytes: Int) {
+  // Nothing is printed except by `publish`, which saves first.
+  claim never uses Stdout except [Session.publish]
+
   input = io.reader_or_stdin(script_file) catch e { fail Failure.cant_read(e) }
   (log, loaded) = journal.open(folder, checkpoint_bytes) catch e { fail Failure.cant_open(e) }
   var session = Session { engine: loaded, journal: log }, script = Script()
