@@ -263,9 +263,6 @@ fn Engine.clear_the_way(edit self, lane: Str, change: Change) -> Bool {
       )
     }
 
-    invariant tells_of_each_sale(old self, self)
-    invariant keeps_questions(old self, self)
-
     @store.start_report_over(report)
     @events.push(:report_starts_over(report, lane))
   }

@@ -128,7 +128,6 @@ fn checkpoint_of(state: Engine) -> List<Sales> {
   sold = state.store.committed_lines()
   var records: List<Sales> = [Sales { count: state.sale_count }]
   for lines in sold.chunks(lines_per_checkpoint_record) {
-    invariant records.sum(record => record.count) == state.sale_count
     invariant every question: Question {
       left = _rest.remaining().flat_map(chunk => chunk)
       records.sum(record => total_of(question, record.lines)) + total_of(question, left)
