@@ -127,6 +127,14 @@ test "a script or a store that's missing" with scenarios {
   })
 }
 
+test "a sale is saved and printed while the next line is still arriving" with scenarios {
+  with_tool(() => {
+    process = start_command("run shop")
+    process.type_text("a add tea 1 50\na commit\nb add ja")
+    expect becomes_true(1s, () => process.stdout() == "a commits sale 1: units 1, cents 50\n")
+  })
+}
+
 test "a run stops when its output is lost" with scenarios {
   with_tool(() => {
     process = start_command("run shop")

@@ -7,7 +7,7 @@ fail() { echo "$1"; exit 1; }
 
 "$PROGRAM" run shop < /dev/null 2> err
 
-# These sales fill the log enough for about ten checkpoints.
+# These sales fill the log enough for about five checkpoints.
 total=1000000
 {
   awk -v total="$total" 'BEGIN {
@@ -34,3 +34,7 @@ done
 wait
 [ "$(cat status)" -eq 0 ] || fail "the run failed: $(cat err)"
 [ "$sales" -eq "$total" ] || fail "$total sales were made, but $sales were shown"
+
+# Without those checkpoints, the log would be over 20 MB.
+size=$(cat shop/* | wc -c)
+[ "$size" -lt 10000000 ] || fail "the store takes $size bytes"
