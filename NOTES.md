@@ -37,6 +37,8 @@
   yet, and the count from `show` says how many were kept.
 - `show` syncs what it has read before it prints, and may include sales that a run hasn't printed
   yet.
+- `show` reads the store again if a run's checkpoint overtakes it. After five in a row it gives up,
+  and says that another run has the store open.
 - After a crash or a failed save, `run` needs room on the disk for a copy of the log. Without it the
   store is refused, even to a script that only reports. `show` still works.
 - A store that's damaged is refused. Damage in the last batch that was saved looks like a write that

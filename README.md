@@ -69,23 +69,47 @@ unless it's urgent.
 
 ## What's proved, and what's tested
 
-Proved of the store in memory, for any order of steps:
-- The committed total at a report's finish lies within its bounds. They're no wider than its
+The proofs cover any order of steps, from a parsed step to the events that it causes and the bytes
+that are handed to the log. They're about calls that return, so they don't say that anyone is ever
+answered.
+
+Proved of reports:
+- Each answer's bounds hold the total that was committed at that moment. They're no wider than the
   allowance, and a zero allowance gives the exact total.
+- A name's answers are to the questions that it asked, in order.
 - Each read and each change is charged as in the table, and the charges never exceed the allowance.
+
+Proved of baskets:
+- Each item has one row, whose unfinished part is exactly what the open baskets hold of it.
+- A scan that goes ahead changes its basket by its units and price, under its own item.
 - Adds, voids and rollbacks leave committed sales alone, and a commit adds just what its basket holds.
-- The list that a checkpoint or `show` is made from has each item's committed sales, and nothing else.
+- The sales among a step's events add up to all that it committed, item by item.
 
-It's also proved that a batch of events is printed only after saving it has succeeded, and that saving
-one with a sale in it adds a record to the log.
+Proved of waits:
+- Apart from a new basket that's held back by an urgent report, a change has to wait just when a
+  report that isn't itself waiting can't afford it. If it goes ahead, the reports that can't afford
+  it start over, and making way for it leaves the others as they were.
+- A report only begins to wait at a row that it can't afford, and holds up no change while it waits.
 
-Checked on every call: no read or change goes ahead that a report can't afford, and no basket takes
-out more than it put in.
+Proved of saving:
+- A run prints only after saving its pending events has succeeded. If there are sales among them,
+  that adds one record to the log, which reads back as their count and their sum for each item.
+- Replaying a record adds just what it holds.
+- The lists that a checkpoint and `show` are made from add up to each item's committed sales.
+
+Checked on every call: no read or change goes ahead that a report can't afford, no basket takes out
+more than it put in, and old sales aren't loaded while a basket is open.
 
 Only tested:
-- Who waits and for how long, and that every commit and report is answered in the end. Random
-  interleavings are compared with plain models, and a million scans are audited in the built program.
-- What the log's records hold, and recovery: printed sales are kept, baskets are whole or absent, and
-  unfinished ones leave nothing. Tests kill the built program, and simulate kills, power cuts and a
-  failing disk. The log itself is the library's `server/wal`.
-- Reading scripts, finding an item's row, and the words that are printed.
+- That each basket takes the steps of its name in order, that whoever waits is woken, urgent reports,
+  and that every commit and report is answered in the end. On random scripts, every line that's
+  printed is compared with [a plain model](src/model.tests), and a million scans are audited in the
+  built program.
+- That a run passes every event on to be saved, and that a checkpoint is written whole and at the
+  right moment. On random scripts, a reopened store is compared with the run that wrote it, and with
+  the script itself.
+- Recovery: a sale that was printed or counted is kept, baskets are whole or absent, and unfinished
+  ones leave nothing. Tests kill the built program, and simulate kills, power cuts and a failing
+  disk, also during checkpoints. The log itself is the library's `server/wal`.
+- That `show` works during a run and its checkpoints.
+- Reading scripts, the numbers of sales, and the words that are printed.

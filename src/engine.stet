@@ -49,7 +49,7 @@ pub type Engine {
   }
 
   // A report that's waiting holds up no change, so the two never wait for each other.
-  claim every _, reader in @readers { (reader.stuck_at is none or reader.held_lanes.is_empty()) }
+  claim every _, reader in @readers { reader.stuck_at is none or reader.held_lanes.is_empty() }
 
   // Each answer is right for the sales that came before it.
   claim every at, event in @events {
