@@ -319,6 +319,8 @@ test "no report counts a sale that a full disk keeps from being made safe" with 
       "totals: can't open the store: the disk has no room to recover it after a crash\n"
     )
 
+    expect run_command("show shop").exit_code == 0
+
     set_disk_fault(:ok)
     expect count_jam().stdout == exact_count(2)
     power_loss()
