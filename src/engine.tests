@@ -130,6 +130,26 @@ test "busy lanes keep a report waiting, unless it's urgent" {
     ].join("\n")
 }
 
+test "reports that overlap each other don't keep a basket waiting" {
+  var lines: List<Str> = [
+    "a add tea 1 5", "a commit", "r report cents 0", "r read 1", "a add tea 1 5", "a commit",
+  ]
+  for _ in 0..50 {
+    lines.extend([
+      "s report cents 0", "s read 1", "r finish", "r report cents 0", "r read 1", "s finish",
+    ])
+  }
+
+  expect play(lines)[1..6].join("\n")
+    == [
+      "a waits for r, which has read tea",
+      "r reports cents 5, between 5 and 5, charged 0 of 0",
+      "s starts over to let a through",
+      "a commits sale 2: units 1, cents 5",
+      "s reports cents 10, between 10 and 10, charged 0 of 0",
+    ].join("\n")
+}
+
 // Whoever is waiting can't afford to go on, and a basket only waits for a report that's waiting
 // if it has yet to start, and the report is urgent.
 fn expect_only_needed_waits(engine: Engine) {
