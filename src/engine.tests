@@ -218,6 +218,42 @@ test "every report's bounds hold the sum of the baskets committed before it, and
   }
 }
 
+// Returns how often a lane went on waiting after one of the reports ahead of it had finished.
+fn expect_no_lane_is_overtaken(seed: u64) -> Int {
+  // For each lane that's waiting, the reports that were open when it began to, and still are.
+  var ahead = Map<Text, Set<Text>>(), engine = Engine(), long_waits = 0
+  for step in random_script(seed, drawn.tight_allowances) {
+    happened = engine.submit(step)
+    ahead.retain((lane, _) => engine.lanes.get(lane)?.queue.first() is not none)
+    for event in happened {
+      :answered(report, _, _) = event else continue
+      for _, edit open in ahead {
+        if open.swap_remove(report) { long_waits += 1 }
+      }
+    }
+
+    for name, lane in engine.lanes {
+      if lane.queue.is_empty() { continue }
+      if not ahead.has(name) { ahead[name] = Set.of(engine.store.reports.keys()) }
+      is_deferred = engine.readers.any((_, reader) => reader.deferred_lanes.has(name))
+      expect is_deferred or ahead[name].any(report => engine.readers[report].held_lanes.has(name))
+    }
+  }
+
+  long_waits
+}
+
+test "a lane has caught up once the reports that were open when it began to wait have finished" (
+  seed: u64,
+) {
+  _ = expect_no_lane_is_overtaken(seed)
+}
+
+test "no lane is overtaken in a thousand fixed scripts, where lanes often outwait a report" {
+  expect List.filled_by(1000, seed => expect_no_lane_is_overtaken(u64(seed))).count(n => n > 0)
+    >= 200
+}
+
 data ModelReport {
   question: reports.Question,
   seen: List<Text> = [],
