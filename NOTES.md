@@ -4,10 +4,10 @@
 - **Is an allowance a width, or a plus-or-minus?** It's taken as the whole width, which is the
   stricter reading: the upper bound is at most the allowance above the lower one.
 - **Who waits when an allowance runs out?** Whoever asked for the overlap that doesn't fit, but the
-  lanes come first. A basket only waits for a report that isn't itself waiting. A waiting report
-  that's in a basket's way starts over. So a report with a small allowance may wait for as long as
-  the lanes stay busy, unless it's opened as `urgent`, which holds new baskets back. That isn't the
-  default, because one abandoned basket would then stop every lane.
+  lanes come first. A basket only waits for a report that isn't itself waiting, and was open when
+  its lane began to wait. Any other report that's in its way starts over. So a report with a small
+  allowance may wait for as long as the lanes stay busy, unless it's opened as `urgent`, which holds
+  new baskets back. That isn't the default, because one abandoned basket would then stop every lane.
 - **Is a void charged?** Yes, since the spec says every overlapping change. The bounds would be firm
   without that charge, so it doesn't widen them, and dropping it would make lanes wait less.
 - **Can a basket void an earlier sale?** No, only what it has added itself. There are no refunds.
@@ -23,6 +23,8 @@
 5. A sale that I was told of, or that a report counted as committed, survives a kill or a power cut.
 6. Nobody waits unless an allowance has run out, and baskets and reports never wait for each other
    in a circle.
+7. A lane that's waiting has caught up once the reports that were open when it began to wait have
+   finished, unless an urgent report keeps its next basket from starting.
 
 ## Other rules that a user would notice
 - Names and items are single words of printable UTF-8, and are compared exactly. A basket and a
@@ -31,6 +33,7 @@
 - A number in a script, and a scan's units times its price, is below 2^63. Totals can be larger.
 - A report reads items in the order that the store first met them, and gets to new ones at its finish.
   That order can differ after a restart, which forgets the items that were never sold.
+- A report that starts over while it isn't waiting reads its items again at its next step.
 - A basket whose items were all voided still commits as a sale.
 - An abort takes its turn behind its basket's waiting steps.
 - Sales are numbered from 1 for the life of the store. A kill can keep a sale that wasn't printed

@@ -64,8 +64,9 @@ roll back and its open reports finish.
 
 A commit or a rollback is never charged, and gives nothing back. Baskets never wait for each other.
 A basket that has started never waits for a report that's waiting itself: that report starts over with
-its whole allowance, so nobody deadlocks. Busy lanes can keep a report with a small allowance waiting,
-unless it's urgent.
+its whole allowance, so nobody deadlocks. Nor does a lane wait for a report that opened after the lane
+began to wait. That one starts over too, so a stream of reports can't stall a lane. Busy lanes can keep
+a report with a small allowance waiting, unless it's urgent.
 
 ## What's proved, and what's tested
 
@@ -87,8 +88,9 @@ Proved of baskets:
 
 Proved of waits:
 - Apart from a new basket that's held back by an urgent report, a change has to wait just when a
-  report that isn't itself waiting can't afford it. If it goes ahead, the reports that can't afford
-  it start over, and making way for it leaves the others as they were.
+  report can't afford it that isn't itself waiting, and is ahead of its lane. If it goes ahead, the
+  reports that can't afford it start over, and making way for it leaves the others as they were.
+  That the reports ahead of a lane are those that were open when it began to wait is only tested.
 - A report only begins to wait at a row that it can't afford, and holds up no change while it waits.
 
 Proved of saving:

@@ -5,6 +5,9 @@
 // that's waiting itself. That report starts over instead, so there can't be a deadlock. The
 // exception is a basket that has yet to start, which waits for an urgent report. It holds nothing,
 // so no report waits for it.
+//
+// A report that opened after a lane began to wait starts over too. Otherwise reports that overlap
+// each other could keep the lane waiting for good.
 import ./amounts { Line, Measure }
 import ./events { Event, count_sales, questions_answered, total_sold }
 import ./reports {
@@ -14,14 +17,21 @@ import ./steps { BasketStep, Priority, ReportStep, Scan, Step }
 import ./store { Basket, Store, is_blocked, is_in_the_way }
 
 // The open basket of one name. The first of its queued steps is the one that's waiting.
-type Lane { basket: Basket = Basket(), queue: Deque<BasketStep> = Deque() }
+// `reports_before` is how many reports had been opened when that queue formed.
+type Lane {
+  basket: Basket = Basket(),
+  queue: Deque<BasketStep> = Deque(),
+  reports_before: Size = 0,
+}
 
 // How far a report has been asked to read.
 type Goal = up_to(Size) | finish
 
 // The open report of one name. It's waiting if it's stuck at a row. `deferred_lanes` are waiting to
 // start while it's stuck, and `held_lanes` are waiting to change a row while it isn't.
+// Reports are numbered from 1, in the order that they open.
 type Reader {
+  number: Size = 0,
   priority: Priority = :lanes_first,
   goal: Goal = :up_to(0),
   queue: Deque<ReportStep> = Deque(),
@@ -30,9 +40,14 @@ type Reader {
   deferred_lanes: List<Text> = [],
 }
 
+fn Reader.can_hold_up(self, lane: Lane) -> Bool {
+  @stuck_at is none and @number <= lane.reports_before
+}
+
 pub type Engine {
   pub readonly store: Store = Store(),
   pub readonly sale_count: Size = 0,
+  reports_opened: Size = 0,
   lanes: Map<Text, Lane> = Map(),
   readers: Map<Text, Reader> = Map(),
   ready_lanes: Deque<Text> = Deque(),
@@ -141,7 +156,10 @@ pub fn Engine.submit(edit self, take step: Step) -> List<Event> {
     :basket(name, action) => {
       edit lane = @lanes.get_or_insert_by(name, () => Lane {})
       lane.queue.push_back(action)
-      if lane.queue.size == 1 { @ready_lanes.push_back(name) }
+      if lane.queue.size == 1 {
+        lane.reports_before = @reports_opened
+        @ready_lanes.push_back(name)
+      }
     }
     :report(name, action) => {
       edit reader = @readers.get_or_insert(name, Reader {})
@@ -238,9 +256,8 @@ fn Engine.defer_start(edit self, lane: Str) -> Bool {
 
 // Returns true once no report is in the way of the change, or false if the lane has to wait.
 fn Engine.clear_the_way(edit self, lane: Str, change: Change) -> Bool {
-  claim result == every name, report in old @store.reports {
-    not is_in_the_way(report, change, @store.rows) or @readers.get(name)?.stuck_at is not none
-  }
+  proved require @lanes.has(lane)
+  claim result == not must_wait(old self, lane, change)
 
   // Only those that are in the way start over, and only if the change then goes ahead.
   claim every name, report in old @store.reports {
@@ -249,7 +266,7 @@ fn Engine.clear_the_way(edit self, lane: Str, change: Change) -> Bool {
   }
 
   in_the_way = @store.reports_in_the_way(change)
-  if in_the_way.first_where(report => @readers[report].stuck_at is none) is some(report) {
+  if in_the_way.first_where(report => @readers[report].can_hold_up(@lanes[lane])) is some(report) {
     @readers[report].held_lanes.push(lane)
     @events.push(:basket_waits(lane, report, @store.rows[change.at].item))
     return false
@@ -263,7 +280,9 @@ fn Engine.clear_the_way(edit self, lane: Str, change: Change) -> Bool {
       )
     }
 
+    // One that isn't waiting reads its rows again at its next step.
     @store.start_report_over(report)
+    release(edit @readers[report].held_lanes, edit @ready_lanes)
     @events.push(:report_starts_over(report, lane))
   }
 
@@ -297,6 +316,8 @@ fn Engine.run_reader(edit self, name: Str) {
     step = reader.queue.pop_front() else break
     reader.goal = match take step {
       :open(question, priority) => {
+        @reports_opened += 1
+        reader.number = @reports_opened
         reader.priority = priority
         @store.open_report(name, question)
         :up_to(0)
@@ -337,6 +358,17 @@ fn Engine.reach_goal(edit self, name: Str) -> Bool {
 
 fn release(edit waiting: List<Text>, edit ready: Deque<Text>) {
   for lane in take replace(edit waiting, []) { ready.push_back(lane) }
+}
+
+// Some report that can't afford the change isn't waiting, and opened before the lane began to.
+spec fn must_wait(engine: Engine, lane: Str, change: Change) -> Bool {
+  waiting = engine.lanes.get(lane) else return false
+  any name, report in engine.store.reports {
+    is_in_the_way(report, change, engine.store.rows)
+      and engine.readers.get(name) is some(reader)
+      and reader.stuck_at is none
+      and reader.number <= waiting.reports_before
+  }
 }
 
 // How much the open baskets hold of the row at `at`.

@@ -150,6 +150,34 @@ test "reports that overlap each other don't keep a basket waiting" {
     ].join("\n")
 }
 
+test "a later report that starts over lets go of the baskets that were waiting for it" {
+  lines = [
+    "a add tea 1 5",
+    "a add jam 1 5",
+    "a commit",
+    "r report units 0 tea",
+    "r read 1",
+    "a add tea 1 5",
+    "a commit",
+    "s report units 0",
+    "s read 2",
+    "b add jam 1 5",
+    "b commit",
+    "r finish",
+    "s finish",
+  ]
+  expect play(lines)[1..].join("\n")
+    == [
+      "a waits for r, which has read tea",
+      "b waits for s, which has read jam",
+      "r reports units 1, between 1 and 1, charged 0 of 0",
+      "s starts over to let a through",
+      "a commits sale 2: units 1, cents 5",
+      "b commits sale 3: units 1, cents 5",
+      "s reports units 4, between 4 and 4, charged 0 of 0",
+    ].join("\n")
+}
+
 // Whoever is waiting can't afford to go on, and a basket only waits for a report that's waiting
 // if it has yet to start, and the report is urgent.
 fn expect_only_needed_waits(engine: Engine) {

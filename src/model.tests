@@ -5,7 +5,8 @@ import ./drawn { Entry, entry_for, worth }
 import ./reports { Question }
 import ./steps { BasketStep, ReportStep, Step }
 
-data Lane { scans: List<Entry> = [], todo: List<BasketStep> = [] }
+// `ahead` are the reports that have been open since before the oldest step of `todo` came.
+data Lane { scans: List<Entry> = [], todo: List<BasketStep> = [], ahead: List<Text> = [] }
 
 // `passed` are the items that it has gone by since it opened or started over. It has been asked to
 // go by `goal` of them, or with none, to finish.
@@ -49,7 +50,11 @@ pub fn Model.new() -> Model { Model {} }
 pub fn Model.submit(edit self, step: Step) -> List<Text> {
   match step {
     :basket(name, action) => {
-      if @lanes.get_or_insert(name, Lane {}).todo.is_empty() { @turns.push(name) }
+      if @lanes.get_or_insert(name, Lane {}).todo.is_empty() {
+        @lanes[name].ahead = @open.keys()
+        @turns.push(name)
+      }
+
       @lanes[name].todo.push(action)
     }
     :report(name, action) => {
@@ -101,7 +106,8 @@ fn Model.try_scan(edit self, lane: Str, scan: Entry) -> Bool {
 
   @items.push_unique(scan.item)
   short = @open.keys().filter(name => not @open[name].can_afford(@open[name].cost_of(scan)))
-  if short.first_where(name => not @is_waiting(name)) is some(report) {
+  ahead = short.filter(name => @lanes[lane].ahead.has(name))
+  if ahead.first_where(name => not @is_waiting(name)) is some(report) {
     @waits.push(Wait { lane, report, is_to_start: false })
     @printed.push("{lane} waits for {report}, which has read {scan.item}")
     return false
@@ -111,6 +117,7 @@ fn Model.try_scan(edit self, lane: Str, scan: Entry) -> Bool {
     Report { question, is_urgent, goal, waits_for, .. } = @open[name]
     @open[name] = Report { question, is_urgent, goal, waits_for }
     @printed.push("{name} starts over to let {lane} through")
+    @end_waits(name, is_to_start: false)
   }
 
   for _, edit report in @open {
@@ -174,6 +181,7 @@ fn Model.try_reading(edit self, name: Str) -> Bool {
   if report.goal is none {
     @printed.push("{name} reports {report.describe()}")
     @open.swap_remove(name)
+    for _, edit lane in @lanes { lane.ahead.retain(other => other != name) }
     @end_waits(name, is_to_start: false)
   }
 
