@@ -103,6 +103,13 @@ test "a mistake stops the script, but a commit that was queued before it goes th
   })
 }
 
+test "a comment in Latin-1 doesn't stop the script" with scenarios {
+  with_tool(() => {
+    expect run_command("run shop", input: concat(["a add tea 1 50\n# caf", [0xe9], "\na commit\n"]))
+      == prints(["a commits sale 1: units 1, cents 50"])
+  })
+}
+
 test "totals and bounds go past 64 bits" with scenarios {
   with_tool(() => {
     most = "9223372036854775807"
