@@ -17,6 +17,10 @@ test "blank lines and comments hold no step" {
   expect parse(each("", " \t", "# ann commit", "  #note")) is none
 }
 
+test "a comment may hold any bytes" (words: List<u8>) {
+  expect parse(concat([each("#", " \t#"), words])) is none
+}
+
 test "each mistake in a line" {
   expect parse([0xff]) fails :not_text
   expect parse("ann add mi\u{1b}lk 1 1") fails :not_text
