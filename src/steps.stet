@@ -34,10 +34,11 @@ pub table Mistake | message: LogLine {
 // Returns none for a blank line or a comment. The name comes first, so that a line which was cut
 // short can't commit some other basket.
 pub fn parse(line: [u8]) -> Step? {
+  if line.trim_start().starts_with("#") { return none }
+
   text = line.utf8() else fail Mistake.not_text
   words = text.words().list()
   name = try words.first()
-  if name.starts_with("#") { return none }
   if words.any(word => word.chars.any(c => c.is_unsafe_to_print())) { fail Mistake.not_text }
 
   verb = words.get(1) else fail Mistake.unknown_step
