@@ -1,7 +1,7 @@
 // These tests run the real main on a simulated machine.
 import server/scenarios {
   CommandResult, becomes_true, check_all_or_nothing, check_concurrent, main_host, power_loss,
-  run_command, set_disk_fault, start_command, wait, write_file,
+  remove_file, run_command, set_disk_fault, start_command, wait, write_file,
 }
 import ./drawn
 
@@ -131,6 +131,17 @@ test "a script or a store that's missing" with scenarios {
 
     expect run_command("show new")
       == CommandResult { exit_code: 2, stderr: "totals: there's no store in that folder\n" }
+  })
+}
+
+test "show doesn't call a store that has lost a file no store at all" with scenarios {
+  with_tool(() => {
+    expect sell(1) == 1
+    remove_file("shop/sales.1")
+    expect run_command("show shop") == CommandResult {
+      exit_code: 2,
+      stderr: "totals: can't open the store: its file sales.1 is missing\n",
+    }
   })
 }
 
