@@ -1,7 +1,7 @@
 // These tests run the real main on a simulated machine.
 import server/scenarios {
   CommandResult, becomes_true, check_all_or_nothing, check_concurrent, main_host, power_loss,
-  remove_file, run_command, set_disk_fault, start_command, wait, write_file,
+  read_file_bytes, remove_file, run_command, set_disk_fault, start_command, wait, write_file,
 }
 import ./drawn
 
@@ -143,6 +143,37 @@ test "show doesn't call a store that has lost a file no store at all" with scena
       stderr: "totals: can't open the store: its file sales.1 is missing\n",
     }
   })
+}
+
+type Harm = remove | flip_bit(at: u8)
+
+test "a store with a lost file or a wrong bit gives the right totals, or says that it can't open" (
+  harm: Harm,
+) with scenarios {
+  with_frequent_checkpoints(() => {
+    // These leave a checkpoint with a sale after it.
+    expect sell(5) == 5
+    file = "shop/sales.{each(0, 1)}"
+    var contents = read_file_bytes(file) else panic("a store has both files")
+    match harm {
+      :remove => remove_file(file)
+      :flip_bit(at) => {
+        contents[Int(at) % contents.size] ^= 1
+        write_file(file, contents)
+      }
+    }
+
+    shown = run_command("show shop")
+    expect shown == shown_after(5) or is_refused(shown)
+    counted = count_jam()
+    expect counted.stdout == exact_count(5) or is_refused(counted)
+  })
+}
+
+fn is_refused(result: CommandResult) -> Bool {
+  result.exit_code == 2
+    and result.stdout == ""
+    and result.stderr.contains("totals: can't open the store: ")
 }
 
 test "a sale is saved and printed while the next line is still arriving" with scenarios {
