@@ -10,6 +10,7 @@ import ./events { Event, count_sales, total_sold }
 import ./reports { Question, committed_total, total_of }
 
 const log_name = "sales"
+const log_files: List<Text> = ["{log_name}.0", "{log_name}.1"]
 pub const usual_checkpoint_bytes = 4 * 1024 * 1024
 const lines_per_checkpoint_record = 4096
 const read_retries = 4
@@ -51,15 +52,31 @@ pub fn read(folder: Path) -> Engine {
 
 fn read_once(folder: Path) -> Engine {
   var loaded = Engine()
-  wal.read(folder, log_name, record => replay(edit loaded, record))
+  wal.read(folder, log_name, record => replay(edit loaded, record)) catch e {
+    if e.cause is :missing and lost_file(folder) is some(file) {
+      fail error.other("its file {file} is missing")
+    }
+
+    fail e
+  }
+
   sync_log(folder)
   loaded
 }
 
+// Returns a file of the log that's missing while the other is there, and may hold every sale.
+fn lost_file(folder: Path) -> Text? {
+  missing = log_files.filter(file => not io.exists("{folder}/{file}")) catch e {
+    fail error.other("{e}")
+  }
+
+  if missing is [file] { file } else { none }
+}
+
 // A run may have written sales that it hasn't synced, or was killed before it could.
 fn sync_log(folder: Path) {
-  for file in 0..2 {
-    io.sync("{folder}/{log_name}.{file}") catch e {
+  for file in log_files {
+    io.sync("{folder}/{file}") catch e {
       // A disk that can't be written to has nothing waiting for a sync.
       if e.reason is :read_only | :unsupported | :invalid { continue }
       fail error.other("its latest sales can't be synced: {e}")
