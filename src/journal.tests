@@ -113,3 +113,17 @@ test "a read needs no right to write, but fails if the disk does" {
   Disk.sync_yielding.answer_next(:failed(:other))
   expect read("shop") fails error.Error { .. }
 }
+
+test "a read only gives up once it has been overtaken five times in a row" {
+  var (journal, running) = open("shop")
+  play(edit journal, edit running, ["a add tea 2 5", "a commit"])
+
+  // The log reports a checkpoint that overtook it in the same way as a busy disk.
+  overtaken = each(0..=5)
+  for _ in 0..overtaken { Disk.read_at.answer_next(:failed(:busy)) }
+  if overtaken < 5 {
+    expect sales_of(read("shop")) == (1, [tea(2)])
+  } else {
+    expect read("shop") fails error.Error { cause: :busy, .. }
+  }
+}

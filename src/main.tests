@@ -1,7 +1,8 @@
 // These tests run the real main on a simulated machine.
 import server/scenarios {
-  CommandResult, becomes_true, check_all_or_nothing, check_concurrent, main_host, power_loss,
-  read_file_bytes, remove_file, run_command, set_disk_fault, start_command, wait, write_file,
+  CommandResult, HostProcess, becomes_true, check_all_or_nothing, check_concurrent, main_host,
+  power_loss, read_file_bytes, remove_file, run_command, set_disk_fault, start_command, wait,
+  write_file,
 }
 import ./drawn
 
@@ -224,8 +225,8 @@ fn shown_after(sales: Int) -> CommandResult {
 // One such basket, while another stays open on the tea and on some oil.
 const one_sale = "b add tea 9 50\nb add oil 1 30\na add tea 1 50\na add jam 1 70\na commit\n"
 
-// Makes the sales in one run, each in a batch of its own. Returns how many were printed.
-fn sell(count: Int) -> Int {
+// Makes the sales in one run, each in a batch of its own.
+fn run_sales(count: Int) -> HostProcess {
   running = start_command("run shop")
   for _ in 0..count {
     running.type_text(one_sale)
@@ -234,8 +235,11 @@ fn sell(count: Int) -> Int {
 
   running.close_input()
   _ = running.wait_for_exit(1m)
-  running.stdout().count("commits sale")
+  running
 }
+
+// The same, but returns how many were printed.
+fn sell(count: Int) -> Int { run_sales(count).stdout().count("commits sale") }
 
 // Returns how many sales the store has, all of which have to be whole.
 fn count_whole_sales(at_most: Int) -> Int {
@@ -315,6 +319,38 @@ test "a sale that can't be saved isn't printed" with scenarios {
     expect process.wait_for_exit(1m) == 3
     expect process.stdout() == "a commits sale 1: units 2, cents 120\n"
     expect process.stderr().contains("totals: the sales after the last one printed")
+  })
+}
+
+test "whatever fails, sales that a run says weren't saved never turn up" with scenarios {
+  with_frequent_checkpoints(() => {
+    ended = simulate(() => run_sales(3))
+    if each(true, false) { power_loss() }
+    if ended.stderr().contains("weren't saved") {
+      expect count_whole_sales(at_most: 3) == ended.stdout().count("commits sale")
+    }
+  })
+}
+
+test "a run on a disk that fills up says that its sale wasn't saved" with scenarios {
+  with_tool(() => {
+    running = start_command("run shop")
+    wait(1s)
+    set_disk_fault(:full)
+    running.type_text("a add {"x".repeat(100_000)} 1 1\na commit\n")
+    expect running.wait_for_exit(1m) == 3
+    expect running.stderr().contains("totals: the sales after the last one printed weren't saved")
+    expect run_command("show shop") == shown_after(0)
+  })
+}
+
+test "whatever fails in the run that creates a store, its sales are kept and the next run works"
+    with scenarios {
+  scenarios.run(main, autostart: false, () => {
+    printed = simulate(() => sell(1))
+    power_loss()
+    expect sell(1) == 1
+    expect count_whole_sales(at_most: 2) > printed
   })
 }
 
