@@ -78,7 +78,9 @@ Proved of reports:
 - Each answer's bounds hold the total that was committed at that moment. They're no wider than the
   allowance, and a zero allowance gives the exact total.
 - A name's answers are to the questions that it asked, in order.
-- Each read and each change is charged as in the table, and the charges never exceed the allowance.
+- Each read and each change is charged, and moves the bounds, as in the table. The charges never
+  exceed the allowance, and only a read adds to the total.
+- A commit or a rollback leaves every report's charges and bounds as they were.
 
 Proved of baskets:
 - Each item has one row, whose unfinished part is exactly what the open baskets hold of it.

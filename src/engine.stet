@@ -219,6 +219,7 @@ fn Engine.try_change(edit self, lane: Str, kind: ChangeKind, scan: Scan) -> Bool
 }
 
 fn Engine.commit(edit self, lane: Str) {
+  claim identical(@store.reports, old @store.reports)
   claim @lanes[lane].basket.held.is_empty()
   claim every at, row in old @store.rows {
     @store.rows[at].committed() == row.committed().plus((old @lanes)[lane].basket.part_of(at))
@@ -230,6 +231,7 @@ fn Engine.commit(edit self, lane: Str) {
 }
 
 fn Engine.roll_back(edit self, lane: Str) {
+  claim identical(@store.reports, old @store.reports)
   claim @lanes[lane].basket.held.is_empty()
   claim @sale_count == old @sale_count
   claim every question: Question {

@@ -124,6 +124,13 @@ pub spec fn has_firm_bounds(report: Report, rows: [Row]) -> Bool {
     and current_total(report.question, rows[..report.position]) <= report.answer.high
 }
 
+// The total and the upper bound count all that's read, and the lower bound just what's committed.
+pub spec fn has_counted(before: Report, after: Report, passed: [Row]) -> Bool {
+  after.answer.total == before.answer.total + current_total(before.question, passed)
+    and after.answer.high == before.answer.high + current_total(before.question, passed)
+    and after.answer.low == before.answer.low + committed_total(before.question, passed)
+}
+
 // What a change has to be charged: all of its worth, if the report has already read its row.
 pub spec fn overlap(report: Report, change: Change, item: Str) -> Int {
   if change.at < report.position { worth(report.question, item, change.amount) } else { 0 }
@@ -138,6 +145,7 @@ pub spec fn is_charged(before: Report, after: Report, change: Change, item: Str)
   identical(after.question, before.question)
     and after.position == before.position
     and after.answer.charged == before.answer.charged + cost
+    and after.answer.total == before.answer.total
     and after.answer.low == before.answer.low
     and after.answer.high == before.answer.high + if change.kind is :add { cost } else { 0 }
 }

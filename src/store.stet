@@ -2,8 +2,8 @@
 // that read them. It says what may happen now, and leaves any waiting to its caller.
 import ./amounts { Amount, Line }
 import ./reports {
-  Answer, Change, Question, Report, can_afford, committed_total, current_total, has_firm_bounds,
-  is_charged, overlap, total_of, worth,
+  Answer, Change, Question, Report, can_afford, committed_total, current_total, has_counted,
+  has_firm_bounds, is_charged, overlap, total_of, worth,
 }
 import ./rows { Row }
 
@@ -116,6 +116,7 @@ fn charge_all(edit open: Map<Text, Report>, change: Change, item: Str) {
 
 // Returns what was sold.
 pub fn Store.commit(edit self, take basket: Basket) -> List<Line> {
+  claim identical(@reports, old @reports)
   claim @rows.size == (old @rows).size
   claim every at, row in old @rows {
     @rows[at].item == row.item
@@ -157,6 +158,7 @@ pub fn Store.commit(edit self, take basket: Basket) -> List<Line> {
 
 // This is never charged, because the changes that it takes out already were.
 pub fn Store.roll_back(edit self, take basket: Basket) {
+  claim identical(@reports, old @reports)
   claim has_same_sales(@rows, old @rows)
   claim every question: Question {
     committed_total(question, @rows) == committed_total(question, old @rows)
@@ -233,6 +235,7 @@ pub fn Store.read_up_to(edit self, name: Str, end: Size) {
       row => worth(before.question, row.item, row.unfinished)
     )
 
+  claim has_counted(before, @reports[name], @rows[before.position..@reports[name].position])
   claim @reports[name].position >= end or is_blocked(@reports[name], @rows)
 
   edit report = @reports[name]
