@@ -85,7 +85,8 @@ Proved of reports:
 Proved of baskets:
 - Each item has one row, whose unfinished part is exactly what the open baskets hold of it.
 - A scan that goes ahead changes its basket by its units and price, under its own item.
-- Adds, voids and rollbacks leave committed sales alone, and a commit adds just what its basket holds.
+- An add, a void or an abort leaves committed sales alone. A commit is one sale, of just what its
+  basket holds.
 - The sales among a step's events add up to all that it committed, item by item.
 
 Proved of waits:

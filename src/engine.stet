@@ -8,7 +8,7 @@
 //
 // A report that opened after a lane began to wait starts over too. Otherwise reports that overlap
 // each other could keep the lane waiting for good.
-import ./amounts { Line, Measure }
+import ./amounts { Amount, Line, Measure }
 import ./events { Event, count_sales, questions_answered, total_sold }
 import ./reports {
   Change, ChangeKind, Question, Report, committed_total, current_total, is_right, total_of,
@@ -182,6 +182,15 @@ pub fn Engine.submit(edit self, take step: Step) -> List<Event> {
 
 // Runs the lane's first queued step, unless it has to wait.
 fn Engine.run_next_step(edit self, name: Str) {
+  spec lane = (old @lanes)[name]
+
+  // Only a commit sells anything, and it sells just this basket.
+  claim @sale_count == old @sale_count + if lane.queue[0] is :commit { 1 } else { 0 }
+  claim every at, row in old @store.rows {
+    sold = if lane.queue[0] is :commit { lane.basket.part_of(at) } else { Amount {} }
+    @store.rows[at].committed() == row.committed().plus(sold)
+  }
+
   step = @lanes[name].queue[0]
   match step {
     :change(kind, scan) => if @defer_start(name) or not @try_change(name, kind, scan) { return }
