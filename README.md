@@ -90,10 +90,11 @@ Proved of baskets:
 - The sales among a step's events add up to all that it committed, item by item.
 
 Proved of waits:
-- Apart from a new basket that's held back by an urgent report, a change has to wait just when a
-  report can't afford it that isn't itself waiting, and is ahead of its lane. If it goes ahead, the
-  reports that can't afford it start over, and making way for it leaves the others as they were.
-  That the reports ahead of a lane are those that were open when it began to wait is only tested.
+- On its turn, a basket's step is taken just once, and a commit or an abort never waits. A change
+  waits in just two cases. Either its basket is new and an urgent report is waiting, or a report can't
+  afford it that isn't itself waiting, and is ahead of its lane.
+- If a change goes ahead, the reports that can't afford it start over, and making way for it leaves
+  the others as they were.
 - A report only begins to wait at a row that it can't afford, and holds up no change while it waits.
 
 Proved of saving:
@@ -106,10 +107,11 @@ Checked on every call: no read or change goes ahead that a report can't afford, 
 more than it put in, and old sales aren't loaded while a basket is open.
 
 Only tested:
-- That each basket takes the steps of its name in order, that whoever waits is woken, urgent reports,
-  and that every commit and report is answered in the end. On random scripts, every line that's
-  printed is compared with [a plain model](src/model.tests), and a million scans are audited in the
-  built program.
+- That a step joins the queue of its name in order, that whoever waits is woken, and that every commit
+  and report is answered in the end. Also which reports count as urgent, and that those ahead of a
+  lane are the ones that were open when it began to wait. On random scripts, every line that's printed
+  is compared with [a plain model](src/model.tests), and a million scans are audited in the built
+  program.
 - That a run passes every event on to be saved, and that a checkpoint is written whole and at the
   right moment. On random scripts, a reopened store is compared with the run that wrote it, and with
   the script itself.

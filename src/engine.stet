@@ -191,6 +191,10 @@ fn Engine.run_next_step(edit self, name: Str) {
     @store.rows[at].committed() == row.committed().plus(sold)
   }
 
+  // The step is taken, once, unless it's a change that has a reason to wait.
+  claim queued_steps(name, @lanes)
+    == lane.queue.items()[if has_reason_to_wait(old self, name) { 0 } else { 1 }..]
+
   step = @lanes[name].queue[0]
   match step {
     :change(kind, scan) => if @defer_start(name) or not @try_change(name, kind, scan) { return }
@@ -210,6 +214,8 @@ fn Engine.run_next_step(edit self, name: Str) {
 // Returns false if the lane has to wait for a report.
 fn Engine.try_change(edit self, lane: Str, kind: ChangeKind, scan: Scan) -> Bool {
   proved require @lanes.has(lane)
+
+  claim result == not scan_must_wait(old self, lane, kind, scan)
 
   // The scan goes into this lane's basket, once, and under its own item.
   spec units = if not result { 0 } else if kind is :add { scan.units } else { -scan.units }
@@ -253,6 +259,9 @@ fn Engine.roll_back(edit self, lane: Str) {
 
 // Returns true if the lane's basket is new, and has to wait for an urgent report.
 fn Engine.defer_start(edit self, lane: Str) -> Bool {
+  claim result == is_held_back(old self, lane)
+  claim result or identical(self, old self)
+
   if not @lanes[lane].basket.held.is_empty() { return false }
   for name, edit reader in @readers {
     if reader.priority is :urgent and reader.stuck_at is not none {
@@ -369,6 +378,30 @@ fn Engine.reach_goal(edit self, name: Str) -> Bool {
 
 fn release(edit waiting: List<Text>, edit ready: Deque<Text>) {
   for lane in take replace(edit waiting, []) { ready.push_back(lane) }
+}
+
+spec fn queued_steps(name: Str, lanes: Map<Text, Lane>) -> [BasketStep] {
+  if lanes.get(name) is some(lane) { lane.queue.items() } else { [] }
+}
+
+spec fn has_reason_to_wait(engine: Engine, lane: Str) -> Bool {
+  queued_steps(lane, engine.lanes).first() is some(:change(kind, scan))
+    and (is_held_back(engine, lane) or scan_must_wait(engine, lane, kind, scan))
+}
+
+// The lane's basket has yet to start, and an urgent report is waiting.
+spec fn is_held_back(engine: Engine, lane: Str) -> Bool {
+  engine.lanes.get(lane) is some(starting)
+    and starting.basket.held.is_empty()
+    and any _, reader in engine.readers {
+      reader.priority is :urgent and reader.stuck_at is not none
+    }
+}
+
+spec fn scan_must_wait(engine: Engine, lane: Str, kind: ChangeKind, scan: Scan) -> Bool {
+  any at, row in engine.store.rows {
+    row.item == scan.item and must_wait(engine, lane, Change { kind, at, amount: scan.amount() })
+  }
 }
 
 // Some report that can't afford the change isn't waiting, and opened before the lane began to.
