@@ -95,7 +95,8 @@ Proved of waits:
   afford it that isn't itself waiting, and is ahead of its lane.
 - If a change goes ahead, the reports that can't afford it start over, and making way for it leaves
   the others as they were.
-- A report only begins to wait at a row that it can't afford, and holds up no change while it waits.
+- A read only makes its report wait at a row that it can't afford. While a report waits, it holds up
+  no change.
 
 Proved of saving:
 - A run prints only after saving its pending events has succeeded. If there are sales among them,

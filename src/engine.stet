@@ -353,6 +353,11 @@ fn Engine.run_reader(edit self, name: Str) {
 // Returns false if the report gets stuck on the way.
 fn Engine.reach_goal(edit self, name: Str) -> Bool {
   claim result or (@store.reports.has(name) and is_blocked(@store.reports[name], @store.rows))
+  claim if result {
+    @readers[name].stuck_at == (old @readers)[name].stuck_at
+  } else {
+    @readers[name].stuck_at == @store.reports[name].position
+  }
 
   goal = @readers[name].goal
   end = if goal is :up_to(position) { position } else { @store.rows.size }

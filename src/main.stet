@@ -31,6 +31,7 @@ type Session { engine: Engine, journal: Journal, unpublished: List<Event> = [] }
 // Saves, and only then prints, so that no line tells of a sale that a power cut could undo. That
 // goes for a report's line too, since its lower bound counts the sales before it.
 fn Session.publish(edit self) {
+  claim never uses Stdout except [print]
   claim before print(_) {
     any Journal.save(_, saved, _) returned _ { identical(saved, (old @unpublished)[..]) }
   }
