@@ -12,8 +12,16 @@
   without that charge, so it doesn't widen them, and dropping it would make lanes wait less.
 - **Can a basket void an earlier sale?** No, only what it has added itself. There are no refunds.
 - **May `show` count a sale that a run failed to save?** It may, since it never writes to the store.
-  If a run's sync fails, the sale can still read back, and `show` can't tell it from one that's safe.
-  So after a run says that sales "may or may not be saved", start another run before trusting `show`.
+  If a sync fails, the sale can still read back, and `show` can't tell it from one that's safe. That's
+  the one exception to rule 5, so after a disk error, start another run before trusting `show`. The
+  alternative is for `show` to recover the store as a run does. It would then need the right to write
+  and room on the disk, and a run that started meanwhile would be refused.
+- **Must a log that has lost its end be refused?** It isn't, since a crash can leave the same thing.
+  So a copy of a store that was cut short opens with just the sales before the cut. `run` warns if the
+  cut is inside a record, and `show` never does. The alternative is to keep the count of sales in a
+  file of its own, at the cost of a second sync.
+- **Can a comment follow a step?** No, and after a report's allowance its words are taken as items. So
+  `r report cents 0 # all` reports an exact 0. The alternative is that no item may start with `#`.
 
 ## Rules that must always hold
 1. The true committed total at a report's finish lies within the bounds that it states.
@@ -44,6 +52,8 @@
   and says that another run has the store open.
 - After a crash or a failed save, `run` needs room on the disk for a copy of the log. Without it the
   store is refused, even to a script that only reports. `show` still works.
-- A store that's damaged is refused. Damage in the last batch that was saved looks like a write that
-  a crash cut short, so that batch is dropped, with a message.
+- A store that's damaged is refused. But after a crash, damage in the last batch that was saved can
+  look like a write that was cut short. That batch is then dropped, with a message from `run`.
+- `show` needs both of the store's files. `run` replaces a lost one if the other holds the sales.
+- A report goes by every item in the store, even if it names just one.
 - The totals of all items are held in memory.

@@ -120,4 +120,5 @@ Only tested:
   ones leave nothing. Tests kill the built program, and simulate kills, power cuts and a failing
   disk, also during checkpoints. The log itself is the library's `server/wal`.
 - That `show` works during a run and its checkpoints.
+- That a lost file or a wrong bit never gives wrong totals in a store whose last run ended normally.
 - Reading scripts, the numbers of sales, and the words that are printed.
