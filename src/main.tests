@@ -378,20 +378,36 @@ test "whatever stopped the last run, a sale that show prints is kept" with scena
   })
 }
 
-// Leaves a sale that reads back but will never reach the disk: its sync fails, and so does every
-// try at taking it out again. Its item's long name takes it into a new block of the file.
-fn strand_a_sale() {
+// Makes a sale, and then one whose sync fails, as do this many tries at taking it out again. Its
+// item's long name takes it into a new block of the file. Returns the run's messages.
+fn fail_a_sale(failed_removals: Size) -> Text {
   running = start_command("run shop")
   running.type_text(one_sale)
   wait(1s)
   main_host().edit_disk(disk => {
     disk.lose_added_bytes()
-    disk.failing_changes = [1] + List.filled(20, 0)
+    disk.failing_changes = [1] + List.filled(failed_removals, 0)
   })
 
   running.type_text("a add jam 1 70\na add {"x".repeat(5000)} 1 1\na commit\n")
-  expect running.wait_for_exit(1m) == 3 and running.stderr().contains("may or may not be saved")
+  expect running.wait_for_exit(1m) == 3
   main_host().edit_disk(disk => disk.failing_changes = [])
+  running.stderr()
+}
+
+// Leaves a sale that reads back but will never reach the disk.
+fn strand_a_sale() {
+  expect fail_a_sale(failed_removals: 20).contains("may or may not be saved")
+}
+
+test "a disk that fails only briefly leaves no unsaved sale for show to count" with scenarios {
+  with_tool(() => {
+    messages = fail_a_sale(failed_removals: each(0..=3))
+    expect count_whole_sales(at_most: 1) == 1
+    expect messages.contains("weren't saved")
+    power_loss()
+    expect count_whole_sales(at_most: 1) == 1
+  })
 }
 
 test "no report counts a sale that a full disk keeps from being made safe" with scenarios {
