@@ -12,8 +12,9 @@
   without that charge, so it doesn't widen them, and dropping it would make lanes wait less.
 - **Can a basket void an earlier sale?** No, only what it has added itself. There are no refunds.
 - **May `show` count a sale that a run failed to save?** It may, since it never writes to the store.
-  If a sync fails, the sale can still read back, and `show` can't tell it from one that's safe. That's
-  the one exception to rule 5, so after a disk error, start another run before trusting `show`. The
+  A run takes a sale whose sync failed out of the log. Until it has, or if it's killed first or the disk
+  goes on failing, the sale reads back, and `show` can't tell it from one that's safe. That's the one
+  exception to rule 5, so after a disk error, start another run before trusting `show`. The
   alternative is for `show` to recover the store as a run does. It would then need the right to write
   and room on the disk, and a run that started meanwhile would be refused.
 - **Must a log that has lost its end be refused?** It isn't, since a crash can leave the same thing.

@@ -14,6 +14,7 @@ const log_files: List<Text> = ["{log_name}.0", "{log_name}.1"]
 pub const usual_checkpoint_bytes = 4 * 1024 * 1024
 const lines_per_checkpoint_record = 4096
 const read_retries = 4
+const repair_tries = 4
 
 // A record of the log, which adds to all those before it. It's kept whole or not at all.
 data Sales { count: Size = 0, lines: List<Line> = [] }
@@ -128,10 +129,24 @@ pub fn Journal.save(edit self, happened: [Event], after: Engine) {
   }
 
   if sales.count == 0 { return }
-  @log.append(bytes.encode(sales))
+  @log.append(bytes.encode(sales)) catch e {
+    if e.had_no_effect() or not try_repairs(edit @log) { fail e }
+    fail error.other("the disk reported an error")
+  }
+
   @log.checkpoint_if_due(put => {
     for record in checkpoint_of(after) { put(bytes.encode(record)) }
   })
+}
+
+// Returns whether a record that failed has been taken out of the log. One that stays there reads
+// back like any other, so `read` would count it.
+fn try_repairs(edit log: wal.BlockingLog) -> Bool {
+  for _ in 0..repair_tries {
+    if log.repair() { return true }
+  }
+
+  false
 }
 
 // Open baskets have changed the rows in place, so this has to leave their part out.
