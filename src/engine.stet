@@ -216,6 +216,7 @@ fn Engine.try_change(edit self, lane: Str, kind: ChangeKind, scan: Scan) -> Bool
   proved require @lanes.has(lane)
 
   claim result == not scan_must_wait(old self, lane, kind, scan)
+  claim every at, row in old @store.rows { @store.rows[at].committed() == row.committed() }
 
   // The scan goes into this lane's basket, once, and under its own item.
   spec units = if not result { 0 } else if kind is :add { scan.units } else { -scan.units }
