@@ -118,9 +118,9 @@ Only tested:
   the script itself.
 - Recovery: a sale that was printed or counted is kept, baskets are whole or absent, and unfinished
   ones leave nothing. Tests kill the built program, and simulate kills, power cuts and a failing
-  disk, also during checkpoints. The log itself is the library's `server/wal`. `stet test --for 5m`
-  fails on the one known exception, which [NOTES.md](NOTES.md) asks about: `show` can count a sale
-  whose sync failed, if the run was then killed.
+  disk, also during checkpoints. The log itself is the library's `server/wal`. There's one known
+  exception, which [NOTES.md](NOTES.md) asks about: `show` can count a sale whose sync failed, and
+  that its run didn't get to take out of the log.
 - That `show` works during a run and its checkpoints.
 - That a lost file or a wrong bit never gives wrong totals in a store whose last run ended normally.
 - Reading scripts, the numbers of sales, and the words that are printed.

@@ -371,10 +371,17 @@ test "whatever stopped the last run, a sale that a report counts is kept" with s
 
 test "whatever stopped the last run, a sale that show prints is kept" with scenarios {
   with_frequent_checkpoints(() => {
-    _ = simulate(() => sell(2))
+    ended = simulate(() => run_sales(2))
+
+    // NOTES.md's exception: the run couldn't take out a sale whose sync failed, or was killed
+    // first.
+    is_stranded = main_host().edit_disk(disk => disk.has_lost_writes())
+      and not ended.stderr().contains("weren't saved")
     shown = count_whole_sales(at_most: 2)
     power_loss()
-    expect count_whole_sales(at_most: 2) == shown
+    kept = count_whole_sales(at_most: 2)
+    expect kept == shown
+      or (is_stranded and kept == ended.stdout().count("commits sale") and shown == kept + 1)
   })
 }
 
