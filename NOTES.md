@@ -1,26 +1,6 @@
 # Notes
 
 ## Open questions about the spec
-- **Is an allowance a width, or a plus-or-minus?** It's taken as the whole width, which is the
-  stricter reading: the upper bound is at most the allowance above the lower one.
-- **Who waits when an allowance runs out?** Whoever asked for the overlap that doesn't fit, but the
-  lanes come first. A basket only waits for a report that isn't itself waiting, and was open when
-  its lane began to wait. Any other report that's in its way starts over. So a report with a small
-  allowance may wait for as long as the lanes stay busy, unless it's opened as `urgent`, which holds
-  new baskets back. That isn't the default, because one abandoned basket would then stop every lane.
-- **Is a void charged?** Yes, since the spec says every overlapping change. The bounds would be firm
-  without that charge, so it doesn't widen them, and dropping it would make lanes wait less.
-- **Can a basket void an earlier sale?** No, only what it has added itself. There are no refunds.
-- **May `show` count a sale that a run failed to save?** It may, since it never writes to the store.
-  A run takes a sale whose sync failed out of the log. Until it has, or if it's killed first or the disk
-  goes on failing, the sale reads back, and `show` can't tell it from one that's safe. That's the one
-  exception to rule 5, so after a disk error, start another run before trusting `show`. The
-  alternative is for `show` to recover the store as a run does. It would then need the right to write
-  and room on the disk, and a run that started meanwhile would be refused.
-- **Must a log that has lost its end be refused?** It isn't, since a crash can leave the same thing.
-  So a copy of a store that was cut short opens with just the sales before the cut. `run` warns if the
-  cut is inside a record, and `show` never does. The alternative is to keep the count of sales in a
-  file of its own, at the cost of a second sync.
 - **Can a comment follow a step?** No, and after a report's allowance its words are taken as items. So
   `r report cents 0 # all` reports an exact 0. The alternative is that no item may start with `#`.
 
@@ -30,12 +10,20 @@
 3. Every change that overlaps a report is charged to it, even one that later rolls back.
 4. A basket counts whole or not at all, and an unfinished one leaves nothing behind, even after a kill.
 5. A sale that I was told of, or that a report counted as committed, survives a kill or a power cut.
+   There's one exception, since `show` never writes to the store. A run takes a sale whose sync failed
+   out of the log. Until it has, or if it's killed first or the disk goes on failing, `show` counts
+   that sale. So after a disk error, start another run before trusting `show`.
 6. Nobody waits unless an allowance has run out, and baskets and reports never wait for each other
    in a circle.
 7. A lane that's waiting has caught up once the reports that were open when it began to wait have
    finished, unless an urgent report keeps its next basket from starting.
 
 ## Other rules that a user would notice
+- An allowance is the whole width between the bounds, and not a plus-or-minus.
+- Lanes come first unless a report is urgent. So a report with a small allowance may wait for as long
+  as the lanes stay busy, and an urgent one that waits for an abandoned basket stops every lane.
+- A void is charged, though it doesn't widen the bounds.
+- A basket voids only what it has added itself. There are no refunds.
 - Names and items are single words of printable UTF-8, and are compared exactly. A basket and a
   report may share a name.
 - Any word is an item. One that nobody has bought has no sales, so a misspelled one reports 0.
@@ -55,6 +43,8 @@
   store is refused, even to a script that only reports. `show` still works.
 - A store that's damaged is refused. But after a crash, damage in the last batch that was saved can
   look like a write that was cut short. That batch is then dropped, with a message from `run`.
+- A log that has lost its end still opens, since a crash can leave the same thing. `run` warns if the
+  cut is inside a record, and `show` never does.
 - `show` needs both of the store's files. `run` replaces a lost one if the other holds the sales.
 - A report goes by every item in the store, even if it names just one.
 - The totals of all items are held in memory.

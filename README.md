@@ -35,6 +35,10 @@ prints:
 The exit code is 1 for a mistake in the script, 2 for a bad command line or a script or store that
 can't be read, 3 if sales couldn't be saved, and 4 if output was lost.
 
+A log that has lost its end still opens, since a crash can leave the same thing. So a copy of a store
+that was cut short may hold just the earlier sales, and `show` gives no warning. Check a copy by the
+count of sales in the last line that `show` prints, which has to be the same as the original's.
+
 ## Scripts
 
 Each line is one step of a named basket or report, so the script says how they interleave. A line
@@ -118,9 +122,10 @@ Only tested:
   the script itself.
 - Recovery: a sale that was printed or counted is kept, baskets are whole or absent, and unfinished
   ones leave nothing. Tests kill the built program, and simulate kills, power cuts and a failing
-  disk, also during checkpoints. The log itself is the library's `server/wal`. There's one known
-  exception, which [NOTES.md](NOTES.md) asks about: `show` can count a sale whose sync failed, and
+  disk, also during checkpoints. The log itself is the library's `server/wal`. There's one
+  exception, in rule 5 of [NOTES.md](NOTES.md): `show` can count a sale whose sync failed, and
   that its run didn't get to take out of the log.
 - That `show` works during a run and its checkpoints.
 - That a lost file or a wrong bit never gives wrong totals in a store whose last run ended normally.
+- That a copy which was cut short has the right totals for the count of sales that it shows.
 - Reading scripts, the numbers of sales, and the words that are printed.

@@ -171,6 +171,29 @@ test "a store with a lost file or a wrong bit gives the right totals, or says th
   })
 }
 
+test "a copy that was cut short has the right totals for the count of sales that it shows"
+    with scenarios {
+  with_frequent_checkpoints(() => {
+    // These leave a checkpoint with a sale after it.
+    expect sell(5) == 5
+    var counts = Set<Int>()
+    for file in ["shop/sales.0", "shop/sales.1"] {
+      whole = read_file_bytes(file) else panic("a store has both files")
+
+      // What follows the last line is room for more records.
+      for size in 0..=(whole.find_last('\n') else panic("a log has a header")) {
+        write_file(file, whole[..size])
+        if not is_refused(run_command("show shop")) { counts.add(count_whole_sales(at_most: 5)) }
+      }
+
+      write_file(file, whole)
+    }
+
+    // The sale after the checkpoint can be lost without a word.
+    expect counts.has(4) and counts.has(5)
+  })
+}
+
 fn is_refused(result: CommandResult) -> Bool {
   result.exit_code == 2
     and result.stdout == ""
