@@ -111,6 +111,67 @@ test "a comment in Latin-1 doesn't stop the script" with scenarios {
   })
 }
 
+test "a comment after a report isn't a list of items" with scenarios {
+  with_tool(() => {
+    expect run_script(["a add milk 2 129", "a commit", "r report cents 0 # all of it", "r finish"])
+      == prints([
+        "a commits sale 1: units 2, cents 258",
+        "r reports cents 258, between 258 and 258, charged 0 of 0",
+      ])
+  })
+}
+
+test "a comment may follow any step, and end with LF, CRLF or the script" with scenarios {
+  with_tool(() => {
+    script = [
+      "a add milk 3 129 # three",
+      "a void milk 1 129\t#\tone was warm",
+      "b add tea 1 250 #",
+      "a commit # paid # by card",
+      "u urgent units 5 #\r",
+      "u read 2 # both\r",
+      "b abort # walked off",
+      "u finish # done",
+    ]
+    expect run_command("run shop", input: script.join("\n")) == prints([
+      "a commits sale 1: units 2, cents 258",
+      "b rolls back",
+      "u reports units 3, between 2 and 3, charged 1 of 5",
+    ])
+  })
+}
+
+test "a # that touches a word is part of an item" with scenarios {
+  with_tool(() => {
+    script = [
+      "a add #4011 3 25 # bananas",
+      "a add no#2 1 90",
+      "a add milk 1 129",
+      "a commit",
+      "r report cents 0 #4011 no#2 # not milk",
+      "r finish",
+      "s report cents 0 #all",
+      "s finish",
+    ]
+    expect run_script(script) == prints([
+      "a commits sale 1: units 5, cents 294",
+      "r reports cents 165, between 165 and 165, charged 0 of 0",
+      "s reports cents 0, between 0 and 0, charged 0 of 0",
+    ])
+  })
+}
+
+test "a step that a comment cuts short is a mistake" with scenarios {
+  with_tool(() => {
+    script = ["a add tea 1 250", each("a add milk 2 # 129", "a add # 2 129"), "a commit"]
+    expect run_script(script) == CommandResult {
+      exit_code: 1,
+      stdout: "a rolls back\n",
+      stderr: "totals: line 2: expected ITEM UNITS PRICE, with 1 or more units and a price in whole cents\n",
+    }
+  })
+}
+
 test "totals and bounds go past 64 bits" with scenarios {
   with_tool(() => {
     most = "9223372036854775807"
