@@ -172,6 +172,26 @@ test "a step that a comment cuts short is a mistake" with scenarios {
   })
 }
 
+test "comments change nothing that a run prints, saves or exits with" (
+  seed: u64,
+  words: List<u8>,
+  ends_in_mistake: Bool,
+) with scenarios {
+  with_tool(() => {
+    expect run_command("run commented").exit_code == 0
+    var script = drawn.random_lines(seed, drawn.tight_allowances), commented = List<u8>()
+    if ends_in_mistake { script.push("a add milk 2") }
+    comment = concat([" # tea 1 ", words.replace("\n", " ")])
+    for at, line in script {
+      commented.append(concat([line, comment, if at % 2 == 0 { "\n" } else { "\r\n" }]))
+    }
+
+    expect run_command("run commented", input: commented)
+      == run_command("run shop", input: script.join("\n"))
+    expect run_command("show commented") == run_command("show shop")
+  })
+}
+
 test "totals and bounds go past 64 bits" with scenarios {
   with_tool(() => {
     most = "9223372036854775807"

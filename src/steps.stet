@@ -57,6 +57,21 @@ pub fn parse(line: [u8]) -> Step? {
   }
 }
 
+// Rule 8 of NOTES.md. A line is the same step, or the same mistake, with a comment after it.
+pub proof fn comment_changes_nothing(line: [u8], commented: [u8]) {
+  require commented.strip_prefix(line) is some(ending) and is_comment(ending)
+  claim identical(meaning_of(commented), meaning_of(line))
+}
+
+spec fn is_comment(ending: [u8]) -> Bool {
+  ending is [' ' | '\t', '#'] | [' ' | '\t', '#', ' ' | '\t', ..]
+}
+
+fn meaning_of(line: [u8]) -> (Step?, Mistake?) {
+  step = parse(line) catch mistake { return (none, mistake) }
+  (step, none)
+}
+
 fn parse_scan(words: [Str]) -> Scan {
   [item, units_word, price_word] = words else fail Mistake.bad_scan
   units = parse_number(units_word, at_least: 1) else fail Mistake.bad_scan

@@ -21,6 +21,38 @@ test "a comment may hold any bytes" (words: List<u8>) {
   expect parse(concat([each("#", " \t#"), words])) is none
 }
 
+test "so may a comment after a step" (words: List<u8>) {
+  commented = concat(["ann commit", each(" # ", "\t#\t"), words, [0xe9, 0x1b]])
+  expect parse(commented) == Step.basket("ann", :commit)
+}
+
+table Word    | text: Str {
+  plain       | "milk"
+  hash        | "#"
+  hash_first  | "#4011"
+  hash_inside | "no#2"
+  hash_last   | "c#"
+  two_hashes  | "##"
+}
+
+table Gap | text: Str {
+  space   | " "
+  tab     | "\t"
+  both    | " \t "
+}
+
+test "a report's items are just the words before the first lone #" (words: List<(Gap, Word)>) {
+  var line = "r report cents 0", items = Set<Text>(), is_in_comment = false
+  for (gap, word) in words {
+    line.add(gap.text + word.text)
+    if word is :hash { is_in_comment = true }
+    if not is_in_comment { items.add(word.text) }
+  }
+
+  expect parse(line + each("", " "))
+    == Step.report("r", :open(Question { measure: :cents, allowance: 0, items }, :lanes_first))
+}
+
 test "each mistake in a line" {
   expect parse([0xff]) fails :not_text
   expect parse("ann add mi\u{1b}lk 1 1") fails :not_text
