@@ -1,9 +1,5 @@
 # Notes
 
-## Open questions about the spec
-- **Can a comment follow a step?** No, and after a report's allowance its words are taken as items. So
-  `r report cents 0 # all` reports an exact 0. The alternative is that no item may start with `#`.
-
 ## Rules that must always hold
 1. The true committed total at a report's finish lies within the bounds that it states.
 2. A report's bounds are never wider than it allowed, and a zero allowance gives the exact total.
@@ -27,7 +23,10 @@
 - A basket voids only what it has added itself. There are no refunds.
 - Names and items are single words of printable UTF-8, and are compared exactly. A basket and a
   report may share a name.
-- Any word is an item. One that nobody has bought has no sales, so a misspelled one reports 0.
+- Any word outside a comment is an item. One that nobody has bought has no sales, so a misspelled one
+  reports 0.
+- A form feed or a stray CR separates words, but isn't a space or a tab. So a `#` beside one starts no
+  comment, and is the one way that's left to spell the item `#`.
 - A number in a script, and a scan's units times its price, is below 2^63. Totals can be larger.
 - A report reads items in the order that the store first met them, and gets to new ones at its finish.
   That order can differ after a restart, which forgets the items that were never sold.

@@ -41,8 +41,7 @@ count of sales in the last line that `show` prints, which has to be the same as 
 
 ## Scripts
 
-Each line is one step of a named basket or report, so the script says how they interleave. A line
-that starts with `#` is a comment.
+Each line is one step of a named basket or report, so the script says how they interleave.
 
 | Line | What it does |
 |-|-|
@@ -57,6 +56,12 @@ that starts with `#` is a comment.
 A name can be used again once it has ended. While a step waits, later steps of its name queue behind
 it, and the rest of the script goes on. When the script ends, or stops at a mistake, its open baskets
 roll back and its open reports finish.
+
+A line that starts with `#` is a comment. A comment can also follow a step, as in
+`r report cents 0 # all of it`. It starts at the first `#` that has a space or a tab before it, and a
+space, a tab or the end of the line after it, and it may hold any bytes. Any other `#` is part of a
+word, so `#4011` is an item. So is `#all`, and `r report cents 0 #all` reports on just that item. An
+item called just `#` can't be named, but sales of it that a store already holds still count and show.
 
 ## Charges and waits
 
@@ -108,6 +113,8 @@ Proved of saving:
 - Replaying a record adds just what it holds.
 - The lists that a checkpoint and `show` are made from add up to each item's committed sales.
 
+Proved of scripts: a line is the same step, or the same mistake, with a comment after it.
+
 Checked on every call: no read or change goes ahead that a report can't afford, no basket takes out
 more than it put in, and old sales aren't loaded while a basket is open.
 
@@ -128,4 +135,5 @@ Only tested:
 - That `show` works during a run and its checkpoints.
 - That a lost file or a wrong bit never gives wrong totals in a store whose last run ended normally.
 - That a copy which was cut short has the right totals for the count of sales that it shows.
-- Reading scripts, the numbers of sales, and the words that are printed.
+- The rest of reading scripts, such as that a `#` in a word starts no comment. Also the numbers of
+  sales, and the words that are printed.

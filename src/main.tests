@@ -1,4 +1,5 @@
 // These tests run the real main on a simulated machine.
+import codec
 import server/scenarios {
   CommandResult, HostProcess, becomes_true, check_all_or_nothing, check_concurrent, main_host,
   power_loss, read_file_bytes, remove_file, run_command, set_disk_fault, start_command, wait,
@@ -189,6 +190,28 @@ test "comments change nothing that a run prints, saves or exits with" (
     expect run_command("run commented", input: commented)
       == run_command("run shop", input: script.join("\n"))
     expect run_command("show commented") == run_command("show shop")
+  })
+}
+
+// What `a add # 2 5`, `a add tea 1 50` and `a commit` saved, when an item could be called #.
+const log_with_hash_item =
+  "0a323138343231333439362031200a0a3537323035323035392031352082d8c745e4a202cc39deac"
+    + "826463846dfb4a024123826463846d18320143746561010a0a373530303339313330203d36340a"
+
+test "old sales of an item called # still count and show" with scenarios {
+  with_frequent_checkpoints(() => {
+    write_file("shop/sales.0", codec.from_hex(log_with_hash_item) else panic("it's hex"))
+    expect run_script(["r report cents 0 #", "r finish"])
+      == prints(["r reports cents 60, between 60 and 60, charged 0 of 0"])
+
+    // They're carried through a checkpoint too.
+    expect sell(5) == 5 and count_records_of_jam() < 5
+    expect run_command("show shop") == prints([
+      "#: units 2, cents 10",
+      "jam: units 5, cents 350",
+      "tea: units 6, cents 300",
+      "in all: sales 6, units 13, cents 660",
+    ])
   })
 }
 

@@ -36,7 +36,7 @@ pub table Mistake | message: LogLine {
 pub fn parse(line: [u8]) -> Step? {
   if line.trim_start().starts_with("#") { return none }
 
-  text = line.utf8() else fail Mistake.not_text
+  text = before_comment(line).utf8() else fail Mistake.not_text
   words = text.words().list()
   name = try words.first()
   if words.any(word => word.chars.any(c => c.is_unsafe_to_print())) { fail Mistake.not_text }
@@ -55,6 +55,17 @@ pub fn parse(line: [u8]) -> Step? {
     "finish" => Step.report(name, :finish)
     else => fail Mistake.unknown_step
   }
+}
+
+// Only a # that stands alone starts a comment after a step, since an item may be called #4011. The
+// line has already lost its LF or CRLF.
+fn before_comment(line: [u8]) -> [u8] {
+  for at in 1..line.size {
+    if line[at] != '#' or line[at - 1] is not ' ' | '\t' { continue }
+    if line.get(at + 1) is none | some(' ' | '\t') { return line[..at - 1] }
+  }
+
+  line
 }
 
 // Rule 8 of NOTES.md. A line is the same step, or the same mistake, with a comment after it.

@@ -26,6 +26,10 @@ test "so may a comment after a step" (words: List<u8>) {
   expect parse(commented) == Step.basket("ann", :commit)
 }
 
+test "other white space beside a # doesn't make it a comment" {
+  expect parse("ann commit{each("\u{c}# x", " #\u{c}x", "\r# x", " #\rx")}") fails :extra_words
+}
+
 table Word    | text: Str {
   plain       | "milk"
   hash        | "#"
