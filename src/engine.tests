@@ -130,6 +130,70 @@ test "busy lanes keep a report waiting, unless it's urgent" {
     ].join("\n")
 }
 
+test "a basket says just once that it waits to start, however often the report has to wait" {
+  lines = [
+    "a add milk 1 100", "b add tea 1 200", "c add jam 1 300",
+    "u urgent cents 0", "u read 1", "u read 1", "u read 1", "u finish",
+    "m add bread 1 5", "m commit", "n add bread 2 5", "n commit",
+    "a commit", "b commit", "c commit",
+  ]
+  expect play(lines) == [
+    "u waits to read milk",
+    "m waits to start, as u is urgent",
+    "n waits to start, as u is urgent",
+    "a commits sale 1: units 1, cents 100",
+    "u waits to read tea",
+    "b commits sale 2: units 1, cents 200",
+    "u waits to read jam",
+    "c commits sale 3: units 1, cents 300",
+    "u reports cents 600, between 600 and 600, charged 0 of 0",
+    "m commits sale 4: units 1, cents 5",
+    "n commits sale 5: units 2, cents 10",
+  ]
+}
+
+test "a basket says so again when it waits for the next report of the same name" {
+  lines = [
+    "a add milk 1 100",
+    "b add tea 1 200",
+    "u urgent cents 0 milk",
+    "u finish",
+    "u urgent cents 0 tea",
+    "u finish",
+    "n add bread 1 5",
+    "n commit",
+    "a commit",
+    "b commit",
+  ]
+  expect play(lines) == [
+    "u waits to read milk",
+    "n waits to start, as u is urgent",
+    "a commits sale 1: units 1, cents 100",
+    "u reports cents 100, between 100 and 100, charged 0 of 0",
+    "u waits to read tea",
+    "n waits to start, as u is urgent",
+    "b commits sale 2: units 1, cents 200",
+    "u reports cents 200, between 200 and 200, charged 0 of 0",
+    "n commits sale 3: units 1, cents 5",
+  ]
+}
+
+test "a basket starts once the urgent report stops waiting, though it hasn't finished" {
+  lines = [
+    "a add milk 1 100", "b add tea 1 200", "u urgent cents 0", "u read 1", "u read 1",
+    "n add bread 1 5", "n commit", "a commit", "b commit", "u finish",
+  ]
+  expect play(lines) == [
+    "u waits to read milk",
+    "n waits to start, as u is urgent",
+    "a commits sale 1: units 1, cents 100",
+    "u waits to read tea",
+    "b commits sale 2: units 1, cents 200",
+    "n commits sale 3: units 1, cents 5",
+    "u reports cents 305, between 305 and 305, charged 0 of 0",
+  ]
+}
+
 test "reports that overlap each other don't keep a basket waiting" {
   var lines: List<Str> = [
     "a add tea 1 5", "a commit", "r report cents 0", "r read 1", "a add tea 1 5", "a commit",
