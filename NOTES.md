@@ -14,6 +14,8 @@
 7. A lane that's waiting has caught up once the reports that were open when it began to wait have
    finished, unless an urgent report keeps its next basket from starting.
 8. Putting ` # ` and any words after a step never changes what a run prints, saves or exits with.
+9. A basket says just once that it waits to start for a report, for as long as that report keeps it
+   waiting without a break.
 
 ## Other rules that a user would notice
 - An allowance is the whole width between the bounds, and not a plus-or-minus.

@@ -1,5 +1,5 @@
-// Random scripts for the tests to share. They interleave three lanes and three reports on four
-// items, and about half of their scans are free.
+// Random scripts for the tests to share. The usual ones interleave three lanes and three reports on
+// four items, and about half of their scans are free.
 import random
 import ./reports
 import ./scripts { Script }
@@ -33,11 +33,28 @@ fn random_line(edit rng: random.Rng, allowances: [Text]) -> Text {
   }
 }
 
+// Here more lanes meet exact reports, which are mostly urgent and read an item at a time.
+fn urgent_line(edit rng: random.Rng) -> Text {
+  lane = "lane{rng.below(8)}"
+  report = pick(edit rng, report_names)
+  match rng.below(16) {
+    0..=4 => "{lane} add item{rng.below(8)} 1 1"
+    5..=6 => "{lane} commit"
+    7..=8 => "{report} {pick(edit rng, ["urgent", "urgent", "report"])} units 0"
+    9..=14 => "{report} read 1"
+    else => "{report} finish"
+  }
+}
+
 // Returns lines that make no mistake. They may leave baskets and reports open.
 pub fn random_lines(seed: u64, allowances: [Text]) -> List<Text> {
+  draw_lines(seed, (edit rng) => random_line(edit rng, allowances))
+}
+
+fn draw_lines(seed: u64, draw_line: fn(edit random.Rng) -> Text) -> List<Text> {
   var rng = random.new(seed), script = Script(), accepted = List<Text>()
   for _ in 0..rng.below(400) {
-    line = random_line(edit rng, allowances)
+    line = draw_line(edit rng)
     _ = script.accept(line) catch _ { continue }
     accepted.push(line)
   }
@@ -47,8 +64,15 @@ pub fn random_lines(seed: u64, allowances: [Text]) -> List<Text> {
 
 // Returns the steps of those lines, and then the steps that close what they leave open.
 pub fn random_script(seed: u64, allowances: [Text]) -> List<Step> {
+  steps_of(random_lines(seed, allowances))
+}
+
+// The same, for a script in which baskets are often held back, and by several reports at once.
+pub fn urgent_script(seed: u64) -> List<Step> { steps_of(draw_lines(seed, urgent_line)) }
+
+fn steps_of(lines: [Text]) -> List<Step> {
   var script = Script(), accepted = List<Step>()
-  for line in random_lines(seed, allowances) {
+  for line in lines {
     accepted.push(script.accept(line) else panic("no line is blank"))
   }
 

@@ -346,6 +346,54 @@ test "no lane is overtaken in a thousand fixed scripts, where lanes often outwai
     >= 200
 }
 
+// Returns how often a basket stayed silent while the report that it had named waited again.
+fn expect_each_hold_is_said_once(script: [Step]) -> Int {
+  // For each basket, the report that it said it waits for, if that has had no break since.
+  var named = Map<Text, Text>(), engine = Engine(), silences = 0
+  for step in script {
+    for event in engine.submit(step) {
+      match event {
+        :basket_waits_to_start(lane, report) => {
+          if named.get(lane) is some(earlier) {
+            expect earlier != report and not engine.is_holding_back(earlier)
+          }
+
+          named[lane] = report
+        }
+        :answered(report, _, _) => named.retain((_, other) => other != report)
+        :report_waits(report, _) => silences += named.count((_, other) => other == report)
+        else => {}
+      }
+    }
+
+    named.retain((_, report) => engine.is_holding_back(report))
+    for lane, _ in engine.lanes {
+      expect named.has(lane) == engine.readers.any((_, reader) => reader.deferred_lanes.has(lane))
+    }
+  }
+
+  silences
+}
+
+fn Engine.is_holding_back(self, report: Str) -> Bool {
+  @readers.get(report) is some(reader)
+    and reader.priority is :urgent
+    and reader.stuck_at is not none
+}
+
+test "each basket that's held back names a report, and no other until that one has a break" (
+  seed: u64,
+) {
+  _ = expect_each_hold_is_said_once(random_script(seed, drawn.tight_allowances))
+  _ = expect_each_hold_is_said_once(drawn.urgent_script(seed))
+}
+
+test "each hold is said once in a thousand fixed scripts, where reports often wait again" {
+  silences =
+    List.filled_by(1000, seed => expect_each_hold_is_said_once(drawn.urgent_script(u64(seed))))
+  expect silences.count(n => n > 0) >= 200
+}
+
 data ModelReport {
   question: reports.Question,
   seen: List<Text> = [],
