@@ -33,6 +33,8 @@
 - A report reads items in the order that the store first met them, and gets to new ones at its finish.
   That order can differ after a restart, which forgets the items that were never sold.
 - A report that starts over while it isn't waiting reads its items again at its next step.
+- A basket that several urgent reports hold back names one of them. It names another only when that
+  one finishes or stops waiting.
 - A basket whose items were all voided still commits as a sale.
 - An abort takes its turn behind its basket's waiting steps.
 - Sales are numbered from 1 for the life of the store. A kill can keep a sale that wasn't printed

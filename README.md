@@ -77,6 +77,10 @@ its whole allowance, so nobody deadlocks. Nor does a lane wait for a report that
 began to wait. That one starts over too, so a stream of reports can't stall a lane. Busy lanes can keep
 a report with a small allowance waiting, unless it's urgent.
 
+A basket that an urgent report holds back says `waits to start` once, even if the report gets past an
+item and at once has to wait again. It gets another line if it goes on to wait for a different report,
+and the next report of the same name is a different one.
+
 ## What's proved, and what's tested
 
 The proofs cover any order of steps, from a parsed step to the events that it causes and the bytes
@@ -124,6 +128,8 @@ Only tested:
   lane are the ones that were open when it began to wait. On random scripts, every line that's printed
   is compared with [a plain model](src/model.tests), and a million scans are audited in the built
   program.
+- That a basket which is held back says so, and just once for as long as a report holds it without a
+  break.
 - That a run passes every event on to be saved, and that a checkpoint is written whole and at the
   right moment. On random scripts, a reopened store is compared with the run that wrote it, and with
   the script itself.

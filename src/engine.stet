@@ -30,6 +30,10 @@ type Goal = up_to(Size) | finish
 // The open report of one name. It's waiting if it's stuck at a row. `deferred_lanes` are waiting to
 // start while it's stuck, and `held_lanes` are waiting to change a row while it isn't.
 // Reports are numbered from 1, in the order that they open.
+//
+// `announced_lanes` have said that they wait for this report, which has had no break since. Each
+// read that it gets through gives the deferred lanes a new turn, and they may then be deferred by
+// another report, so the two aren't always the same lanes.
 type Reader {
   number: Size = 0,
   priority: Priority = :lanes_first,
@@ -38,6 +42,7 @@ type Reader {
   stuck_at: Size? = none,
   held_lanes: List<Text> = [],
   deferred_lanes: List<Text> = [],
+  announced_lanes: Set<Text> = Set(),
 }
 
 fn Reader.can_hold_up(self, lane: Lane) -> Bool {
@@ -264,15 +269,35 @@ fn Engine.defer_start(edit self, lane: Str) -> Bool {
   claim result or identical(self, old self)
 
   if not @lanes[lane].basket.held.is_empty() { return false }
+  is_announced = @readers.any((_, reader) => reader.announced_lanes.has(lane))
   for name, edit reader in @readers {
     if reader.priority is :urgent and reader.stuck_at is not none {
       reader.deferred_lanes.push(lane)
-      @events.push(:basket_waits_to_start(lane, name))
+      if not is_announced {
+        reader.announced_lanes.add(lane)
+        @events.push(:basket_waits_to_start(lane, name))
+      }
+
       return true
     }
   }
 
   false
+}
+
+// Ends the wait that lanes have announced for this report. Those that another report has deferred
+// say so now, since they get no turn in which to do it.
+fn Engine.end_announced_waits(edit self, report: Str) {
+  if @readers[report].announced_lanes.is_empty() { return }
+
+  ended = replace(edit @readers[report].announced_lanes, Set())
+  for name, edit reader in @readers {
+    for lane in reader.deferred_lanes {
+      if not ended.has(lane) { continue }
+      reader.announced_lanes.add(lane)
+      @events.push(:basket_waits_to_start(lane, name))
+    }
+  }
 }
 
 // Returns true once no report is in the way of the change, or false if the lane has to wait.
@@ -329,6 +354,7 @@ fn Engine.wake_readers(edit self) {
 
 // Runs the reader's steps until it has none left, or is stuck.
 fn Engine.run_reader(edit self, name: Str) {
+  first_number = @readers[name].number
   while not @store.reports.has(name) or @reach_goal(name) {
     invariant tells_of_each_sale(old self, self)
     invariant keeps_questions(old self, self)
@@ -346,6 +372,12 @@ fn Engine.run_reader(edit self, name: Str) {
       :read_items(count) => :up_to(@store.end_of_next_items(name, count))
       :finish => :finish
     }
+  }
+
+  // A report that's stuck again at once has had no break, but the name's next one is another
+  // report.
+  if @readers[name].stuck_at is none or @readers[name].number != first_number {
+    @end_announced_waits(name)
   }
 
   if not @store.reports.has(name) { @readers.swap_remove(name) }

@@ -194,6 +194,42 @@ test "a basket starts once the urgent report stops waiting, though it hasn't fin
   ]
 }
 
+test "of two urgent reports, a basket names the second only once the first has let it go" {
+  start = [
+    "a add milk 1 1",
+    "b add tea 1 1",
+    "c add jam 1 1",
+    "u urgent units 0 jam",
+    "v urgent units 0 milk tea",
+    "v read 1",
+    "v read 1",
+    "n add bread 1 1",
+    "n commit",
+    "u finish",
+    "a commit",
+  ]
+  expect play(start) == [
+    "v waits to read milk",
+    "n waits to start, as v is urgent",
+    "u waits to read jam",
+    "a commits sale 1: units 1, cents 1",
+    "v waits to read tea",
+  ]
+  expect play(start + ["b commit", "c commit"])[5..] == [
+    "b commits sale 2: units 1, cents 1",
+    "n waits to start, as u is urgent",
+    "c commits sale 3: units 1, cents 1",
+    "u reports units 1, between 1 and 1, charged 0 of 0",
+    "n commits sale 4: units 1, cents 1",
+  ]
+  expect play(start + ["c commit", "b commit"])[5..] == [
+    "c commits sale 2: units 1, cents 1",
+    "u reports units 1, between 1 and 1, charged 0 of 0",
+    "b commits sale 3: units 1, cents 1",
+    "n commits sale 4: units 1, cents 1",
+  ]
+}
+
 test "reports that overlap each other don't keep a basket waiting" {
   var lines: List<Str> = [
     "a add tea 1 5", "a commit", "r report cents 0", "r read 1", "a add tea 1 5", "a commit",
@@ -455,9 +491,9 @@ test "with room to spare, nobody waits, and a report is charged for exactly its 
 }
 
 // Returns all that's printed.
-fn compare_with_model(seed: u64) -> Text {
+fn compare_with_model(script: [Step]) -> Text {
   var engine = Engine(), plain = Model(), printed = List<Text>()
-  for step in random_script(seed, drawn.tight_allowances) {
+  for step in script {
     lines = engine.submit(step).map(event => events.describe(event))
     expect lines == plain.submit(step)
     printed.append(lines)
@@ -467,11 +503,15 @@ fn compare_with_model(seed: u64) -> Text {
 }
 
 test "every wait, restart, charge and bound is the plain model's" (seed: u64) {
-  _ = compare_with_model(seed)
+  _ = compare_with_model(random_script(seed, drawn.tight_allowances))
+  _ = compare_with_model(drawn.urgent_script(seed))
 }
 
 test "the model agrees on a thousand fixed scripts, which often wait in every way" {
-  printed = List.filled_by(1000, seed => compare_with_model(u64(seed)))
+  printed = List.filled_by(
+    1000,
+    seed => compare_with_model(random_script(u64(seed), drawn.tight_allowances)),
+  )
   for words in ["waits to read", "waits for", "waits to start", "starts over"] {
     expect printed.count(text => text.contains(words)) >= 200
   }

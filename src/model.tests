@@ -5,8 +5,14 @@ import ./drawn { Entry, entry_for, worth }
 import ./reports { Question }
 import ./steps { BasketStep, ReportStep, Step }
 
-// `ahead` are the reports that have been open since before the oldest step of `todo` came.
-data Lane { scans: List<Entry> = [], todo: List<BasketStep> = [], ahead: List<Text> = [] }
+// `ahead` are the reports that have been open since before the oldest step of `todo` came. `named`
+// is the report that its basket has said it waits to start for, until that one has a break.
+data Lane {
+  scans: List<Entry> = [],
+  todo: List<BasketStep> = [],
+  ahead: List<Text> = [],
+  named: Text? = none,
+}
 
 // `passed` are the items that it has gone by since it opened or started over. It has been asked to
 // go by `goal` of them, or with none, to finish.
@@ -100,7 +106,7 @@ fn Model.try_scan(edit self, lane: Str, scan: Entry) -> Bool {
   urgent = @report_steps.keys().filter(name => @is_waiting(name) and @open[name].is_urgent)
   if @lanes[lane].scans.is_empty() and urgent.first() is some(report) {
     @waits.push(Wait { lane, report, is_to_start: true })
-    @printed.push("{lane} waits to start, as {report} is urgent")
+    @say_who_waits_to_start()
     return false
   }
 
@@ -135,6 +141,24 @@ fn Model.wake_reports(edit self) {
     if @open[name].can_afford(worth(@unfinished(item), @open[name].question)) {
       @open[name].waits_for = none
       @run_report(name)
+      if not @is_waiting(name) { @note_break(name) }
+      @say_who_waits_to_start()
+    }
+  }
+}
+
+fn Model.note_break(edit self, report: Str) {
+  for _, edit lane in @lanes {
+    if lane.named == report { lane.named = none }
+  }
+}
+
+fn Model.say_who_waits_to_start(edit self) {
+  for report in @report_steps.keys() {
+    for wait in @waits.filter(wait => wait.is_to_start and wait.report == report) {
+      if @lanes[wait.lane].named is not none { continue }
+      @lanes[wait.lane].named = report
+      @printed.push("{wait.lane} waits to start, as {report} is urgent")
     }
   }
 }
@@ -181,6 +205,7 @@ fn Model.try_reading(edit self, name: Str) -> Bool {
   if report.goal is none {
     @printed.push("{name} reports {report.describe()}")
     @open.swap_remove(name)
+    @note_break(name)
     for _, edit lane in @lanes { lane.ahead.retain(other => other != name) }
     @end_waits(name, is_to_start: false)
   }
