@@ -291,10 +291,15 @@ fn Engine.end_announced_waits(edit self, report: Str) {
   if @readers[report].announced_lanes.is_empty() { return }
 
   ended = replace(edit @readers[report].announced_lanes, Set())
-  for name, edit reader in @readers {
-    for lane in reader.deferred_lanes {
-      if not ended.has(lane) { continue }
-      reader.announced_lanes.add(lane)
+  for name in @readers.keys() {
+    invariant tells_of_each_sale(old self, self)
+    invariant keeps_questions(old self, self)
+
+    for lane in @readers[name].deferred_lanes.filter(lane => ended.has(lane)) {
+      invariant tells_of_each_sale(old self, self)
+      invariant keeps_questions(old self, self)
+
+      @readers[name].announced_lanes.add(lane)
       @events.push(:basket_waits_to_start(lane, name))
     }
   }
