@@ -269,20 +269,22 @@ fn Engine.defer_start(edit self, lane: Str) -> Bool {
   claim result or identical(self, old self)
 
   if not @lanes[lane].basket.held.is_empty() { return false }
-  is_announced = @readers.any((_, reader) => reader.announced_lanes.has(lane))
-  for name, edit reader in @readers {
-    if reader.priority is :urgent and reader.stuck_at is not none {
-      reader.deferred_lanes.push(lane)
-      if not is_announced {
-        reader.announced_lanes.add(lane)
-        @events.push(:basket_waits_to_start(lane, name))
-      }
-
-      return true
-    }
+  name = @waiting_urgent_report() else return false
+  @readers[name].deferred_lanes.push(lane)
+  if not @readers.any((_, reader) => reader.announced_lanes.has(lane)) {
+    @readers[name].announced_lanes.add(lane)
+    @events.push(:basket_waits_to_start(lane, name))
   }
 
-  false
+  true
+}
+
+fn Engine.waiting_urgent_report(self) -> Text? {
+  for name, reader in @readers {
+    if reader.priority is :urgent and reader.stuck_at is not none { return name }
+  }
+
+  none
 }
 
 // Ends the wait that lanes have announced for this report. Those that another report has deferred
