@@ -1,10 +1,12 @@
 # Notes
 
 ## Rules that must always hold
-1. The true committed total at a report's finish lies within the bounds that it states.
+1. The true committed total at a report's finish, net of refunds, lies within the bounds that it
+   states.
 2. A report's bounds are never wider than it allowed, and a zero allowance gives the exact total.
 3. Every change that overlaps a report is charged to it, even one that later rolls back.
-4. A basket counts whole or not at all, and an unfinished one leaves nothing behind, even after a kill.
+4. A basket's adds and refunds count together or not at all, and an unfinished basket leaves nothing
+   behind, even after a kill.
 5. A sale that I was told of, or that a report counted as committed, survives a kill or a power cut.
    There's one exception, since `show` never writes to the store. A run takes a sale whose sync failed
    out of the log. Until it has, or if it's killed first or the disk goes on failing, `show` counts
@@ -16,13 +18,24 @@
 8. Putting ` # ` and any words after a step never changes what a run prints, saves or exits with.
 9. A basket says just once that it waits to start for a report, for as long as that report keeps it
    waiting without a break.
+10. No item's committed units or cents ever fall below zero, whichever open baskets commit or roll
+    back, even across a kill.
+11. The store keeps each item's refunds for its whole life.
 
 ## Other rules that a user would notice
 - An allowance is the whole width between the bounds, and not a plus-or-minus.
 - Lanes come first unless a report is urgent. So a report with a small allowance may wait for as long
   as the lanes stay busy, and an urgent one that waits for an abandoned basket stops every lane.
 - A void is charged, though it doesn't widen the bounds.
-- A basket voids only what it has added itself. There are no refunds.
+- A basket voids only what it has added itself.
+- A basket hasn't started while its first add or refund is waiting for a report, so an urgent report
+  can still hold it back.
+- A waiting refund is only judged again on its next turn. It goes on waiting even if other baskets
+  have since taken what was left. A refund that was refused isn't tried again.
+- A refused refund doesn't count as the store meeting its item, so no report's `read` counts it.
+- A refusal prints the step's words with one space between them, and with no leading zeros or comment.
+- Units and cents are refunded apart, so an item can be left with cents and no units. Those cents
+  can't be refunded until more units are sold.
 - Names and items are single words of printable UTF-8, and are compared exactly. A basket and a
   report may share a name.
 - Any word outside a comment is an item. One that nobody has bought has no sales, so a misspelled one
