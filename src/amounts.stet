@@ -28,5 +28,34 @@ pub fn Amount.minus(self, part: Amount) -> Amount {
 
 pub fn Amount.is_zero(self) -> Bool { @units == 0 and @cents == 0 }
 
-// An amount of one item.
-pub data Line { item: Text, amount: Amount }
+// Sales and refunds are counted apart, so that neither hides the other.
+pub data Tally { sold: Amount = Amount {}, refunded: Amount = Amount {} }
+
+pub fn Tally.net(self, measure: Measure) -> i128 {
+  @sold.counted_in(measure) - @refunded.counted_in(measure)
+}
+
+pub fn Tally.plus(self, other: Tally) -> Tally {
+  Tally { sold: @sold.plus(other.sold), refunded: @refunded.plus(other.refunded) }
+}
+
+pub fn Tally.includes(self, part: Tally) -> Bool {
+  @sold.includes(part.sold) and @refunded.includes(part.refunded)
+}
+
+pub fn Tally.minus(self, part: Tally) -> Tally {
+  require @includes(part)
+
+  Tally { sold: @sold.minus(part.sold), refunded: @refunded.minus(part.refunded) }
+}
+
+pub fn Tally.is_zero(self) -> Bool { @sold.is_zero() and @refunded.is_zero() }
+
+// One item's tally, as the log holds it. `amount` is what was sold, before any refunds.
+pub data Line { item: Text, amount: Amount, refunded: Amount = Amount {} }
+
+pub fn Line.new(item: Str, tally: Tally) -> Line {
+  Line { item, amount: tally.sold, refunded: tally.refunded }
+}
+
+pub fn Line.tally(self) -> Tally { Tally { sold: @amount, refunded: @refunded } }

@@ -8,11 +8,9 @@
 //
 // A report that opened after a lane began to wait starts over too. Otherwise reports that overlap
 // each other could keep the lane waiting for good.
-import ./amounts { Amount, Line, Measure }
+import ./amounts { Line, Measure, Tally }
 import ./events { Event, count_sales, questions_answered, total_sold }
-import ./reports {
-  Change, ChangeKind, Question, Report, committed_total, current_total, is_right, total_of,
-}
+import ./reports { Change, ChangeKind, Question, Report, committed_total, is_right, total_of }
 import ./steps { BasketStep, Priority, ReportStep, Scan, Step }
 import ./store { Basket, Store, is_blocked, is_in_the_way }
 
@@ -60,8 +58,8 @@ pub type Engine {
 }
   // A row's unfinished part is exactly what the open baskets hold of it.
   claim every at, row in @store.rows {
-    row.unfinished.units == held_of(at, :units, @lanes)
-      and row.unfinished.cents == held_of(at, :cents, @lanes)
+    row.unfinished.sold.units == held_of(at, :units, @lanes)
+      and row.unfinished.sold.cents == held_of(at, :cents, @lanes)
   }
 
   claim every _, lane in @lanes {
@@ -90,44 +88,29 @@ pub type Engine {
 
 pub fn Engine.new() -> Engine { Engine {} }
 
-// Adds sales from an earlier run, before this one's first step.
-pub fn Engine.restore(edit self, sale_count: Size, sold: [Line]) {
-  require @lanes.is_empty() and @events.is_empty()
-  claim @sale_count == old @sale_count + sale_count
-  claim every question: Question {
-    committed_total(question, @store.rows)
-      == committed_total(question, old @store.rows) + total_of(question, sold)
+// Adds sales from an earlier run, before this one's first step. Returns false, and leaves just some
+// of them added, if they refund more of an item than was ever sold.
+pub fn Engine.restore(edit self, sale_count: Size, sold: [Line]) -> Bool {
+  require @lanes.is_empty() and @events.is_empty() and @store.reports.is_empty()
+  claim if sold.all(line => line.amount.includes(line.refunded)) { result }
+  claim if result {
+    @sale_count == old @sale_count + sale_count and every question: Question {
+      committed_total(question, @store.rows)
+        == committed_total(question, old @store.rows) + total_of(question, sold)
+    }
   }
 
-  prove every question: Question {
-    committed_total(question, @store.rows) == current_total(question, @store.rows)
-  }
-
-  var basket = Basket()
   for done, line in sold {
     invariant every question: Question {
-      current_total(question, @store.rows)
-        == current_total(question, old @store.rows) + total_of(question, sold[..done])
+      committed_total(question, @store.rows)
+        == committed_total(question, old @store.rows) + total_of(question, sold[..done])
     }
 
-    invariant every at, _ in basket.held { at < @store.rows.size }
-    invariant @store.rows.size >= (old @store.rows).size
-    invariant every at, row in @store.rows {
-      row.unfinished.units == held_of(at, :units, @lanes) + basket.part_of(at).units
-        and row.unfinished.cents == held_of(at, :cents, @lanes) + basket.part_of(at).cents
-    }
-
-    at = @store.row_for(line.item)
-    @store.apply(edit basket, Change { kind: :add, at, amount: line.amount })
-  }
-
-  _ = @store.commit(basket)
-  prove every row in @store.rows { row.unfinished.is_zero() }
-  prove every question: Question {
-    committed_total(question, @store.rows) == current_total(question, @store.rows)
+    if not @store.restore(line) { return false }
   }
 
   @sale_count += sale_count
+  true
 }
 
 // Takes a step that a Script has accepted, runs all that can run, and returns what happened.
@@ -192,7 +175,7 @@ fn Engine.run_next_step(edit self, name: Str) {
   // Only a commit sells anything, and it sells just this basket.
   claim @sale_count == old @sale_count + if lane.queue[0] is :commit { 1 } else { 0 }
   claim every at, row in old @store.rows {
-    sold = if lane.queue[0] is :commit { lane.basket.part_of(at) } else { Amount {} }
+    sold = if lane.queue[0] is :commit { lane.basket.part_of(at) } else { Tally {} }
     @store.rows[at].committed() == row.committed().plus(sold)
   }
 
@@ -227,8 +210,8 @@ fn Engine.try_change(edit self, lane: Str, kind: ChangeKind, scan: Scan) -> Bool
   spec units = if not result { 0 } else if kind is :add { scan.units } else { -scan.units }
   claim any row in @store.rows { row.item == scan.item }
   claim every at, row in @store.rows {
-    before = (old @lanes)[lane].basket.part_of(at)
-    after = @lanes[lane].basket.part_of(at)
+    before = (old @lanes)[lane].basket.part_of(at).sold
+    after = @lanes[lane].basket.part_of(at).sold
     after.units - before.units == (if row.item == scan.item { units } else { 0 })
       and after.cents - before.cents == (after.units - before.units) * scan.price
   }
@@ -462,7 +445,7 @@ spec fn must_wait(engine: Engine, lane: Str, change: Change) -> Bool {
 
 // How much the open baskets hold of the row at `at`.
 spec fn held_of(at: Int, measure: Measure, lanes: Map<Text, Lane>) -> Int {
-  lanes.entry_list().sum(lane => lane.value.basket.part_of(at).counted_in(measure))
+  lanes.entry_list().sum(lane => lane.value.basket.part_of(at).sold.counted_in(measure))
 }
 
 // What the true answer was before these events, which are the store's latest.

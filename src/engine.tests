@@ -340,8 +340,8 @@ test "every report's bounds hold the sum of the baskets committed before it, and
   expect engine.lanes.is_empty() and engine.readers.is_empty()
   for row in engine.store.rows {
     of_item = sales.filter(entry => entry.item == row.item)
-    expect row.value.units == of_item.sum(entry => entry.units)
-    expect row.value.cents == of_item.sum(entry => entry.units * entry.price)
+    expect row.value.net(:units) == of_item.sum(entry => entry.units)
+    expect row.value.net(:cents) == of_item.sum(entry => entry.units * entry.price)
     expect row.unfinished.is_zero()
   }
 }

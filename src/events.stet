@@ -1,5 +1,5 @@
 // What the engine tells its user, and the line that's printed for each event.
-import ./amounts { Amount, Line }
+import ./amounts { Amount, Line, Tally }
 import ./reports { Answer, Question, total_of }
 
 pub type Event =
@@ -27,9 +27,15 @@ pub fn describe(event: Event) -> Text {
 }
 
 fn describe_sum(lines: [Line]) -> Text {
-  var sum = Amount {}
-  for line in lines { sum = sum.plus(line.amount) }
-  describe_amount(sum)
+  var sum = Tally {}
+  for line in lines { sum = sum.plus(line.tally()) }
+  describe_tally(sum)
+}
+
+fn describe_tally(tally: Tally) -> Text {
+  net = "units {tally.net(:units)}, cents {tally.net(:cents)}"
+  if tally.refunded.is_zero() { return net }
+  "{net}, after refunds of {describe_amount(tally.refunded)}"
 }
 
 fn describe_amount(amount: Amount) -> Text { "units {amount.units}, cents {amount.cents}" }
@@ -37,7 +43,7 @@ fn describe_amount(amount: Amount) -> Text { "units {amount.units}, cents {amoun
 // Returns a line for each item in order of name, and then one for them all.
 pub fn describe_sales(sale_count: Int, take sold: List<Line>) -> List<Text> {
   sold.sort_by(line => line.item[..])
-  var lines = sold.map(line => "{line.item}: {describe_amount(line.amount)}")
+  var lines = sold.map(line => "{line.item}: {describe_tally(line.tally())}")
   lines.push("in all: sales {sale_count}, {describe_sum(sold)}")
   lines
 }

@@ -86,17 +86,21 @@ fn sync_log(folder: Path) {
 }
 
 fn replay(edit loaded: Engine, record: [u8]) -> Bool {
-  claim result == (bytes.try_decode<Sales>(record) is not none)
   claim if bytes.try_decode<Sales>(record) is some(sales) {
-    loaded.sale_count == (old loaded).sale_count + sales.count and every question: Question {
-      committed_total(question, loaded.store.rows)
-        == committed_total(question, (old loaded).store.rows) + total_of(question, sales.lines)
-    }
+    result or sales.lines.any(line => not line.amount.includes(line.refunded))
+  }
+
+  claim if result {
+    bytes.try_decode<Sales>(record) is some(sales)
+      and loaded.sale_count == (old loaded).sale_count + sales.count
+      and every question: Question {
+        committed_total(question, loaded.store.rows)
+          == committed_total(question, (old loaded).store.rows) + total_of(question, sales.lines)
+      }
   }
 
   sales = bytes.try_decode<Sales>(record) else return false
   loaded.restore(sales.count, sales.lines)
-  true
 }
 
 // Makes the sales among these events durable, with one sync for them all. `after` is the engine

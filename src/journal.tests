@@ -101,6 +101,31 @@ test "a record that holds something else is damage" {
   expect read("shop") fails error.Error { .. }
 }
 
+fn write_log(records: [Sales]) {
+  var log = wal.open_blocking("shop", log_name, _ => true)
+  for record in records { log.append(bytes.encode(record)) }
+}
+
+fn refund_of_tea(refunded: Amount) -> Sales {
+  Sales { count: 1, lines: [Line { ..tea(0), refunded }] }
+}
+
+test "an item that the log has wholly refunded is still listed" {
+  write_log([Sales { count: 1, lines: [tea(2)] }, refund_of_tea(tea(2).amount)])
+  saved = read("shop")
+  expect events.describe_sales(saved.sale_count, saved.store.committed_lines()) == [
+    "tea: units 0, cents 0, after refunds of units 2, cents 10",
+    "in all: sales 2, units 0, cents 0, after refunds of units 2, cents 10",
+  ]
+}
+
+test "a record that refunds more than was sold is damage" {
+  too_much = each(Amount { units: 3, cents: 10 }, Amount { units: 2, cents: 11 })
+  write_log([Sales { count: 1, lines: [tea(2)] }, refund_of_tea(too_much)])
+  expect read("shop") fails error.Error { .. }
+  expect open("shop") fails error.Error { .. }
+}
+
 test "a read needs no right to write, but fails if the disk does" {
   var (journal, running) = open("shop")
   play(edit journal, edit running, ["a add tea 2 5", "a commit"])

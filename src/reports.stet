@@ -1,5 +1,5 @@
 // A report's running total, and what has been charged against its allowance.
-import ./amounts { Amount, Line, Measure, Quantity }
+import ./amounts { Amount, Line, Measure, Quantity, Tally }
 import ./rows { Row }
 
 // What a report asks for. With no items, it covers the whole store.
@@ -12,8 +12,8 @@ pub fn Question.share(self, item: Str, amount: Amount) -> Quantity {
   if @covers(item) { amount.counted_in(@measure) } else { 0 }
 }
 
-// `total` is the sum of the values that were read, unfinished changes and all. The committed total
-// is at least `low` and at most `high`.
+// `total` is the sum of the net values that were read, unfinished changes and all. The committed
+// total is at least `low` and at most `high`.
 pub data Answer {
   total: Quantity = 0,
   low: Quantity = 0,
@@ -37,15 +37,15 @@ fn Report.has_room_for(self, charge: Quantity) -> Bool {
 }
 
 pub fn Report.can_read(self, row: Row) -> Bool {
-  @has_room_for(@question.share(row.item, row.unfinished))
+  @has_room_for(@question.share(row.item, row.unfinished.sold))
 }
 
 // Reads the next row. Its unfinished part may roll back, so the lower bound leaves that out.
 pub fn Report.read_row(edit self, row: Row) {
   require @can_read(row)
 
-  value = @question.share(row.item, row.value)
-  unfinished = @question.share(row.item, row.unfinished)
+  value = @question.share(row.item, row.value.sold.minus(row.value.refunded))
+  unfinished = @question.share(row.item, row.unfinished.sold)
   @answer = Answer {
     total: @answer.total + value,
     low: @answer.low + (value - unfinished),
@@ -94,19 +94,27 @@ pub spec fn worth(question: Question, item: Str, amount: Amount) -> Int {
   if question.measure is :units { amount.units } else { amount.cents }
 }
 
+pub spec fn net_worth(question: Question, item: Str, tally: Tally) -> Int {
+  worth(question, item, tally.sold) - worth(question, item, tally.refunded)
+}
+
 // The total that was asked for, if every open basket were to commit.
 pub spec fn current_total(question: Question, rows: [Row]) -> Int {
-  rows.sum(row => worth(question, row.item, row.value))
+  rows.sum(row => net_worth(question, row.item, row.value))
 }
 
 // The true answer to the question.
 pub spec fn committed_total(question: Question, rows: [Row]) -> Int {
-  rows.sum(row => worth(question, row.item, row.value) - worth(question, row.item, row.unfinished))
+  rows.sum(
+    row => net_worth(question, row.item, row.value) - net_worth(question, row.item, row.unfinished)
+  )
 }
 
 // What the lines add to the true answer, once they're sold.
 pub spec fn total_of(question: Question, lines: [Line]) -> Int {
-  lines.sum(line => worth(question, line.item, line.amount))
+  lines.sum(
+    line => worth(question, line.item, line.amount) - worth(question, line.item, line.refunded)
+  )
 }
 
 // Rules 1 and 2 of NOTES.md, for an answer whose true total is `truth`.

@@ -1,34 +1,49 @@
-// One item's sales. There's a single version of them, which baskets change in place.
-import ./amounts { Amount }
+// One item's sales and refunds. There's a single version of them, which baskets change in place.
+import ./amounts { Amount, Tally }
 
 // `value` includes the changes of open baskets, and `unfinished` is how much those come to.
 pub type Row {
   pub readonly item: Text,
-  pub readonly value: Amount = Amount {},
-  pub readonly unfinished: Amount = Amount {},
-} where unfinished.units <= value.units and unfinished.cents <= value.cents
+  pub readonly value: Tally = Tally {},
+  pub readonly unfinished: Tally = Tally {},
+} where value.includes(unfinished)
+  // Rule 10 of NOTES.md, at its worst: every open refund commits, and every open add rolls back.
+  claim @value.refunded.units <= @value.sold.units - @unfinished.sold.units
+  claim @value.refunded.cents <= @value.sold.cents - @unfinished.sold.cents
 
 pub fn Row.new(item: Str) -> Row { Row { item } }
 
 // What the value would be if every open basket rolled back.
-pub fn Row.committed(self) -> Amount { @value.minus(@unfinished) }
+pub fn Row.committed(self) -> Tally { @value.minus(@unfinished) }
+
+// The committed sales, less every refund that's committed or open.
+pub fn Row.refundable(self) -> Amount { @committed().sold.minus(@value.refunded) }
+
+// Adds what an earlier run committed. Returns false if that refunds more than was ever sold.
+pub fn Row.restore(edit self, tally: Tally) -> Bool {
+  claim @committed() == (old self).committed().plus(if result { tally } else { Tally {} })
+
+  if not @refundable().plus(tally.sold).includes(tally.refunded) { return false }
+  @value = @value.plus(tally)
+  true
+}
 
 pub fn Row.add(edit self, amount: Amount) {
   claim @committed() == (old self).committed()
 
-  @value = @value.plus(amount)
-  @unfinished = @unfinished.plus(amount)
+  @value.sold = @value.sold.plus(amount)
+  @unfinished.sold = @unfinished.sold.plus(amount)
 }
 
-pub fn Row.take_back(edit self, amount: Amount) {
+pub fn Row.take_back(edit self, tally: Tally) {
   claim @committed() == (old self).committed()
 
-  @unfinished = @unfinished.minus(amount)
-  @value = @value.minus(amount)
+  @unfinished = @unfinished.minus(tally)
+  @value = @value.minus(tally)
 }
 
-pub fn Row.commit(edit self, amount: Amount) {
-  claim @committed() == (old self).committed().plus(amount)
+pub fn Row.commit(edit self, tally: Tally) {
+  claim @committed() == (old self).committed().plus(tally)
 
-  @unfinished = @unfinished.minus(amount)
+  @unfinished = @unfinished.minus(tally)
 }

@@ -1,6 +1,6 @@
 // The store in memory: a row for each item, the baskets that change the rows, and the reports
 // that read them. It says what may happen now, and leaves any waiting to its caller.
-import ./amounts { Amount, Line }
+import ./amounts { Amount, Line, Tally }
 import ./reports {
   Answer, Change, Question, Report, can_afford, committed_total, current_total, has_counted,
   has_firm_bounds, is_charged, overlap, total_of, worth,
@@ -9,11 +9,11 @@ import ./rows { Row }
 
 // A checkout transaction. `held` is what it has in each row, which a rollback has to take out.
 // Adds commute, so baskets share rows and never wait for each other.
-pub unique type Basket { pub readonly held: Map<Size, Amount> }
+pub unique type Basket { pub readonly held: Map<Size, Tally> }
 
 pub fn Basket.new() -> Basket { Basket { held: Map() } }
 
-pub spec fn Basket.part_of(self, at: Int) -> Amount { @held.get(at) else Amount {} }
+pub spec fn Basket.part_of(self, at: Int) -> Tally { @held.get(at) else Tally {} }
 
 // A row keeps its position for as long as the store is open.
 pub type Store {
@@ -50,6 +50,21 @@ pub fn Store.row_for(edit self, item: Str) -> Size {
   at
 }
 
+// Adds what an earlier run committed. Returns false if that refunds more than was ever sold.
+pub fn Store.restore(edit self, line: Line) -> Bool {
+  require @reports.is_empty()
+  claim if line.amount.includes(line.refunded) { result }
+  claim if result {
+    every question: Question {
+      committed_total(question, @rows)
+        == committed_total(question, old @rows) + total_of(question, [line])
+    }
+  }
+
+  at = @row_for(line.item)
+  @rows[at].restore(line.tally())
+}
+
 // Returns the names of the reports that have too little allowance left for the change.
 pub fn Store.reports_in_the_way(self, change: Change) -> List<Text> {
   claim every name: Text {
@@ -63,15 +78,15 @@ pub fn Store.reports_in_the_way(self, change: Change) -> List<Text> {
 // Makes the change, and charges it to each report that it overlaps. No report may be in its way,
 // and a basket can only void what it holds.
 pub fn Store.apply(edit self, edit basket: Basket, change: Change) {
-  spec held_before = (old basket).held.get(change.at) else Amount {}
+  spec held_before = (old basket).held.get(change.at) else Tally {}
   claim has_same_sales(@rows, old @rows)
   claim every question: Question {
     committed_total(question, @rows) == committed_total(question, old @rows)
   }
 
   claim match change.kind {
-    :add => basket.held[change.at] == held_before.plus(change.amount)
-    :void => basket.held[change.at].plus(change.amount) == held_before
+    :add => basket.held[change.at] == held_before.plus(Tally { sold: change.amount })
+    :void => basket.held[change.at].plus(Tally { sold: change.amount }) == held_before
   }
 
   claim every at: Size {
@@ -94,15 +109,15 @@ pub fn Store.apply(edit self, edit basket: Basket, change: Change) {
 
   charge_all(edit @reports, change, @rows[change.at].item)
 
-  edit held = basket.held.get_or_insert(change.at, Amount {})
+  edit held = basket.held.get_or_insert(change.at, Tally {})
   match change.kind {
     :add => {
-      held = held.plus(change.amount)
+      held.sold = held.sold.plus(change.amount)
       @rows[change.at].add(change.amount)
     }
     :void => {
-      held = held.minus(change.amount)
-      @rows[change.at].take_back(change.amount)
+      held.sold = held.sold.minus(change.amount)
+      @rows[change.at].take_back(Tally { sold: change.amount })
     }
   }
 }
@@ -114,17 +129,17 @@ fn charge_all(edit open: Map<Text, Report>, change: Change, item: Str) {
   for _, edit report in open { report.tolerate(change, item) }
 }
 
-// Returns what was sold.
+// Returns what was sold and refunded.
 pub fn Store.commit(edit self, take basket: Basket) -> List<Line> {
   claim identical(@reports, old @reports)
   claim @rows.size == (old @rows).size
   claim every at, row in old @rows {
     @rows[at].item == row.item
-      and @rows[at].committed() == row.committed().plus((old basket).held.get(at) else Amount {})
+      and @rows[at].committed() == row.committed().plus((old basket).held.get(at) else Tally {})
   }
 
   claim every at, row in old @rows {
-    follows_basket(row, @rows[at], (old basket).part_of(at), Amount {})
+    follows_basket(row, @rows[at], (old basket).part_of(at), Tally {})
   }
 
   claim every question: Question {
@@ -134,7 +149,7 @@ pub fn Store.commit(edit self, take basket: Basket) -> List<Line> {
   }
 
   var sold = List<Line>()
-  for at, amount in basket.held {
+  for at, tally in basket.held {
     invariant every question: Question {
       committed_total(question, @rows)
           == committed_total(question, old @rows) + total_of(question, sold)
@@ -143,14 +158,14 @@ pub fn Store.commit(edit self, take basket: Basket) -> List<Line> {
 
     invariant @rows.size == (old @rows).size
     invariant every i, row in old @rows {
-      done = if _rest.has(i) { Amount {} } else { basket.held.get(i) else Amount {} }
+      done = if _rest.has(i) { Tally {} } else { basket.held.get(i) else Tally {} }
       @rows[i].item == row.item
         and @rows[i].committed() == row.committed().plus(done)
-        and follows_basket(row, @rows[i], done, Amount {})
+        and follows_basket(row, @rows[i], done, Tally {})
     }
 
-    @rows[at].commit(amount)
-    if not amount.is_zero() { sold.push(Line { item: @rows[at].item, amount }) }
+    @rows[at].commit(tally)
+    if not tally.is_zero() { sold.push(Line(@rows[at].item, tally)) }
   }
 
   sold
@@ -165,10 +180,10 @@ pub fn Store.roll_back(edit self, take basket: Basket) {
   }
 
   claim every at, row in old @rows {
-    follows_basket(row, @rows[at], (old basket).part_of(at), Amount {})
+    follows_basket(row, @rows[at], (old basket).part_of(at), Tally {})
   }
 
-  for at, amount in basket.held {
+  for at, tally in basket.held {
     invariant has_same_sales(@rows, old @rows)
     invariant every question: Question {
       committed_total(question, @rows) == committed_total(question, old @rows)
@@ -178,32 +193,33 @@ pub fn Store.roll_back(edit self, take basket: Basket) {
       follows_basket(
         row,
         @rows[i],
-        if _rest.has(i) { Amount {} } else { basket.part_of(i) },
-        Amount {},
+        if _rest.has(i) { Tally {} } else { basket.part_of(i) },
+        Tally {},
       )
     }
 
-    @rows[at].take_back(amount)
+    @rows[at].take_back(tally)
   }
 }
 
-// Returns all that has been sold, with no trace of any basket that's open or was rolled back.
+// Returns all that has been sold and refunded, with no trace of any basket that's open or was
+// rolled back.
 pub fn Store.committed_lines(self) -> List<Line> {
   claim every line in result {
-    not line.amount.is_zero()
-      and any row in @rows { row.item == line.item and row.committed() == line.amount }
+    not line.tally().is_zero()
+      and any row in @rows { row.item == line.item and row.committed() == line.tally() }
   }
 
   claim every row in @rows {
-    row.committed().is_zero() or result.has(Line { item: row.item, amount: row.committed() })
+    row.committed().is_zero() or result.has(Line(row.item, row.committed()))
   }
 
   claim every question: Question {
     total_of(question, result) == committed_total(question, @rows)
   }
 
-  lines = @rows.map(row => Line { item: row.item, amount: row.committed() })
-  lines.filter(line => not line.amount.is_zero())
+  lines = @rows.map(row => Line(row.item, row.committed()))
+  lines.filter(line => not line.tally().is_zero())
 }
 
 pub fn Store.open_report(edit self, name: Str, take question: Question) {
@@ -232,7 +248,7 @@ pub fn Store.read_up_to(edit self, name: Str, end: Size) {
   claim identical(@reports[name].question, before.question)
   claim @reports[name].answer.charged
     == before.answer.charged + @rows[before.position..@reports[name].position].sum(
-      row => worth(before.question, row.item, row.unfinished)
+      row => worth(before.question, row.item, row.unfinished.sold)
     )
 
   claim has_counted(before, @reports[name], @rows[before.position..@reports[name].position])
@@ -268,7 +284,7 @@ pub spec fn is_in_the_way(report: Report, change: Change, rows: [Row]) -> Bool {
 // The report can't afford the next row.
 pub spec fn is_blocked(report: Report, rows: [Row]) -> Bool {
   row = rows.get(report.position) else return false
-  not can_afford(report, worth(report.question, row.item, row.unfinished))
+  not can_afford(report, worth(report.question, row.item, row.unfinished.sold))
 }
 
 spec fn has_same_sales(now: [Row], before: [Row]) -> Bool {
@@ -278,7 +294,15 @@ spec fn has_same_sales(now: [Row], before: [Row]) -> Bool {
 }
 
 // The row's unfinished part has changed by just as much as a basket's part of it has.
-spec fn follows_basket(before: Row, after: Row, held_before: Amount, held_after: Amount) -> Bool {
-  after.unfinished.units - before.unfinished.units == held_after.units - held_before.units
-    and after.unfinished.cents - before.unfinished.cents == held_after.cents - held_before.cents
+spec fn follows_basket(before: Row, after: Row, held_before: Tally, held_after: Tally) -> Bool {
+  moves_with(before.unfinished.sold, after.unfinished.sold, held_before.sold, held_after.sold)
+    and moves_with(
+      before.unfinished.refunded, after.unfinished.refunded, held_before.refunded,
+      held_after.refunded,
+    )
+}
+
+spec fn moves_with(before: Amount, after: Amount, part_before: Amount, part_after: Amount) -> Bool {
+  after.units - before.units == part_after.units - part_before.units
+    and after.cents - before.cents == part_after.cents - part_before.cents
 }

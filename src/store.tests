@@ -11,7 +11,7 @@ test "a change is made in place, but only counts once it's committed" {
   at = store.row_for("milk")
   store.apply(edit basket, add(at, 3))
   store.apply(edit basket, void(at, 1))
-  expect store.rows[at].value == bottles(2)
+  expect store.rows[at].value == Tally { sold: bottles(2) }
   expect store.committed_lines().is_empty()
 
   expect store.commit(basket) == [milk(2)]
@@ -24,7 +24,7 @@ test "a rollback leaves what another basket has in the same row" {
   store.apply(edit dropped, add(at, 5))
   store.apply(edit kept, add(at, 2))
   store.roll_back(dropped)
-  expect store.rows[at].value == bottles(2)
+  expect store.rows[at].value == Tally { sold: bottles(2) }
 
   _ = store.commit(kept)
   expect store.committed_lines() == [milk(2)]
@@ -89,4 +89,14 @@ test "a report that starts over is in nobody's way" {
 
   store.start_report_over("sales")
   expect store.reports_in_the_way(add(at, 1)).is_empty()
+}
+
+test "an earlier run's refunds are kept apart, and a report is net of them" {
+  var store = Store()
+  expect store.restore(milk(3)) and store.restore(Line("milk", Tally { refunded: bottles(1) }))
+  expect store.committed_lines() == [Line { ..milk(3), refunded: bottles(1) }]
+
+  store.open_report("sales", Question { measure: :cents, allowance: 0 })
+  store.read_up_to("sales", 1)
+  expect store.finish_report("sales") == Answer { total: 200, low: 200, high: 200 }
 }
