@@ -36,21 +36,24 @@ fn Report.has_room_for(self, charge: Quantity) -> Bool {
   charge <= @question.allowance - @answer.charged
 }
 
+// Open adds and open refunds never cancel, since either may roll back without the other.
 pub fn Report.can_read(self, row: Row) -> Bool {
-  @has_room_for(@question.share(row.item, row.unfinished.sold))
+  @has_room_for(@question.share(row.item, row.unfinished.sold.plus(row.unfinished.refunded)))
 }
 
-// Reads the next row. Its unfinished part may roll back, so the lower bound leaves that out.
+// Reads the next row. The lower bound is for when just its open refunds commit, and the upper one
+// for when just its open adds do.
 pub fn Report.read_row(edit self, row: Row) {
   require @can_read(row)
 
   value = @question.share(row.item, row.value.sold.minus(row.value.refunded))
-  unfinished = @question.share(row.item, row.unfinished.sold)
+  adds = @question.share(row.item, row.unfinished.sold)
+  refunds = @question.share(row.item, row.unfinished.refunded)
   @answer = Answer {
     total: @answer.total + value,
-    low: @answer.low + (value - unfinished),
-    high: @answer.high + value,
-    charged: @answer.charged + unfinished,
+    low: @answer.low + (value - adds),
+    high: @answer.high + value + refunds,
+    charged: @answer.charged + adds + refunds,
   }
 
   @position += 1
@@ -59,7 +62,12 @@ pub fn Report.read_row(edit self, row: Row) {
 // A basket's change to the row at `at`.
 pub data Change { kind: ChangeKind, at: Size, amount: Amount }
 
-pub type ChangeKind = add | void
+pub type ChangeKind = add | void | refund
+
+// What the change puts in its basket, or for a void, takes out.
+pub fn Change.tally(self) -> Tally {
+  if @kind is :refund { Tally { refunded: @amount } } else { Tally { sold: @amount } }
+}
 
 // A change to a row that's still to be read costs nothing yet. It's charged when the row is read,
 // if it's unfinished then.
@@ -71,14 +79,21 @@ pub fn Report.can_tolerate(self, change: Change, item: Str) -> Bool {
   @has_room_for(@charge_for(change, item))
 }
 
-// A void can't move the bounds, since they already allow for its basket to roll back.
 pub fn Report.tolerate(edit self, change: Change, item: Str) {
   require @can_tolerate(change, item)
   claim is_charged(old self, self, change, item)
 
   charge = @charge_for(change, item)
   @answer.charged += charge
-  if change.kind is :add { @answer.high += charge }
+  match change.kind {
+    :add => @answer.high += charge
+
+    // The bounds already allow for its basket to roll back.
+    :void => {}
+
+    // No total is below 0. A bound can get there first, as a rollback doesn't raise it again.
+    :refund => @answer.low = max(@answer.low - charge, 0)
+  }
 }
 
 // Forgets every read, which frees the whole allowance.
@@ -110,6 +125,27 @@ pub spec fn committed_total(question: Question, rows: [Row]) -> Int {
   )
 }
 
+// The least that the true answer can become, if the open baskets make no more changes.
+pub spec fn lowest_total(question: Question, rows: [Row]) -> Int {
+  rows.sum(
+    row => net_worth(question, row.item, row.value) - worth(question, row.item, row.unfinished.sold)
+  )
+}
+
+// The most that it can become.
+pub spec fn highest_total(question: Question, rows: [Row]) -> Int {
+  rows.sum(
+    row => net_worth(question, row.item, row.value)
+      + worth(question, row.item, row.unfinished.refunded)
+  )
+}
+
+// What a read has to be charged.
+pub spec fn cost_of_reading(question: Question, row: Row) -> Int {
+  worth(question, row.item, row.unfinished.sold)
+    + worth(question, row.item, row.unfinished.refunded)
+}
+
 // What the lines add to the true answer, once they're sold.
 pub spec fn total_of(question: Question, lines: [Line]) -> Int {
   lines.sum(
@@ -128,15 +164,16 @@ pub spec fn is_right(question: Question, answer: Answer, truth: Int) -> Bool {
 // The bounds hold for the rows that have been read, whichever of the open baskets go on to commit.
 pub spec fn has_firm_bounds(report: Report, rows: [Row]) -> Bool {
   report.position <= rows.size
-    and report.answer.low <= committed_total(report.question, rows[..report.position])
-    and current_total(report.question, rows[..report.position]) <= report.answer.high
+    and report.answer.low <= lowest_total(report.question, rows[..report.position])
+    and highest_total(report.question, rows[..report.position]) <= report.answer.high
 }
 
-// The total and the upper bound count all that's read, and the lower bound just what's committed.
+// The total counts all that's read. The upper bound leaves out open refunds, and the lower one open
+// adds.
 pub spec fn has_counted(before: Report, after: Report, passed: [Row]) -> Bool {
   after.answer.total == before.answer.total + current_total(before.question, passed)
-    and after.answer.high == before.answer.high + current_total(before.question, passed)
-    and after.answer.low == before.answer.low + committed_total(before.question, passed)
+    and after.answer.high == before.answer.high + highest_total(before.question, passed)
+    and after.answer.low == before.answer.low + lowest_total(before.question, passed)
 }
 
 // What a change has to be charged: all of its worth, if the report has already read its row.
@@ -154,6 +191,7 @@ pub spec fn is_charged(before: Report, after: Report, change: Change, item: Str)
     and after.position == before.position
     and after.answer.charged == before.answer.charged + cost
     and after.answer.total == before.answer.total
-    and after.answer.low == before.answer.low
+    and after.answer.low
+      == max(before.answer.low - (if change.kind is :refund { cost } else { 0 }), 0)
     and after.answer.high == before.answer.high + if change.kind is :add { cost } else { 0 }
 }

@@ -28,11 +28,12 @@ pub fn Row.restore(edit self, tally: Tally) -> Bool {
   true
 }
 
-pub fn Row.add(edit self, amount: Amount) {
+pub fn Row.add(edit self, tally: Tally) {
+  proved require @refundable().includes(tally.refunded)
   claim @committed() == (old self).committed()
 
-  @value.sold = @value.sold.plus(amount)
-  @unfinished.sold = @unfinished.sold.plus(amount)
+  @value = @value.plus(tally)
+  @unfinished = @unfinished.plus(tally)
 }
 
 pub fn Row.take_back(edit self, tally: Tally) {

@@ -34,6 +34,7 @@ fn Script.accept_basket_step(edit self, name: Str, step: BasketStep) {
       if units < scan.units { fail Mistake.not_in_basket }
       units -= scan.units
     }
+    :change(:refund, _) => _ = @baskets.get_or_insert(name, Map())
     :commit | :abort => if @baskets.swap_remove(name) is none { fail Mistake.no_such_basket }
   }
 }

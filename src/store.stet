@@ -2,13 +2,14 @@
 // that read them. It says what may happen now, and leaves any waiting to its caller.
 import ./amounts { Amount, Line, Tally }
 import ./reports {
-  Answer, Change, Question, Report, can_afford, committed_total, current_total, has_counted,
-  has_firm_bounds, is_charged, overlap, total_of, worth,
+  Answer, Change, Question, Report, can_afford, committed_total, cost_of_reading, current_total,
+  has_counted, has_firm_bounds, is_charged, overlap, total_of, worth,
 }
 import ./rows { Row }
 
 // A checkout transaction. `held` is what it has in each row, which a rollback has to take out.
-// Adds commute, so baskets share rows and never wait for each other.
+// Adds commute, and so do refunds that fit together, so baskets share rows and never wait for each
+// other.
 pub unique type Basket { pub readonly held: Map<Size, Tally> }
 
 pub fn Basket.new() -> Basket { Basket { held: Map() } }
@@ -65,6 +66,11 @@ pub fn Store.restore(edit self, line: Line) -> Bool {
   @rows[at].restore(line.tally())
 }
 
+// Returns what's left of the item to refund. One that the store hasn't met gets no row by this.
+pub fn Store.refundable(self, item: Str) -> Amount {
+  if @positions.get(item) is some(at) { @rows[at].refundable() } else { Amount {} }
+}
+
 // Returns the names of the reports that have too little allowance left for the change.
 pub fn Store.reports_in_the_way(self, change: Change) -> List<Text> {
   claim every name: Text {
@@ -76,8 +82,10 @@ pub fn Store.reports_in_the_way(self, change: Change) -> List<Text> {
 }
 
 // Makes the change, and charges it to each report that it overlaps. No report may be in its way,
-// and a basket can only void what it holds.
+// and a basket can only void what it has added, and refund what's left.
 pub fn Store.apply(edit self, edit basket: Basket, change: Change) {
+  proved require change.kind is not :refund
+    or (change.at < @rows.size and @rows[change.at].refundable().includes(change.amount))
   spec held_before = (old basket).held.get(change.at) else Tally {}
   claim has_same_sales(@rows, old @rows)
   claim every question: Question {
@@ -87,6 +95,7 @@ pub fn Store.apply(edit self, edit basket: Basket, change: Change) {
   claim match change.kind {
     :add => basket.held[change.at] == held_before.plus(Tally { sold: change.amount })
     :void => basket.held[change.at].plus(Tally { sold: change.amount }) == held_before
+    :refund => basket.held[change.at] == held_before.plus(Tally { refunded: change.amount })
   }
 
   claim every at: Size {
@@ -111,13 +120,13 @@ pub fn Store.apply(edit self, edit basket: Basket, change: Change) {
 
   edit held = basket.held.get_or_insert(change.at, Tally {})
   match change.kind {
-    :add => {
-      held.sold = held.sold.plus(change.amount)
-      @rows[change.at].add(change.amount)
+    :add | :refund => {
+      held = held.plus(change.tally())
+      @rows[change.at].add(change.tally())
     }
     :void => {
-      held.sold = held.sold.minus(change.amount)
-      @rows[change.at].take_back(Tally { sold: change.amount })
+      held = held.minus(change.tally())
+      @rows[change.at].take_back(change.tally())
     }
   }
 }
@@ -248,7 +257,7 @@ pub fn Store.read_up_to(edit self, name: Str, end: Size) {
   claim identical(@reports[name].question, before.question)
   claim @reports[name].answer.charged
     == before.answer.charged + @rows[before.position..@reports[name].position].sum(
-      row => worth(before.question, row.item, row.unfinished.sold)
+      row => cost_of_reading(before.question, row)
     )
 
   claim has_counted(before, @reports[name], @rows[before.position..@reports[name].position])
@@ -284,7 +293,7 @@ pub spec fn is_in_the_way(report: Report, change: Change, rows: [Row]) -> Bool {
 // The report can't afford the next row.
 pub spec fn is_blocked(report: Report, rows: [Row]) -> Bool {
   row = rows.get(report.position) else return false
-  not can_afford(report, worth(report.question, row.item, row.unfinished.sold))
+  not can_afford(report, cost_of_reading(report.question, row))
 }
 
 spec fn has_same_sales(now: [Row], before: [Row]) -> Bool {

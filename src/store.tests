@@ -6,6 +6,14 @@ fn add(at: Size, count: u8) -> Change { Change { kind: :add, at, amount: bottles
 
 fn void(at: Size, count: u8) -> Change { Change { kind: :void, at, amount: bottles(count) } }
 
+fn refund(at: Size, count: u8) -> Change { Change { kind: :refund, at, amount: bottles(count) } }
+
+fn store_with_milk(count: u8) -> Store {
+  var store = Store()
+  expect store.restore(milk(count))
+  store
+}
+
 test "a change is made in place, but only counts once it's committed" {
   var store = Store(), basket = Basket()
   at = store.row_for("milk")
@@ -99,4 +107,45 @@ test "an earlier run's refunds are kept apart, and a report is net of them" {
   store.open_report("sales", Question { measure: :cents, allowance: 0 })
   store.read_up_to("sales", 1)
   expect store.finish_report("sales") == Answer { total: 200, low: 200, high: 200 }
+}
+
+test "what's left to refund counts every basket's open refunds, and no open add" {
+  var store = store_with_milk(5), kept = Basket(), dropped = Basket()
+  store.apply(edit kept, add(0, 4))
+  store.apply(edit kept, refund(0, 1))
+  store.apply(edit dropped, refund(0, 2))
+  expect store.refundable("milk") == bottles(2)
+
+  store.roll_back(dropped)
+  expect store.refundable("milk") == bottles(4)
+
+  expect store.commit(kept) == [Line { ..milk(4), refunded: bottles(1) }]
+  expect store.refundable("milk") == bottles(8)
+  expect store.refundable("figs").is_zero() and store.rows.size == 1
+}
+
+test "a read is charged for a basket's add and its refund, which don't cancel" {
+  var store = store_with_milk(5), basket = Basket()
+  store.apply(edit basket, add(0, 2))
+  store.apply(edit basket, refund(0, 2))
+  for allowance in 3..=4 {
+    store.open_report("{allowance}", Question { measure: :units, allowance })
+    store.read_up_to("{allowance}", 1)
+  }
+
+  expect store.reports["3"].position == 0
+  expect store.finish_report("4") == Answer { total: 5, low: 3, high: 7, charged: 4 }
+}
+
+test "a refund behind a report is charged in full, though the lower bound stops at 0" {
+  var store = store_with_milk(3), dropped = Basket(), kept = Basket()
+  store.open_report("sales", Question { measure: :units, allowance: 4 })
+  store.read_up_to("sales", 1)
+  store.apply(edit dropped, refund(0, 2))
+  store.roll_back(dropped)
+  expect store.reports["sales"].answer == Answer { total: 3, low: 1, high: 3, charged: 2 }
+  expect store.reports_in_the_way(refund(0, 3)) == ["sales"]
+
+  store.apply(edit kept, refund(0, 2))
+  expect store.finish_report("sales") == Answer { total: 3, low: 0, high: 3, charged: 4 }
 }
