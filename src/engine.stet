@@ -8,16 +8,18 @@
 //
 // A report that opened after a lane began to wait starts over too. Otherwise reports that overlap
 // each other could keep the lane waiting for good.
-import ./amounts { Line, Measure, Tally }
+import ./amounts { Amount, Line, Measure, Tally }
 import ./events { Event, count_sales, questions_answered, total_sold }
 import ./reports { Change, ChangeKind, Question, Report, committed_total, is_right, total_of }
 import ./steps { BasketStep, Priority, ReportStep, Scan, Step }
 import ./store { Basket, Store, is_blocked, is_in_the_way }
 
 // The open basket of one name. The first of its queued steps is the one that's waiting.
-// `reports_before` is how many reports had been opened when that queue formed.
+// `reports_before` is how many reports had been opened when that queue formed. A basket that a
+// refused refund has started holds nothing.
 type Lane {
   basket: Basket = Basket(),
+  has_started: Bool = false,
   queue: Deque<BasketStep> = Deque(),
   reports_before: Size = 0,
 }
@@ -58,9 +60,13 @@ pub type Engine {
 }
   // A row's unfinished part is exactly what the open baskets hold of it.
   claim every at, row in @store.rows {
-    row.unfinished.sold.units == held_of(at, :units, @lanes)
-      and row.unfinished.sold.cents == held_of(at, :cents, @lanes)
+    row.unfinished.sold.units == open_adds(at, :units, @lanes)
+      and row.unfinished.sold.cents == open_adds(at, :cents, @lanes)
+      and row.unfinished.refunded.units == open_refunds(at, :units, @lanes)
+      and row.unfinished.refunded.cents == open_refunds(at, :cents, @lanes)
   }
+
+  claim every _, lane in @lanes { lane.has_started or lane.basket.held.is_empty() }
 
   claim every _, lane in @lanes {
     every at, _ in lane.basket.held { at < @store.rows.size }
@@ -183,9 +189,19 @@ fn Engine.run_next_step(edit self, name: Str) {
   claim queued_steps(name, @lanes)
     == lane.queue.items()[if has_reason_to_wait(old self, name) { 0 } else { 1 }..]
 
+  // A refund that's refused starts its basket, and changes nothing else.
+  claim if lane.queue[0] is :change(kind, scan)
+      and not is_held_back(old self, name)
+      and is_refused(old self, kind, scan) {
+    @lanes[name].has_started and identical(@store, old @store) and identical(@readers, old @readers)
+  }
+
   step = @lanes[name].queue[0]
   match step {
-    :change(kind, scan) => if @defer_start(name) or not @try_change(name, kind, scan) { return }
+    :change(kind, scan) => {
+      if @defer_start(name) { return }
+      if not @refuse(name, kind, scan) and not @try_change(name, kind, scan) { return }
+    }
     :commit => @commit(name)
     :abort => @roll_back(name)
   }
@@ -199,50 +215,71 @@ fn Engine.run_next_step(edit self, name: Str) {
   }
 }
 
+// Returns true if the change is a refund of more than is left.
+fn Engine.refuse(edit self, lane: Str, kind: ChangeKind, scan: Scan) -> Bool {
+  claim result == is_refused(old self, kind, scan)
+  claim result or identical(self, old self)
+
+  if kind is not :refund { return false }
+  left = @store.refundable(scan.item)
+  if left.includes(scan.amount()) { return false }
+  @lanes[lane].has_started = true
+  @events.push(:refund_refused(lane, scan, left))
+  true
+}
+
 // Returns false if the lane has to wait for a report.
 fn Engine.try_change(edit self, lane: Str, kind: ChangeKind, scan: Scan) -> Bool {
-  proved require @lanes.has(lane)
+  proved require @lanes.has(lane) and not is_refused(self, kind, scan)
 
   claim result == not scan_must_wait(old self, lane, kind, scan)
   claim every at, row in old @store.rows { @store.rows[at].committed() == row.committed() }
 
   // The scan goes into this lane's basket, once, and under its own item.
-  spec units = if not result { 0 } else if kind is :add { scan.units } else { -scan.units }
+  spec units = if not result { 0 } else if kind is :void { -scan.units } else { scan.units }
+  claim @lanes[lane].has_started == (result or (old @lanes)[lane].has_started)
   claim any row in @store.rows { row.item == scan.item }
   claim every at, row in @store.rows {
-    before = (old @lanes)[lane].basket.part_of(at).sold
-    after = @lanes[lane].basket.part_of(at).sold
-    after.units - before.units == (if row.item == scan.item { units } else { 0 })
-      and after.cents - before.cents == (after.units - before.units) * scan.price
+    before = (old @lanes)[lane].basket.part_of(at)
+    after = @lanes[lane].basket.part_of(at)
+    scanned = if row.item == scan.item { units } else { 0 }
+    if kind is :refund {
+      grows_by(before.refunded, after.refunded, scanned, scan.price) and after.sold == before.sold
+    } else {
+      grows_by(before.sold, after.sold, scanned, scan.price) and after.refunded == before.refunded
+    }
   }
 
   change = Change { kind, at: @store.row_for(scan.item), amount: scan.amount() }
   if not @clear_the_way(lane, change) { return false }
+  @lanes[lane].has_started = true
   @store.apply(edit @lanes[lane].basket, change)
   true
 }
 
 fn Engine.commit(edit self, lane: Str) {
   claim identical(@store.reports, old @store.reports)
-  claim @lanes[lane].basket.held.is_empty()
+  claim @lanes[lane].basket.held.is_empty() and not @lanes[lane].has_started
   claim every at, row in old @store.rows {
     @store.rows[at].committed() == row.committed().plus((old @lanes)[lane].basket.part_of(at))
   }
 
   sold = @store.commit(replace(edit @lanes[lane].basket, Basket()))
+  @lanes[lane].has_started = false
   @sale_count += 1
   @events.push(:committed(lane, @sale_count, sold))
 }
 
 fn Engine.roll_back(edit self, lane: Str) {
   claim identical(@store.reports, old @store.reports)
-  claim @lanes[lane].basket.held.is_empty()
+  claim @lanes[lane].basket.held.is_empty() and not @lanes[lane].has_started
   claim @sale_count == old @sale_count
   claim every question: Question {
     committed_total(question, @store.rows) == committed_total(question, old @store.rows)
   }
 
   @store.roll_back(replace(edit @lanes[lane].basket, Basket()))
+  @lanes[lane].has_started = false
   @events.push(:rolled_back(lane))
 }
 
@@ -251,7 +288,7 @@ fn Engine.defer_start(edit self, lane: Str) -> Bool {
   claim result == is_held_back(old self, lane)
   claim result or identical(self, old self)
 
-  if not @lanes[lane].basket.held.is_empty() { return false }
+  if @lanes[lane].has_started { return false }
   name = @waiting_urgent_report() else return false
   @readers[name].deferred_lanes.push(lane)
   if not @readers.any((_, reader) => reader.announced_lanes.has(lane)) {
@@ -414,13 +451,24 @@ spec fn queued_steps(name: Str, lanes: Map<Text, Lane>) -> [BasketStep] {
 
 spec fn has_reason_to_wait(engine: Engine, lane: Str) -> Bool {
   queued_steps(lane, engine.lanes).first() is some(:change(kind, scan))
-    and (is_held_back(engine, lane) or scan_must_wait(engine, lane, kind, scan))
+    and (is_held_back(engine, lane)
+      or (not is_refused(engine, kind, scan) and scan_must_wait(engine, lane, kind, scan)))
+}
+
+// It's a refund, and the item has too few units or cents left once every open refund is taken off.
+spec fn is_refused(engine: Engine, kind: ChangeKind, scan: Scan) -> Bool {
+  kind is :refund and not any at, row in engine.store.rows {
+    row.item == scan.item
+      and scan.units <= row.committed().net(:units) - open_refunds(at, :units, engine.lanes)
+      and scan.units * scan.price
+        <= row.committed().net(:cents) - open_refunds(at, :cents, engine.lanes)
+  }
 }
 
 // The lane's basket has yet to start, and an urgent report is waiting.
 spec fn is_held_back(engine: Engine, lane: Str) -> Bool {
   engine.lanes.get(lane) is some(starting)
-    and starting.basket.held.is_empty()
+    and not starting.has_started
     and any _, reader in engine.readers {
       reader.priority is :urgent and reader.stuck_at is not none
     }
@@ -443,9 +491,17 @@ spec fn must_wait(engine: Engine, lane: Str, change: Change) -> Bool {
   }
 }
 
-// How much the open baskets hold of the row at `at`.
-spec fn held_of(at: Int, measure: Measure, lanes: Map<Text, Lane>) -> Int {
+spec fn grows_by(before: Amount, after: Amount, units: Int, price: Int) -> Bool {
+  after.units - before.units == units and after.cents - before.cents == units * price
+}
+
+// How much the open baskets have added to the row at `at`.
+spec fn open_adds(at: Int, measure: Measure, lanes: Map<Text, Lane>) -> Int {
   lanes.entry_list().sum(lane => lane.value.basket.part_of(at).sold.counted_in(measure))
+}
+
+spec fn open_refunds(at: Int, measure: Measure, lanes: Map<Text, Lane>) -> Int {
+  lanes.entry_list().sum(lane => lane.value.basket.part_of(at).refunded.counted_in(measure))
 }
 
 // What the true answer was before these events, which are the store's latest.

@@ -1,10 +1,12 @@
 // What the engine tells its user, and the line that's printed for each event.
 import ./amounts { Amount, Line, Tally }
 import ./reports { Answer, Question, total_of }
+import ./steps { Scan }
 
 pub type Event =
   | committed(basket: Text, sale_number: Int, sold: List<Line>)
   | rolled_back(basket: Text)
+  | refund_refused(basket: Text, Scan, left: Amount)
   | basket_waits(basket: Text, report: Text, item: Text)
   | basket_waits_to_start(basket: Text, report: Text)
   | report_waits(report: Text, item: Text)
@@ -15,6 +17,8 @@ pub fn describe(event: Event) -> Text {
   match event {
     :committed(basket, number, sold) => "{basket} commits sale {number}: {describe_sum(sold)}"
     :rolled_back(basket) => "{basket} rolls back"
+    :refund_refused(basket, scan, left) =>
+      "{basket} can't refund {scan.item} {scan.units} {scan.price}: {describe_amount(left)} left"
     :basket_waits(basket, report, item) => "{basket} waits for {report}, which has read {item}"
     :basket_waits_to_start(basket, report) => "{basket} waits to start, as {report} is urgent"
     :report_waits(report, item) => "{report} waits to read {item}"

@@ -1,9 +1,10 @@
 // Follows a script line by line, to catch each mistake at its own line. A step that passes can't be
-// refused later, however long it has to wait.
+// a mistake later, however long it has to wait. The engine may refuse a refund, but that starts its
+// basket all the same, and no void depends on it.
 import ./amounts { Quantity }
 import ./steps { BasketStep, Mistake, Price, ReportStep, Step }
 
-// The units in a basket, by item and price.
+// The units that a basket has added, by item and price.
 type Contents = Map<(Text, Price), Quantity>
 
 // What's open after the lines so far, as if none of them had to wait.

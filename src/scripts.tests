@@ -31,3 +31,9 @@ test "the end of a script aborts its open baskets, and then finishes its open re
   expect follow(lines)
     == [Step.basket("a", :abort), Step.basket("c", :abort), Step.report("r", :finish)]
 }
+
+test "a refund starts a basket, but gives it nothing to void" {
+  expect follow(["a refund tea 1 5"]) == [Step.basket("a", :abort)]
+  expect follow(["a refund tea 1 5", "a void tea 1 5"]) fails :not_in_basket
+  expect follow(["a add tea 1 5", "a refund tea 1 5", "a void tea 1 5"]) succeeds
+}

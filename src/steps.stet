@@ -19,7 +19,7 @@ pub type Step = basket(name: Text, BasketStep) | report(name: Text, ReportStep)
 
 pub table Mistake | message: LogLine {
   not_text        | "the line isn't printable UTF-8"
-  unknown_step    | "expected a name, and then add, void, commit, abort, report, urgent, read or finish"
+  unknown_step    | "expected a name, and then add, void, refund, commit, abort, report, urgent, read or finish"
   bad_scan        | "expected ITEM UNITS PRICE, with 1 or more units and a price in whole cents"
   scan_too_large  | "the units times the price has to be less than 2^63"
   bad_question    | "expected cents or units, and then an allowance from 0 to 2^63 - 1"
@@ -47,6 +47,7 @@ pub fn parse(line: [u8]) -> Step? {
   match verb {
     "add" => Step.basket(name, :change(:add, parse_scan(rest)))
     "void" => Step.basket(name, :change(:void, parse_scan(rest)))
+    "refund" => Step.basket(name, :change(:refund, parse_scan(rest)))
     "commit" => Step.basket(name, :commit)
     "abort" => Step.basket(name, :abort)
     "report" => Step.report(name, :open(parse_question(rest), :lanes_first))

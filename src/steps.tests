@@ -2,6 +2,7 @@ test "each kind of step" {
   scan = Scan { item: "crème", units: 2, price: 129 }
   expect parse("ann add crème 2 129") == Step.basket("ann", :change(:add, scan))
   expect parse("  ann\tvoid  crème 2 129 ") == Step.basket("ann", :change(:void, scan))
+  expect parse("ann refund crème 2 129") == Step.basket("ann", :change(:refund, scan))
   expect parse("ann commit") == Step.basket("ann", :commit)
   expect parse("ann abort") == Step.basket("ann", :abort)
 
@@ -62,9 +63,12 @@ test "each mistake in a line" {
   expect parse("ann add mi\u{1b}lk 1 1") fails :not_text
   expect parse(each("ann", "ann pay", "commit ann")) fails :unknown_step
   expect parse("ann commit now") fails :extra_words
-  expect parse("ann add milk {each("1", "0 1", "-1 1", "1 -1", "1 1.29", "1 1 1")}") fails :bad_scan
-  expect parse("ann add milk 9223372036854775808 0") fails :bad_scan
-  expect parse("ann add milk 2 4611686018427387904") fails :scan_too_large
+  verb = each("add", "refund")
+  expect parse(
+    "ann {verb} milk {each("1", "0 1", "-1 1", "1 -1", "1 1.29", "1 1 1")}"
+  ) fails :bad_scan
+  expect parse("ann {verb} milk 9223372036854775808 0") fails :bad_scan
+  expect parse("ann {verb} milk 2 4611686018427387904") fails :scan_too_large
   expect parse("sales report {each("", "cents", "euros 1", "cents -1")}") fails :bad_question
   expect parse("sales read {each("", "0", "1 2", "milk")}") fails :bad_count
 }
