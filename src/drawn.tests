@@ -46,10 +46,19 @@ fn urgent_line(edit rng: random.Rng) -> Text {
   }
 }
 
+// A quarter of these are refunds, and some are at a price that nothing was sold for.
+fn line_with_refunds(edit rng: random.Rng) -> Text {
+  if rng.below(4) > 0 { return random_line(edit rng, tight_allowances) }
+  scan = "{pick(edit rng, item_names)} {1 + rng.below(2)} {pick(edit rng, ["0", "2", "3", "5"])}"
+  "{pick(edit rng, lane_names)} refund {scan}"
+}
+
 // Returns lines that make no mistake. They may leave baskets and reports open.
 pub fn random_lines(seed: u64, allowances: [Text]) -> List<Text> {
   draw_lines(seed, (edit rng) => random_line(edit rng, allowances))
 }
+
+pub fn refund_lines(seed: u64) -> List<Text> { draw_lines(seed, line_with_refunds) }
 
 fn draw_lines(seed: u64, draw_line: fn(edit random.Rng) -> Text) -> List<Text> {
   var rng = random.new(seed), script = Script(), accepted = List<Text>()
@@ -70,6 +79,8 @@ pub fn random_script(seed: u64, allowances: [Text]) -> List<Step> {
 // The same, for a script in which baskets are often held back, and by several reports at once.
 pub fn urgent_script(seed: u64) -> List<Step> { steps_of(draw_lines(seed, urgent_line)) }
 
+pub fn refund_script(seed: u64) -> List<Step> { steps_of(refund_lines(seed)) }
+
 fn steps_of(lines: [Text]) -> List<Step> {
   var script = Script(), accepted = List<Step>()
   for line in lines {
@@ -79,14 +90,15 @@ fn steps_of(lines: [Text]) -> List<Step> {
   accepted + script.closing_steps()
 }
 
-// A model's record of an add, or of a void if its units are negative.
-pub data Entry { item: Text, units: Int, price: Int }
+// A model's record of an add, or of a void or a refund if its units are negative.
+pub data Entry { item: Text, units: Int, price: Int, is_refund: Bool }
 
 pub fn entry_for(kind: reports.ChangeKind, scan: steps.Scan) -> Entry {
   Entry {
     item: scan.item,
     units: if kind is :add { scan.units } else { -scan.units },
     price: scan.price,
+    is_refund: kind is :refund,
   }
 }
 
@@ -132,7 +144,13 @@ pub fn Ledger.shown(self) -> Text {
   text + "in all: sales {@sale_count}, {describe(@sold)}\n"
 }
 
+pub fn units(entries: [Entry]) -> Int { entries.sum(entry => entry.units) }
+
+pub fn cents(entries: [Entry]) -> Int { entries.sum(entry => entry.units * entry.price) }
+
 pub fn describe(entries: [Entry]) -> Text {
-  cents = entries.sum(entry => entry.units * entry.price)
-  "units {entries.sum(entry => entry.units)}, cents {cents}"
+  net = "units {units(entries)}, cents {cents(entries)}"
+  refunds = entries.filter(entry => entry.is_refund)
+  if refunds.is_empty() { return net }
+  "{net}, after refunds of units {-units(refunds)}, cents {-cents(refunds)}"
 }

@@ -278,6 +278,57 @@ test "a later report that starts over lets go of the baskets that were waiting f
     ].join("\n")
 }
 
+test "a refused refund doesn't give its item a place in the order of reads" {
+  lines = ["a refund figs 1 5", "b add tea 1 5", "r report units 0", "r read 1"]
+  expect play(lines) == ["a can't refund figs 1 5: units 0, cents 0 left", "r waits to read tea"]
+}
+
+test "a refused refund neither waits for a report nor makes one start over" {
+  lines = [
+    "a add tea 1 5", "a commit", "b add jam 1 5", "r report units 0", "r read 1",
+    "c refund tea 2 5", "r finish", "c refund tea 02  5",
+  ]
+  refusal = "c can't refund tea 2 5: units 1, cents 5 left"
+  expect play(lines)[1..].join("\n") == [refusal, "r waits to read jam", refusal].join("\n")
+}
+
+test "the next basket of a name is new, though a refused refund started the last" {
+  lines = [
+    "a add tea 1 5",
+    "b refund tea 1 5",
+    "u urgent units 0",
+    "u finish",
+    each("b commit", "b abort"),
+    "b refund tea 1 5",
+  ]
+  expect play(lines).last() == "b waits to start, as u is urgent"
+}
+
+test "a basket whose first refund is waiting for a report hasn't started" {
+  lines = [
+    "a add tea 1 5",
+    "a commit",
+    "a add jam 1 5",
+    "r report units 0",
+    "r read 1",
+    "b refund tea 1 5",
+    "u urgent units 0 jam",
+    "u finish",
+    "r finish",
+  ]
+  expect play(lines)[1..] == [
+    "b waits for r, which has read tea",
+    "u waits to read jam",
+    "r waits to read jam",
+    "b waits to start, as u is urgent",
+  ]
+}
+
+test "an item can be left with cents and no units, and then has nothing to refund" {
+  lines = ["a add tea 1 5", "a commit", "b refund tea 1 2", "b refund tea 1 3"]
+  expect play(lines)[1..] == ["b can't refund tea 1 3: units 0, cents 3 left"]
+}
+
 // Whoever is waiting can't afford to go on, and a basket only waits for a report that's waiting
 // if it has yet to start, and the report is urgent.
 fn expect_only_needed_waits(engine: Engine) {
@@ -292,7 +343,7 @@ fn expect_only_needed_waits(engine: Engine) {
   for name, lane in engine.lanes {
     step = lane.queue.first() else continue
     if engine.readers.any((_, reader) => reader.deferred_lanes.has(name)) {
-      expect lane.basket.held.is_empty()
+      expect lane.basket.held.is_empty() and not lane.has_started
       continue
     }
 
@@ -303,27 +354,39 @@ fn expect_only_needed_waits(engine: Engine) {
   }
 }
 
+fn expect_no_item_is_below_zero(sales: [Entry]) {
+  for _, of_item in sales.group_by(entry => entry.item) {
+    expect drawn.units(of_item) >= 0 and drawn.cents(of_item) >= 0
+  }
+}
+
 test "every report's bounds hold the sum of the baskets committed before it, and everyone ends" (
   seed: u64,
 ) {
   var engine = Engine(), sales = List<Entry>()
-  var scanned = Map<Text, List<Entry>>(), paying = Map<Text, Deque<List<Entry>>>()
+  var scanned = Map<Text, List<Entry>>(), ending = Map<Text, Deque<List<Entry>>>()
   var asked = Map<Text, Deque<reports.Question>>()
-  for step in random_script(seed, drawn.tight_allowances) {
+  for step in each(random_script(seed, drawn.tight_allowances), drawn.refund_script(seed)) {
     match step {
       :basket(name, :change(kind, scan)) =>
         scanned.get_or_insert(name, []).push(entry_for(kind, scan))
-      :basket(name, :commit) => {
-        paying.get_or_insert(name, Deque()).push_back(replace(edit scanned[name], []))
+      :basket(name, :commit | :abort) => {
+        ending.get_or_insert(name, Deque()).push_back(replace(edit scanned[name], []))
       }
-      :basket(name, :abort) => scanned[name].clear()
       :report(name, :open(question, _)) => asked.get_or_insert(name, Deque()).push_back(question)
       :report(_, _) => {}
     }
 
     for event in engine.submit(step) {
       if event is :committed(name, _, _) {
-        sales.append(paying[name].pop_front() else panic("it asked to commit"))
+        sales.append(ending[name].pop_front() else panic("it asked to commit"))
+        expect_no_item_is_below_zero(sales)
+      } else if event is :rolled_back(name) {
+        _ = ending[name].pop_front() else panic("it asked to abort")
+      } else if event is :refund_refused(name, scan, _) {
+        edit queued = ending.get_or_insert(name, Deque())
+        edit basket = if queued.is_empty() { scanned[name] } else { queued[0] }
+        basket.remove(basket.find(entry_for(:refund, scan)) else panic("it asked for that refund"))
       } else if event is :answered(name, _, answer) {
         question = asked[name].pop_front() else panic("it was asked")
         truth = worth(sales, question)
@@ -336,7 +399,7 @@ test "every report's bounds hold the sum of the baskets committed before it, and
     expect_only_needed_waits(engine)
   }
 
-  expect paying.all((_, queue) => queue.is_empty()) and asked.all((_, queue) => queue.is_empty())
+  expect ending.all((_, queue) => queue.is_empty()) and asked.all((_, queue) => queue.is_empty())
   expect engine.lanes.is_empty() and engine.readers.is_empty()
   for row in engine.store.rows {
     of_item = sales.filter(entry => entry.item == row.item)
@@ -347,10 +410,10 @@ test "every report's bounds hold the sum of the baskets committed before it, and
 }
 
 // Returns how often a lane went on waiting after one of the reports ahead of it had finished.
-fn expect_no_lane_is_overtaken(seed: u64) -> Int {
+fn expect_no_lane_is_overtaken(script: [Step]) -> Int {
   // For each lane that's waiting, the reports that were open when it began to, and still are.
   var ahead = Map<Text, Set<Text>>(), engine = Engine(), long_waits = 0
-  for step in random_script(seed, drawn.tight_allowances) {
+  for step in script {
     happened = engine.submit(step)
     ahead.retain((lane, _) => engine.lanes.get(lane)?.queue.first() is not none)
     for event in happened {
@@ -374,12 +437,16 @@ fn expect_no_lane_is_overtaken(seed: u64) -> Int {
 test "a lane has caught up once the reports that were open when it began to wait have finished" (
   seed: u64,
 ) {
-  _ = expect_no_lane_is_overtaken(seed)
+  _ = expect_no_lane_is_overtaken(random_script(seed, drawn.tight_allowances))
+  _ = expect_no_lane_is_overtaken(drawn.refund_script(seed))
 }
 
 test "no lane is overtaken in a thousand fixed scripts, where lanes often outwait a report" {
-  expect List.filled_by(1000, seed => expect_no_lane_is_overtaken(u64(seed))).count(n => n > 0)
-    >= 200
+  long_waits = List.filled_by(
+    1000,
+    seed => expect_no_lane_is_overtaken(random_script(u64(seed), drawn.tight_allowances)),
+  )
+  expect long_waits.count(n => n > 0) >= 200
 }
 
 // Returns how often a basket stayed silent while the report that it had named waited again.
@@ -422,6 +489,7 @@ test "each basket that's held back names a report, and no other until that one h
 ) {
   _ = expect_each_hold_is_said_once(random_script(seed, drawn.tight_allowances))
   _ = expect_each_hold_is_said_once(drawn.urgent_script(seed))
+  _ = expect_each_hold_is_said_once(drawn.refund_script(seed))
 }
 
 test "each hold is said once in a thousand fixed scripts, where reports often wait again" {
@@ -505,6 +573,7 @@ fn compare_with_model(script: [Step]) -> Text {
 test "every wait, restart, charge and bound is the plain model's" (seed: u64) {
   _ = compare_with_model(random_script(seed, drawn.tight_allowances))
   _ = compare_with_model(drawn.urgent_script(seed))
+  _ = compare_with_model(drawn.refund_script(seed))
 }
 
 test "the model agrees on a thousand fixed scripts, which often wait in every way" {
@@ -513,6 +582,15 @@ test "the model agrees on a thousand fixed scripts, which often wait in every wa
     seed => compare_with_model(random_script(u64(seed), drawn.tight_allowances)),
   )
   for words in ["waits to read", "waits for", "waits to start", "starts over"] {
+    expect printed.count(text => text.contains(words)) >= 200
+  }
+}
+
+test "the model agrees on a thousand fixed scripts with refunds, which go every way" {
+  printed = List.filled_by(1000, seed => compare_with_model(drawn.refund_script(u64(seed))))
+  for words in [
+    "can't refund", "after refunds", "waits to read", "waits for", "waits to start", "starts over",
+  ] {
     expect printed.count(text => text.contains(words)) >= 200
   }
 }

@@ -9,6 +9,7 @@ import ./steps { BasketStep, ReportStep, Step }
 // is the report that its basket has said it waits to start for, until that one has a break.
 data Lane {
   scans: List<Entry> = [],
+  was_refused: Bool = false,
   todo: List<BasketStep> = [],
   ahead: List<Text> = [],
   named: Text? = none,
@@ -22,15 +23,13 @@ data Report {
   goal: Int? = 0,
   passed: List<Text> = [],
   total: Int = 0,
-  read_unfinished: Int = 0,
-  added_behind: Int = 0,
-  voided_behind: Int = 0,
+  low: Int = 0,
+  high: Int = 0,
+  charged: Int = 0,
   waits_for: Text? = none,
 }
 
-fn Report.charged(self) -> Int { @read_unfinished + @added_behind + @voided_behind }
-
-fn Report.can_afford(self, cost: Int) -> Bool { @charged() + cost <= @question.allowance }
+fn Report.can_afford(self, cost: Int) -> Bool { @charged + cost <= @question.allowance }
 
 fn Report.cost_of(self, scan: Entry) -> Int {
   if @passed.has(scan.item) { worth([scan], @question).abs() } else { 0 }
@@ -86,6 +85,13 @@ fn Model.unfinished(self, item: Str) -> List<Entry> {
   @lanes.values().flat_map(lane => lane.scans.filter(scan => scan.item == item))
 }
 
+// The worth of the item's open adds, and of its open refunds.
+fn Model.open_parts(self, item: Str, question: Question) -> (Int, Int) {
+  adds = @unfinished(item).filter(scan => not scan.is_refund)
+  refunds = @unfinished(item).filter(scan => scan.is_refund)
+  (worth(adds, question), -worth(refunds, question))
+}
+
 // Returns false if the lane has to wait.
 fn Model.try_step(edit self, lane: Str) -> Bool {
   match @lanes[lane].todo[0] {
@@ -99,15 +105,29 @@ fn Model.try_step(edit self, lane: Str) -> Bool {
   }
 
   @lanes[lane].scans.clear()
+  @lanes[lane].was_refused = false
   true
 }
 
 fn Model.try_scan(edit self, lane: Str, scan: Entry) -> Bool {
   urgent = @report_steps.keys().filter(name => @is_waiting(name) and @open[name].is_urgent)
-  if @lanes[lane].scans.is_empty() and urgent.first() is some(report) {
+  is_new = @lanes[lane].scans.is_empty() and not @lanes[lane].was_refused
+  if is_new and urgent.first() is some(report) {
     @waits.push(Wait { lane, report, is_to_start: true })
     @say_who_waits_to_start()
     return false
+  }
+
+  left = (@sold + @unfinished(scan.item).filter(other => other.is_refund)).filter(
+    other => other.item == scan.item
+  )
+  if scan.is_refund and (drawn.units(left + [scan]) < 0 or drawn.cents(left + [scan]) < 0) {
+    step = "{scan.item} {-scan.units} {scan.price}"
+    @printed.push(
+      "{lane} can't refund {step}: units {drawn.units(left)}, cents {drawn.cents(left)} left"
+    )
+    @lanes[lane].was_refused = true
+    return true
   }
 
   @items.push_unique(scan.item)
@@ -128,7 +148,9 @@ fn Model.try_scan(edit self, lane: Str, scan: Entry) -> Bool {
 
   for _, edit report in @open {
     cost = report.cost_of(scan)
-    if scan.units > 0 { report.added_behind += cost } else { report.voided_behind += cost }
+    report.charged += cost
+    if scan.units > 0 { report.high += cost }
+    if scan.is_refund { report.low -= min(cost, report.low) }
   }
 
   @lanes[lane].scans.push(scan)
@@ -138,7 +160,8 @@ fn Model.try_scan(edit self, lane: Str, scan: Entry) -> Bool {
 fn Model.wake_reports(edit self) {
   for name in @report_steps.keys() {
     item = @open.get(name)?.waits_for else continue
-    if @open[name].can_afford(worth(@unfinished(item), @open[name].question)) {
+    (adds, refunds) = @open_parts(item, @open[name].question)
+    if @open[name].can_afford(adds + refunds) {
       @open[name].waits_for = none
       @run_report(name)
       if not @is_waiting(name) { @note_break(name) }
@@ -187,16 +210,19 @@ fn Model.run_report(edit self, name: Str) {
 fn Model.try_reading(edit self, name: Str) -> Bool {
   var report = @open[name]
   for item in copy @items[report.passed.size..(report.goal else @items.size)] {
-    unfinished = worth(@unfinished(item), report.question)
-    if not report.can_afford(unfinished) {
+    (adds, refunds) = @open_parts(item, report.question)
+    if not report.can_afford(adds + refunds) {
       @open[name] = Report { ..report, waits_for: item }
       @printed.push("{name} waits to read {item}")
       @end_waits(name, is_to_start: false)
       return false
     }
 
-    report.total += worth(@sold.filter(scan => scan.item == item), report.question) + unfinished
-    report.read_unfinished += unfinished
+    net = worth(@sold.filter(scan => scan.item == item), report.question)
+    report.total += net + adds - refunds
+    report.low += net - refunds
+    report.high += net + adds
+    report.charged += adds + refunds
     report.passed.push(item)
   }
 
@@ -214,8 +240,8 @@ fn Model.try_reading(edit self, name: Str) -> Bool {
 }
 
 fn Report.describe(self) -> Text {
-  bounds = "between {@total - @read_unfinished} and {@total + @added_behind}"
-  "{@question.measure.name} {@total}, {bounds}, charged {@charged()} of {@question.allowance}"
+  bounds = "between {@low} and {@high}"
+  "{@question.measure.name} {@total}, {bounds}, charged {@charged} of {@question.allowance}"
 }
 
 fn Model.end_waits(edit self, report: Str, is_to_start: Bool) {
