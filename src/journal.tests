@@ -52,6 +52,20 @@ test "a checkpoint leaves out the baskets that are open, and keeps the count of 
   expect not has_file_with("jam")
 }
 
+test "a checkpoint keeps an item that was wholly refunded, and leaves out an open refund" {
+  var (journal, running) = open("shop", checkpoint_bytes: 1)
+  play(edit journal, edit running, ["a add jam 1 9", "a commit", "b refund jam 1 9"])
+  for _ in 0..100 {
+    play(edit journal, edit running, ["a add tea 1 5", "a commit", "a refund tea 1 5", "a commit"])
+  }
+
+  expect count_records() < 100
+  expect read("shop").store.committed_lines() == [
+    Line { item: "jam", amount: Amount { units: 1, cents: 9 } },
+    Line { ..tea(100), refunded: tea(100).amount },
+  ]
+}
+
 fn sales_of(state: Engine) -> (Int, List<Line>) {
   (state.sale_count, state.store.committed_lines().sorted_by(line => line.item[..]))
 }
@@ -61,13 +75,19 @@ test "after every save, the files hold just what the run has committed" (
   has_checkpoints: Bool,
 ) {
   var saved = sales_of(Engine())
+  has_refunds = each(false, true)
   for seed in seeds {
     var (journal, running) = open("shop", if has_checkpoints { 1 } else { usual_checkpoint_bytes })
     expect sales_of(running) == saved
 
     // Each run is killed at some step, and loses the batch that it hasn't saved.
     var rng = random.new(seed), batch = List<Event>()
-    script = drawn.random_script(seed, drawn.tight_allowances)
+    script = if has_refunds {
+      drawn.refund_script(seed)
+    } else {
+      drawn.random_script(seed, drawn.tight_allowances)
+    }
+
     for step in script.first_items(rng.below(script.size + 1)) {
       batch.append(running.submit(step))
       if rng.below(8) > 0 { continue }

@@ -59,12 +59,19 @@ test "a free item and a sale of nothing are kept too" with scenarios {
 
 test "after each run, the store holds what the scripts have committed" (seeds: [u64; 3])
     with scenarios {
+  has_refunds = each(false, true)
   with_tool(() => {
     var ledger = drawn.Ledger()
     for seed in seeds {
-      script = drawn.random_lines(seed, drawn.tight_allowances)
-      expect run_command("run shop", input: script.join("\n")).exit_code == 0
-      ledger.add_run(script)
+      script = if has_refunds {
+        drawn.refund_lines(seed)
+      } else {
+        drawn.random_lines(seed, drawn.tight_allowances)
+      }
+
+      ended = run_command("run shop", input: script.join("\n"))
+      expect ended.exit_code == 0
+      ledger.add_run(script, ended.stdout)
 
       power_loss()
       expect run_command("show shop") == CommandResult { stdout: ledger.shown() }
@@ -211,6 +218,21 @@ test "old sales of an item called # still count and show" with scenarios {
       "jam: units 5, cents 350",
       "tea: units 6, cents 300",
       "in all: sales 6, units 13, cents 660",
+    ])
+  })
+}
+
+test "sales that were saved before there were refunds can be refunded" with scenarios {
+  with_frequent_checkpoints(() => {
+    write_file("shop/sales.0", codec.from_hex(log_with_hash_item) else panic("it's hex"))
+    expect run_script(["a refund tea 1 50", "a refund tea 1 0", "a commit"]) == prints([
+      "a can't refund tea 1 0: units 0, cents 0 left",
+      "a commits sale 2: units -1, cents -50, after refunds of units 1, cents 50",
+    ])
+    expect run_command("show shop") == prints([
+      "#: units 2, cents 10",
+      "tea: units 0, cents 0, after refunds of units 1, cents 50",
+      "in all: sales 2, units 2, cents 10, after refunds of units 1, cents 50",
     ])
   })
 }
@@ -406,6 +428,21 @@ test "totals and bounds go past 64 bits" with scenarios {
   })
 }
 
+test "so do refunds, and a net below zero" with scenarios {
+  with_tool(() => {
+    most = "9223372036854775807"
+    (add, refund) = ("a add gold {most} 1", "a refund gold {most} 1")
+    expect run_script([add, add, "a commit"]).exit_code == 0
+
+    twice = "18446744073709551614"
+    ending = "after refunds of units {twice}, cents {twice}"
+    expect run_script([refund, refund, "a commit"])
+      == prints(["a commits sale 2: units -{twice}, cents -{twice}, {ending}"])
+    expect run_command("show shop")
+      == prints(["gold: units 0, cents 0, {ending}", "in all: sales 2, units 0, cents 0, {ending}"])
+  })
+}
+
 test "a script or a store that's missing" with scenarios {
   with_tool(() => {
     expect run_command("run new x") == CommandResult {
@@ -532,10 +569,10 @@ fn shown_after(sales: Int) -> CommandResult {
 const one_sale = "b add tea 9 50\nb add oil 1 30\na add tea 1 50\na add jam 1 70\na commit\n"
 
 // Makes the sales in one run, each in a batch of its own.
-fn run_sales(count: Int) -> HostProcess {
+fn run_sales(count: Int, sale: Str = one_sale) -> HostProcess {
   running = start_command("run shop")
   for _ in 0..count {
-    running.type_text(one_sale)
+    running.type_text(sale)
     wait(1s)
   }
 
@@ -611,6 +648,43 @@ test "the sales in those two tests do reach a checkpoint" with scenarios {
       expect sell(3) == 3 and count_records_of_jam() == 3
       expect sell(1) == 1 and count_records_of_jam() == 1
     }
+  })
+}
+
+// A tea is exchanged for a jam, while another basket holds a refund of one more tea.
+const one_exchange = "b refund tea 1 50\na refund tea 1 50\na add jam 1 70\na commit\n"
+
+const sale_of_teas = "a add tea 20 50\na add jam 1 70\na commit\n"
+
+// What `show` prints after that sale, and then this many exchanges.
+fn shown_after_exchanges(count: Int) -> CommandResult {
+  ending = if count == 0 { "" } else { ", after refunds of units {count}, cents {count * 50}" }
+  prints([
+    "jam: units {1 + count}, cents {70 + count * 70}",
+    "tea: units {20 - count}, cents {1000 - count * 50}{ending}",
+    "in all: sales {1 + count}, units 21, cents {1070 + count * 20}{ending}",
+  ])
+}
+
+fn exchange(count: Int) -> Int {
+  run_sales(count, one_exchange).stdout().count("commits sale")
+}
+
+test "whatever fails, an exchange is whole or absent, and an open refund leaves nothing"
+    with scenarios {
+  with_frequent_checkpoints(() => {
+    expect run_command("run shop", input: sale_of_teas).exit_code == 0
+    printed = simulate(() => exchange(4))
+    power_loss()
+    kept = List.filled_by(5, count => shown_after_exchanges(count)).find(run_command("show shop"))
+      else panic("show printed something else")
+    expect kept >= printed
+
+    // The next run carries the refunds through checkpoints of its own, and can refund all the rest.
+    expect exchange(4) == 4 and count_records_of_jam() < 4
+    power_loss()
+    expect run_command("show shop") == shown_after_exchanges(kept + 4)
+    expect run_script(["a refund tea {16 - kept} 50"]) == prints(["a rolls back"])
   })
 }
 
