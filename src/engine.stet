@@ -252,8 +252,9 @@ fn Engine.try_change(edit self, lane: Str, kind: ChangeKind, scan: Scan) -> Bool
 
   change = Change { kind, at: @store.row_for(scan.item), amount: scan.amount() }
   if not @clear_the_way(lane, change) { return false }
-  @lanes[lane].has_started = true
-  @store.apply(edit @lanes[lane].basket, change)
+  edit scanning = @lanes[lane]
+  scanning.has_started = true
+  @store.apply(edit scanning.basket, change)
   true
 }
 

@@ -38,7 +38,10 @@ fn Report.has_room_for(self, charge: Quantity) -> Bool {
 
 // Open adds and open refunds never cancel, since either may roll back without the other.
 pub fn Report.can_read(self, row: Row) -> Bool {
-  @has_room_for(@question.share(row.item, row.unfinished.sold.plus(row.unfinished.refunded)))
+  if not @question.covers(row.item) { return true }
+
+  adds = row.unfinished.sold.counted_in(@question.measure)
+  @has_room_for(adds + row.unfinished.refunded.counted_in(@question.measure))
 }
 
 // Reads the next row. The lower bound is for when just its open refunds commit, and the upper one
@@ -46,17 +49,18 @@ pub fn Report.can_read(self, row: Row) -> Bool {
 pub fn Report.read_row(edit self, row: Row) {
   require @can_read(row)
 
-  value = @question.share(row.item, row.value.sold.minus(row.value.refunded))
-  adds = @question.share(row.item, row.unfinished.sold)
-  refunds = @question.share(row.item, row.unfinished.refunded)
+  @position += 1
+  if not @question.covers(row.item) { return }
+
+  value = row.value.net(@question.measure)
+  adds = row.unfinished.sold.counted_in(@question.measure)
+  refunds = row.unfinished.refunded.counted_in(@question.measure)
   @answer = Answer {
     total: @answer.total + value,
     low: @answer.low + (value - adds),
-    high: @answer.high + value + refunds,
-    charged: @answer.charged + adds + refunds,
+    high: @answer.high + (value + refunds),
+    charged: @answer.charged + (adds + refunds),
   }
-
-  @position += 1
 }
 
 // A basket's change to the row at `at`.
