@@ -10,7 +10,9 @@
 // each other could keep the lane waiting for good.
 import ./amounts { Amount, Line, Measure, Tally }
 import ./events { Event, count_sales, questions_answered, total_sold }
-import ./reports { Change, ChangeKind, Question, Report, committed_total, is_right, total_of }
+import ./reports {
+  Change, ChangeKind, Figure, Question, Report, committed_total, is_right, total_of,
+}
 import ./steps { BasketStep, Priority, ReportStep, Scan, Step }
 import ./store { Basket, Store, is_blocked, is_in_the_way }
 
@@ -81,7 +83,7 @@ pub type Engine {
       is_right(
         question,
         answer,
-        total_before(question, @store, @events) + total_sold(question, @events[..at]),
+        total_before(question, @store, @events, :net) + total_sold(question, @events[..at], :net),
       )
     }
   }
@@ -100,16 +102,17 @@ pub fn Engine.restore(edit self, sale_count: Size, sold: [Line]) -> Bool {
   require @lanes.is_empty() and @events.is_empty() and @store.reports.is_empty()
   claim if sold.all(line => line.amount.includes(line.refunded)) { result }
   claim if result {
-    @sale_count == old @sale_count + sale_count and every question: Question {
-      committed_total(question, @store.rows)
-        == committed_total(question, old @store.rows) + total_of(question, sold)
+    @sale_count == old @sale_count + sale_count and every question: Question, figure: Figure {
+      committed_total(question, @store.rows, figure)
+        == committed_total(question, old @store.rows, figure) + total_of(question, sold, figure)
     }
   }
 
   for done, line in sold {
-    invariant every question: Question {
-      committed_total(question, @store.rows)
-        == committed_total(question, old @store.rows) + total_of(question, sold[..done])
+    invariant every question: Question, figure: Figure {
+      committed_total(question, @store.rows, figure)
+        == committed_total(question, old @store.rows, figure)
+          + total_of(question, sold[..done], figure)
     }
 
     if not @store.restore(line) { return false }
@@ -125,16 +128,16 @@ pub fn Engine.submit(edit self, take step: Step) -> List<Event> {
 
   // The sales among the events are all that has been committed meanwhile.
   claim @sale_count == old @sale_count + count_sales(result)
-  claim every question: Question {
-    committed_total(question, @store.rows)
-      == committed_total(question, old @store.rows) + total_sold(question, result)
+  claim every question: Question, figure: Figure {
+    committed_total(question, @store.rows, figure)
+      == committed_total(question, old @store.rows, figure) + total_sold(question, result, figure)
   }
 
   // Each answer is right for what was committed at its own moment, though more sales may follow it.
   claim every at, event in result {
     if event is :answered(_, question, answer) {
-      earlier = committed_total(question, old @store.rows)
-      is_right(question, answer, earlier + total_sold(question, result[..at]))
+      earlier = committed_total(question, old @store.rows, :net)
+      is_right(question, answer, earlier + total_sold(question, result[..at], :net))
     }
   }
 
@@ -275,8 +278,9 @@ fn Engine.roll_back(edit self, lane: Str) {
   claim identical(@store.reports, old @store.reports)
   claim @lanes[lane].basket.held.is_empty() and not @lanes[lane].has_started
   claim @sale_count == old @sale_count
-  claim every question: Question {
-    committed_total(question, @store.rows) == committed_total(question, old @store.rows)
+  claim every question: Question, figure: Figure {
+    committed_total(question, @store.rows, figure)
+      == committed_total(question, old @store.rows, figure)
   }
 
   @store.roll_back(replace(edit @lanes[lane].basket, Basket()))
@@ -506,15 +510,15 @@ spec fn open_refunds(at: Int, measure: Measure, lanes: Map<Text, Lane>) -> Int {
 }
 
 // What the true answer was before these events, which are the store's latest.
-spec fn total_before(question: Question, store: Store, latest: [Event]) -> Int {
-  committed_total(question, store.rows) - total_sold(question, latest)
+spec fn total_before(question: Question, store: Store, latest: [Event], figure: Figure) -> Int {
+  committed_total(question, store.rows, figure) - total_sold(question, latest, figure)
 }
 
 spec fn tells_of_each_sale(before: Engine, after: Engine) -> Bool {
   after.sale_count - count_sales(after.events) == before.sale_count - count_sales(before.events)
-    and every question: Question {
-      total_before(question, after.store, after.events)
-        == total_before(question, before.store, before.events)
+    and every question: Question, figure: Figure {
+      total_before(question, after.store, after.events, figure)
+        == total_before(question, before.store, before.events, figure)
     }
 }
 

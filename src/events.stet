@@ -1,6 +1,6 @@
 // What the engine tells its user, and the line that's printed for each event.
 import ./amounts { Amount, Line, Tally }
-import ./reports { Answer, Question, total_of }
+import ./reports { Answer, Figure, Question, total_of }
 import ./steps { Scan }
 
 pub type Event =
@@ -57,8 +57,12 @@ pub spec fn count_sales(happened: [Event]) -> Int {
 }
 
 // What the sales among these events add to the true answer.
-pub spec fn total_sold(question: Question, happened: [Event]) -> Int {
-  happened.sum(event => if event is :committed(_, _, sold) { total_of(question, sold) } else { 0 })
+pub spec fn total_sold(question: Question, happened: [Event], figure: Figure) -> Int {
+  happened.sum(event => if event is :committed(_, _, sold) {
+    total_of(question, sold, figure)
+  } else {
+    0
+  })
 }
 
 pub spec fn questions_answered(name: Str, happened: [Event]) -> [Question] {

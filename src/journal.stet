@@ -7,7 +7,7 @@ import server/wal
 import ./amounts { Line }
 import ./engine { Engine }
 import ./events { Event, count_sales, total_sold }
-import ./reports { Question, committed_total, total_of }
+import ./reports { Figure, Question, committed_total, total_of }
 
 const log_name = "sales"
 const log_files: List<Text> = ["{log_name}.0", "{log_name}.1"]
@@ -93,9 +93,10 @@ fn replay(edit loaded: Engine, record: [u8]) -> Bool {
   claim if result {
     bytes.try_decode<Sales>(record) is some(sales)
       and loaded.sale_count == (old loaded).sale_count + sales.count
-      and every question: Question {
-        committed_total(question, loaded.store.rows)
-          == committed_total(question, (old loaded).store.rows) + total_of(question, sales.lines)
+      and every question: Question, figure: Figure {
+        committed_total(question, loaded.store.rows, figure)
+          == committed_total(question, (old loaded).store.rows, figure)
+            + total_of(question, sales.lines, figure)
       }
   }
 
@@ -115,16 +116,16 @@ pub fn Journal.save(edit self, happened: [Event], after: Engine) {
   claim before wal.BlockingLog.append(_, record) {
     bytes.try_decode<Sales>(record) is some(saved)
       and saved.count == count_sales(happened)
-      and every question: Question {
-        total_of(question, saved.lines) == total_sold(question, happened)
+      and every question: Question, figure: Figure {
+        total_of(question, saved.lines, figure) == total_sold(question, happened, figure)
       }
   }
 
   var sales = Sales {}
   for done, event in happened {
     invariant sales.count == count_sales(happened[..done])
-    invariant every question: Question {
-      total_of(question, sales.lines) == total_sold(question, happened[..done])
+    invariant every question: Question, figure: Figure {
+      total_of(question, sales.lines, figure) == total_sold(question, happened[..done], figure)
     }
 
     :committed(_, _, sold) = event else continue
@@ -156,18 +157,19 @@ fn try_repairs(edit log: wal.BlockingLog) -> Bool {
 // Open baskets have changed the rows in place, so this has to leave their part out.
 fn checkpoint_of(state: Engine) -> List<Sales> {
   claim result.sum(record => record.count) == state.sale_count
-  claim every question: Question {
-    result.sum(record => total_of(question, record.lines))
-      == committed_total(question, state.store.rows)
+  claim every question: Question, figure: Figure {
+    result.sum(record => total_of(question, record.lines, figure))
+      == committed_total(question, state.store.rows, figure)
   }
 
   sold = state.store.committed_lines()
   var records: List<Sales> = [Sales { count: state.sale_count }]
   for lines in sold.chunks(lines_per_checkpoint_record) {
-    invariant every question: Question {
+    invariant every question: Question, figure: Figure {
       left = _rest.remaining().flat_map(chunk => chunk)
-      records.sum(record => total_of(question, record.lines)) + total_of(question, left)
-        == total_of(question, sold)
+      records.sum(record => total_of(question, record.lines, figure))
+          + total_of(question, left, figure)
+        == total_of(question, sold, figure)
     }
 
     records.push(Sales { lines })

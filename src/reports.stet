@@ -117,15 +117,27 @@ pub spec fn net_worth(question: Question, item: Str, tally: Tally) -> Int {
   worth(question, item, tally.sold) - worth(question, item, tally.refunded)
 }
 
+// Reports give the net. What's committed and saved has to have the right refunds as well.
+pub type Figure = net | refunds
+
+spec fn figure_of(question: Question, item: Str, tally: Tally, figure: Figure) -> Int {
+  if figure is :net {
+    net_worth(question, item, tally)
+  } else {
+    worth(question, item, tally.refunded)
+  }
+}
+
 // The total that was asked for, if every open basket were to commit.
 pub spec fn current_total(question: Question, rows: [Row]) -> Int {
   rows.sum(row => net_worth(question, row.item, row.value))
 }
 
 // The true answer to the question.
-pub spec fn committed_total(question: Question, rows: [Row]) -> Int {
+pub spec fn committed_total(question: Question, rows: [Row], figure: Figure) -> Int {
   rows.sum(
-    row => net_worth(question, row.item, row.value) - net_worth(question, row.item, row.unfinished)
+    row => figure_of(question, row.item, row.value, figure)
+      - figure_of(question, row.item, row.unfinished, figure)
   )
 }
 
@@ -151,10 +163,8 @@ pub spec fn cost_of_reading(question: Question, row: Row) -> Int {
 }
 
 // What the lines add to the true answer, once they're sold.
-pub spec fn total_of(question: Question, lines: [Line]) -> Int {
-  lines.sum(
-    line => worth(question, line.item, line.amount) - worth(question, line.item, line.refunded)
-  )
+pub spec fn total_of(question: Question, lines: [Line], figure: Figure) -> Int {
+  lines.sum(line => figure_of(question, line.item, line.tally(), figure))
 }
 
 // Rules 1 and 2 of NOTES.md, for an answer whose true total is `truth`.

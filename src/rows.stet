@@ -14,7 +14,11 @@ pub type Row {
 pub fn Row.new(item: Str) -> Row { Row { item } }
 
 // What the value would be if every open basket rolled back.
-pub fn Row.committed(self) -> Tally { @value.minus(@unfinished) }
+pub fn Row.committed(self) -> Tally {
+  claim result.net(:units) >= 0 and result.net(:cents) >= 0
+
+  @value.minus(@unfinished)
+}
 
 // The committed sales, less every refund that's committed or open.
 pub fn Row.refundable(self) -> Amount { @committed().sold.minus(@value.refunded) }

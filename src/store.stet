@@ -2,8 +2,8 @@
 // that read them. It says what may happen now, and leaves any waiting to its caller.
 import ./amounts { Amount, Line, Tally }
 import ./reports {
-  Answer, Change, Question, Report, can_afford, committed_total, cost_of_reading, current_total,
-  has_counted, has_firm_bounds, is_charged, overlap, total_of, worth,
+  Answer, Change, Figure, Question, Report, can_afford, committed_total, cost_of_reading,
+  current_total, has_counted, has_firm_bounds, highest_total, is_charged, overlap, total_of, worth,
 }
 import ./rows { Row }
 
@@ -39,8 +39,8 @@ pub fn Store.new() -> Store { Store { rows: [], positions: Map(), reports: Map()
 pub fn Store.row_for(edit self, item: Str) -> Size {
   claim result < @rows.size and @rows[result].item == item
   claim @rows == old @rows or @rows == old @rows + [Row(item)]
-  claim every question: Question {
-    committed_total(question, @rows) == committed_total(question, old @rows)
+  claim every question: Question, figure: Figure {
+    committed_total(question, @rows, figure) == committed_total(question, old @rows, figure)
       and current_total(question, @rows) == current_total(question, old @rows)
   }
 
@@ -56,9 +56,9 @@ pub fn Store.restore(edit self, line: Line) -> Bool {
   require @reports.is_empty()
   claim if line.amount.includes(line.refunded) { result }
   claim if result {
-    every question: Question {
-      committed_total(question, @rows)
-        == committed_total(question, old @rows) + total_of(question, [line])
+    every question: Question, figure: Figure {
+      committed_total(question, @rows, figure)
+        == committed_total(question, old @rows, figure) + total_of(question, [line], figure)
     }
   }
 
@@ -88,8 +88,8 @@ pub fn Store.apply(edit self, edit basket: Basket, change: Change) {
     or (change.at < @rows.size and @rows[change.at].refundable().includes(change.amount))
   spec held_before = (old basket).held.get(change.at) else Tally {}
   claim has_same_sales(@rows, old @rows)
-  claim every question: Question {
-    committed_total(question, @rows) == committed_total(question, old @rows)
+  claim every question: Question, figure: Figure {
+    committed_total(question, @rows, figure) == committed_total(question, old @rows, figure)
   }
 
   claim match change.kind {
@@ -129,6 +129,14 @@ pub fn Store.apply(edit self, edit basket: Basket, change: Change) {
       @rows[change.at].take_back(change.tally())
     }
   }
+
+  // The change moves just one end of the range that a report's true answer can end up in.
+  prove every _, report in old @reports {
+    cost = overlap(report, change, @rows[change.at].item)
+    highest_total(report.question, @rows[..report.position])
+      <= highest_total(report.question, (old @rows)[..report.position])
+        + if change.kind is :add { cost } else { 0 }
+  }
 }
 
 fn charge_all(edit open: Map<Text, Report>, change: Change, item: Str) {
@@ -151,17 +159,17 @@ pub fn Store.commit(edit self, take basket: Basket) -> List<Line> {
     follows_basket(row, @rows[at], (old basket).part_of(at), Tally {})
   }
 
-  claim every question: Question {
-    committed_total(question, @rows)
-        == committed_total(question, old @rows) + total_of(question, result)
+  claim every question: Question, figure: Figure {
+    committed_total(question, @rows, figure)
+        == committed_total(question, old @rows, figure) + total_of(question, result, figure)
       and current_total(question, @rows) == current_total(question, old @rows)
   }
 
   var sold = List<Line>()
   for at, tally in basket.held {
-    invariant every question: Question {
-      committed_total(question, @rows)
-          == committed_total(question, old @rows) + total_of(question, sold)
+    invariant every question: Question, figure: Figure {
+      committed_total(question, @rows, figure)
+          == committed_total(question, old @rows, figure) + total_of(question, sold, figure)
         and current_total(question, @rows) == current_total(question, old @rows)
     }
 
@@ -184,8 +192,8 @@ pub fn Store.commit(edit self, take basket: Basket) -> List<Line> {
 pub fn Store.roll_back(edit self, take basket: Basket) {
   claim identical(@reports, old @reports)
   claim has_same_sales(@rows, old @rows)
-  claim every question: Question {
-    committed_total(question, @rows) == committed_total(question, old @rows)
+  claim every question: Question, figure: Figure {
+    committed_total(question, @rows, figure) == committed_total(question, old @rows, figure)
   }
 
   claim every at, row in old @rows {
@@ -194,8 +202,8 @@ pub fn Store.roll_back(edit self, take basket: Basket) {
 
   for at, tally in basket.held {
     invariant has_same_sales(@rows, old @rows)
-    invariant every question: Question {
-      committed_total(question, @rows) == committed_total(question, old @rows)
+    invariant every question: Question, figure: Figure {
+      committed_total(question, @rows, figure) == committed_total(question, old @rows, figure)
     }
 
     invariant every i, row in old @rows {
@@ -223,8 +231,8 @@ pub fn Store.committed_lines(self) -> List<Line> {
     row.committed().is_zero() or result.has(Line(row.item, row.committed()))
   }
 
-  claim every question: Question {
-    total_of(question, result) == committed_total(question, @rows)
+  claim every question: Question, figure: Figure {
+    total_of(question, result, figure) == committed_total(question, @rows, figure)
   }
 
   lines = @rows.map(row => Line(row.item, row.committed()))
@@ -275,9 +283,9 @@ pub fn Store.start_report_over(edit self, name: Str) { @reports[name].start_over
 pub fn Store.finish_report(edit self, name: Str) -> Answer {
   require @reports.has(name) and @reports[name].position == @rows.size
   spec question = (old @reports)[name].question
-  claim result.low <= committed_total(question, @rows) <= result.high
+  claim result.low <= committed_total(question, @rows, :net) <= result.high
   claim result.high - result.low <= question.allowance
-  claim if question.allowance == 0 { result.total == committed_total(question, @rows) }
+  claim if question.allowance == 0 { result.total == committed_total(question, @rows, :net) }
 
   answer = @reports[name].answer
   @reports.swap_remove(name)
