@@ -204,16 +204,25 @@ fn Engine.run_next_step(edit self, name: Str) {
     :change(kind, scan) => {
       if @defer_start(name) { return }
       if not @refuse(name, kind, scan) and not @try_change(name, kind, scan) { return }
+      prove every at, row in old @store.rows { @store.rows[at].committed() == row.committed() }
     }
     :commit => @commit(name)
     :abort => @roll_back(name)
   }
 
-  edit queue = @lanes[name].queue
-  queue.pop_front()
-  if not queue.is_empty() {
+  @move_on(name)
+}
+
+// Drops the step that the lane has taken, and the lane too if it has no more and no open basket.
+fn Engine.move_on(edit self, name: Str) {
+  proved require @lanes.get(name) is some(taken) and not taken.queue.is_empty()
+  claim queued_steps(name, @lanes) == (old @lanes)[name].queue.items()[1..]
+
+  edit lane = @lanes[name]
+  lane.queue.pop_front()
+  if not lane.queue.is_empty() {
     @ready_lanes.push_front(name)
-  } else if step is :commit | :abort {
+  } else if not lane.has_started {
     _ = @lanes.swap_remove(name)
   }
 }
@@ -222,6 +231,7 @@ fn Engine.run_next_step(edit self, name: Str) {
 fn Engine.refuse(edit self, lane: Str, kind: ChangeKind, scan: Scan) -> Bool {
   claim result == is_refused(old self, kind, scan)
   claim result or identical(self, old self)
+  claim identical(@store, old @store)
 
   if kind is not :refund { return false }
   left = @store.refundable(scan.item)
