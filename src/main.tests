@@ -843,6 +843,28 @@ test "show works wherever a run's checkpoint overtakes it" with scenarios {
   })
 }
 
+test "the exchange in the next test does reach a checkpoint" with scenarios {
+  with_frequent_checkpoints(() => {
+    expect run_command("run shop", input: sale_of_teas).exit_code == 0
+    expect exchange(2) == 2 and exchange(1) == 1 and count_records_of_jam() == 1
+  })
+}
+
+test "show never meets a refund without its sale, wherever a checkpoint overtakes it"
+    with scenarios {
+  with_frequent_checkpoints(() => {
+    expect run_command("run shop", input: sale_of_teas).exit_code == 0
+
+    expect exchange(2) == 2 and count_records_of_jam() == 3
+    write_file("exchange", one_exchange)
+    if each(true, false) {
+      check_concurrent("show shop", "run shop exchange", reads: ["show shop"])
+    } else {
+      check_concurrent("run shop exchange", "show shop", reads: ["show shop"])
+    }
+  })
+}
+
 const morning: [u8] = embed "../examples/morning.txt"
 
 test "the README's example" with scenarios {
