@@ -60,6 +60,7 @@
   store is refused, even to a script that only reports. `show` still works.
 - A store that's damaged is refused. But after a crash, damage in the last batch that was saved can
   look like a write that was cut short. That batch is then dropped, with a message from `run`.
+- A store whose log refunds more of an item than it has sold is refused too.
 - A log that has lost its end still opens, since a crash can leave the same thing. `run` warns if the
   cut is inside a record, and `show` never does.
 - `show` needs both of the store's files. `run` replaces a lost one if the other holds the sales.

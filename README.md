@@ -5,7 +5,8 @@ A store of a supermarket's sales that gives running totals without stalling the 
 There's one version of each item's sales, which baskets change in place. A report reads straight
 through unfinished baskets, and says up front how many cents or units of error it can accept. Each
 overlap is charged against that allowance, and someone waits only when it runs out. The report
-returns a total, with bounds that hold the true committed total at the moment it finishes.
+returns a total, with bounds that hold the true committed total at the moment it finishes. Totals are
+net of refunds.
 
 ## Running it
 
@@ -45,8 +46,9 @@ Each line is one step of a named basket or report, so the script says how they i
 
 | Line | What it does |
 |-|-|
-| `NAME add ITEM UNITS PRICE` | Adds units at a price in cents each. The first add starts the basket |
+| `NAME add ITEM UNITS PRICE` | Adds units at a price in cents each. The first add or refund starts the basket |
 | `NAME void ITEM UNITS PRICE` | Takes back units that this basket added at that price |
+| `NAME refund ITEM UNITS PRICE` | Takes back units that were sold, at any price in cents each |
 | `NAME commit`, `NAME abort` | Ends the basket. A sale is on disk before it's printed |
 | `NAME report cents ALLOWANCE [ITEM...]` | Opens a report on those items, or on all. `units` can replace `cents` |
 | `NAME urgent cents ALLOWANCE [ITEM...]` | The same, but no new basket starts while this report is waiting |
@@ -63,13 +65,35 @@ space, a tab or the end of the line after it, and it may hold any bytes. Any oth
 word, so `#4011` is an item. So is `#all`, and `r report cents 0 #all` reports on just that item. An
 item called just `#` can't be named, but sales of it that a store already holds still count and show.
 
+## Refunds
+
+A basket can mix refunds with adds, and they all count when it commits. A void doesn't undo a refund,
+so abort a basket that has a wrong one. A commit's line gives the net, and then any refunds. So does
+`show`, for each item and for them all, over the store's whole life:
+
+    c commits sale 3: units -1, cents -371, after refunds of units 2, cents 500
+
+What's left of an item is its committed sales, less its refunds, whether those are committed or in
+open baskets. Open adds don't count. A refund of more units or more cents than are left is refused
+whole, and the run goes on:
+
+    b can't refund milk 2 129: units 1, cents 129 left
+
+A refused refund starts its basket, and changes nothing else. A refund is judged after an urgent
+report lets its basket start, and before any allowance is looked at. One that waits for a report
+reserves nothing, and is judged again before it goes ahead.
+
+A store from before there were refunds opens, and its sales can be refunded. But once this program
+has saved a sale in a store, the earlier program refuses that store.
+
 ## Charges and waits
 
 | Overlap | Charge | Bounds | If the allowance can't cover it |
 |-|-|-|-|
-| A report reads an item that's in open baskets | What they hold of it | The lower one falls | The report waits for them |
+| A report reads an item that's in open baskets | Their adds plus their refunds | The lower one is below the total by the adds, and the upper one above it by the refunds | The report waits for them |
 | A basket adds an item that the report has read | What's added | The upper one rises | The basket waits for the report |
 | A basket voids an item that the report has read | What's voided | Unchanged | The basket waits for the report |
+| A basket refunds an item that the report has read | What's refunded | The lower one falls, but not below 0 | The basket waits for the report |
 
 A commit or a rollback is never charged, and gives nothing back. Baskets never wait for each other.
 A basket that has started never waits for a report that's waiting itself: that report starts over with
@@ -88,8 +112,8 @@ that are handed to the log. They're about calls that return, so they don't say t
 answered.
 
 Proved of reports:
-- Each answer's bounds hold the total that was committed at that moment. They're no wider than the
-  allowance, and a zero allowance gives the exact total.
+- Each answer's bounds hold the net total that was committed at that moment. They're no wider than
+  the allowance, and a zero allowance gives the exact total.
 - A name's answers are to the questions that it asked, in order.
 - Each read and each change is charged, and moves the bounds, as in the table. The charges never
   exceed the allowance, and only a read adds to the total.
@@ -98,14 +122,23 @@ Proved of reports:
 Proved of baskets:
 - Each item has one row, whose unfinished part is exactly what the open baskets hold of it.
 - A scan that goes ahead changes its basket by its units and price, under its own item.
-- An add, a void or an abort leaves committed sales alone. A commit is one sale, of just what its
-  basket holds.
-- The sales among a step's events add up to all that it committed, item by item.
+- An add, a void, a refund or an abort leaves what's committed alone. A commit is one sale, of just
+  the adds and refunds that its basket holds.
+- The sales among a step's events add up to all that it committed, item by item, both net and in
+  refunds.
+
+Proved of refunds:
+- No item's committed units or cents are ever below zero, whichever open baskets commit or roll back.
+  That goes for a store that has been loaded, too.
+- Once its basket may start, a refund is refused just when it's for more units or cents than are
+  left. It then starts its basket, and leaves every item and every report as it was.
+- A refund that waits puts nothing in its basket.
 
 Proved of waits:
 - On its turn, a basket's step is taken just once, and a commit or an abort never waits. A change
   waits in just two cases. Either its basket is new and an urgent report is waiting, or a report can't
-  afford it that isn't itself waiting, and is ahead of its lane.
+  afford it that isn't itself waiting, and is ahead of its lane. In the second case, a refund that's
+  refused doesn't wait.
 - If a change goes ahead, the reports that can't afford it start over, and making way for it leaves
   the others as they were.
 - A read only makes its report wait at a row that it can't afford. While a report waits, it holds up
@@ -113,14 +146,16 @@ Proved of waits:
 
 Proved of saving:
 - A run prints only after saving its pending events has succeeded. If there are sales among them,
-  that adds one record to the log, which reads back as their count and their sum for each item.
-- Replaying a record adds just what it holds.
-- The lists that a checkpoint and `show` are made from add up to each item's committed sales.
+  that adds one record to the log, which reads back as their count, and each item's net and refunds.
+- A record that's replayed adds just what it holds. One with no refunds is never refused, if it can
+  be read.
+- The lists that a checkpoint and `show` are made from add up to each item's committed net and
+  refunds.
 
 Proved of scripts: a line is the same step, or the same mistake, with a comment after it.
 
 Checked on every call: no read or change goes ahead that a report can't afford, no basket takes out
-more than it put in, and old sales aren't loaded while a basket is open.
+more than it put in, and old sales aren't loaded while a basket or a report is open.
 
 Only tested:
 - That a step joins the queue of its name in order, that whoever waits is woken, and that every commit
@@ -133,13 +168,14 @@ Only tested:
 - That a run passes every event on to be saved, and that a checkpoint is written whole and at the
   right moment. On random scripts, a reopened store is compared with the run that wrote it, and with
   the script itself.
+- That the refunds which a run saves are accepted when they're loaded, and that an older store opens.
 - Recovery: a sale that was printed or counted is kept, baskets are whole or absent, and unfinished
   ones leave nothing. Tests kill the built program, and simulate kills, power cuts and a failing
-  disk, also during checkpoints. The log itself is the library's `server/wal`. There's one
-  exception, in rule 5 of [NOTES.md](NOTES.md): `show` can count a sale whose sync failed, and
-  that its run didn't get to take out of the log.
+  disk, also during checkpoints. Only the simulated ones have refunds. The log itself is the
+  library's `server/wal`. There's one exception, in rule 5 of [NOTES.md](NOTES.md): `show` can count
+  a sale whose sync failed, and that its run didn't get to take out of the log.
 - That `show` works during a run and its checkpoints.
 - That a lost file or a wrong bit never gives wrong totals in a store whose last run ended normally.
 - That a copy which was cut short has the right totals for the count of sales that it shows.
 - The rest of reading scripts, such as that a `#` in a word starts no comment. Also the numbers of
-  sales, and the words that are printed.
+  sales, and the words and sums that are printed, such as what a refusal says is left.
