@@ -1,9 +1,16 @@
 # Notes
 
+## Open question
+What should `allow` do when the report's bounds are already wider than the new allowance? The ticket
+has the report keep its bounds and answer with the new allowance, which would break rule 2. So just
+that `allow` is refused, and changes nothing. The report could start over instead, which would give
+the tighter answer, but lose the place, total and charges that the ticket says it keeps.
+
 ## Rules that must always hold
 1. The true committed total at a report's finish, net of refunds, lies within the bounds that it
    states.
 2. A report's bounds are never wider than it allowed, and a zero allowance gives the exact total.
+   After an `allow`, that goes by the new allowance.
 3. Every change that overlaps a report is charged to it, even one that later rolls back.
 4. A basket's adds and refunds count together or not at all, and an unfinished basket leaves nothing
    behind, even after a kill.
@@ -21,9 +28,16 @@
 10. No item's committed units or cents ever fall below zero, whichever open baskets commit or roll
     back, even across a kill.
 11. The store keeps each item's refunds for its whole life.
+12. After an `allow`, nobody is left waiting for something that the report can now afford.
 
 ## Other rules that a user would notice
 - An allowance is the whole width between the bounds, and not a plus-or-minus.
+- An `allow` may go below a report's charges, if its bounds still fit, as they can after a void. The
+  report then affords only what costs it nothing, and may answer `charged 4 of 3`.
+- An `allow` that isn't refused gives a turn to the baskets that wait for that report, even if the
+  allowance is no larger. A basket that waits for another report gets none.
+- A basket that gets a change through after an `allow`, and has to wait for the same report at a later
+  change, keeps its place among those that wait for it.
 - Lanes come first unless a report is urgent. So a report with a small allowance may wait for as long
   as the lanes stay busy, and an urgent one that waits for an abandoned basket stops every lane.
 - A void is charged, though it doesn't widen the bounds.
@@ -45,7 +59,8 @@
 - A number in a script, and a scan's units times its price, is below 2^63. Totals can be larger.
 - A report reads items in the order that the store first met them, and gets to new ones at its finish.
   That order can differ after a restart, which forgets the items that were never sold.
-- A report that starts over while it isn't waiting reads its items again at its next step.
+- A report that starts over while it isn't waiting reads its items again at its next `read` or
+  `finish`, and not at an `allow`.
 - A basket that several urgent reports hold back names one of them. It names another only when that
   one finishes or stops waiting.
 - A basket whose items were all voided still commits as a sale.
