@@ -21,6 +21,8 @@ pub data Answer {
   charged: Quantity = 0,
 }
 
+pub fn Answer.width(self) -> i128 { @high - @low }
+
 // A report reads the rows in order, and has read those before `position`.
 pub type Report {
   pub readonly question: Question,
@@ -28,12 +30,29 @@ pub type Report {
   pub readonly answer: Answer = Answer {},
 }
   claim @answer.low <= @answer.total <= @answer.high
-  claim @answer.high - @answer.low <= @answer.charged <= @question.allowance
+  claim @answer.high - @answer.low <= min(@answer.charged, @question.allowance)
+
+  // Nothing is charged past the allowance, though `allow` can lower that below the charges so far.
+  claim every method except [allow] {
+    @question.allowance == (old self).question.allowance
+      and @answer.charged <= max((old self).answer.charged, @question.allowance)
+  }
 
 pub fn Report.new(take question: Question) -> Report { Report { question } }
 
+// Returns false, and changes nothing, if the bounds are already wider than that.
+pub fn Report.allow(edit self, allowance: Quantity) -> Bool {
+  claim result == fits_within(old self, allowance)
+  claim identical(self, if result { with_allowance(old self, allowance) } else { old self })
+
+  if @answer.width() > allowance { return false }
+  @question.allowance = allowance
+  true
+}
+
+// What's free always fits, or a report whose charges are over its allowance could never finish.
 fn Report.has_room_for(self, charge: Quantity) -> Bool {
-  charge <= @question.allowance - @answer.charged
+  charge == 0 or charge <= @question.allowance - @answer.charged
 }
 
 // Open adds and open refunds never cancel, since either may roll back without the other.
@@ -171,7 +190,7 @@ pub spec fn total_of(question: Question, lines: [Line], figure: Figure) -> Int {
 pub spec fn is_right(question: Question, answer: Answer, truth: Int) -> Bool {
   answer.low <= truth <= answer.high
     and answer.low <= answer.total <= answer.high
-    and answer.high - answer.low <= answer.charged <= question.allowance
+    and answer.high - answer.low <= min(answer.charged, question.allowance)
     and if question.allowance == 0 { answer.total == truth }
 }
 
@@ -196,7 +215,15 @@ pub spec fn overlap(report: Report, change: Change, item: Str) -> Int {
 }
 
 pub spec fn can_afford(report: Report, cost: Int) -> Bool {
-  report.answer.charged + cost <= report.question.allowance
+  cost == 0 or report.answer.charged + cost <= report.question.allowance
+}
+
+pub spec fn fits_within(report: Report, allowance: Quantity) -> Bool {
+  report.answer.high <= report.answer.low + allowance
+}
+
+pub spec fn with_allowance(report: Report, allowance: Quantity) -> Report {
+  Report { ..report, question: Question { ..report.question, allowance } }
 }
 
 pub spec fn is_charged(before: Report, after: Report, change: Change, item: Str) -> Bool {

@@ -1,9 +1,10 @@
 // The store in memory: a row for each item, the baskets that change the rows, and the reports
 // that read them. It says what may happen now, and leaves any waiting to its caller.
-import ./amounts { Amount, Line, Tally }
+import ./amounts { Amount, Line, Quantity, Tally }
 import ./reports {
   Answer, Change, Figure, Question, Report, can_afford, committed_total, cost_of_reading,
-  current_total, has_counted, has_firm_bounds, highest_total, is_charged, overlap, total_of, worth,
+  current_total, fits_within, has_counted, has_firm_bounds, highest_total, is_charged, overlap,
+  total_of, with_allowance, worth,
 }
 import ./rows { Row }
 
@@ -28,8 +29,8 @@ pub type Store {
   claim every item, at in @positions { at < @rows.size and @rows[at].item == item }
   claim every at, row in @rows { @positions.get(row.item) == at }
 
-  // An open report stays open, on the same question, until it's finished.
-  claim every method except [open_report, finish_report] {
+  // An open report stays open, on the same question, until it's finished or given a new allowance.
+  claim every method except [open_report, allow, finish_report] {
     every name: Text { identical(@question_of(name), (old self).question_of(name)) }
   }
 
@@ -244,6 +245,19 @@ pub fn Store.open_report(edit self, name: Str, take question: Question) {
   claim identical(@reports[name].question, old question)
 
   @reports[name] = Report(question)
+}
+
+// Returns false, and changes nothing, if the report's bounds are already wider than that.
+pub fn Store.allow(edit self, name: Str, allowance: Quantity) -> Bool {
+  claim result == fits_within((old @reports)[name], allowance)
+  claim identical(@rows, old @rows)
+  claim every other: Text { @reports.has(other) == (old @reports).has(other) }
+  claim every other, report in old @reports {
+    is_changed = result and other == name
+    identical(@reports[other], if is_changed { with_allowance(report, allowance) } else { report })
+  }
+
+  @reports[name].allow(allowance)
 }
 
 // Returns the position after the next `count` items that the report covers, or after the last row.

@@ -149,3 +149,39 @@ test "a refund behind a report is charged in full, though the lower bound stops 
   store.apply(edit kept, refund(0, 2))
   expect store.finish_report("sales") == Answer { total: 3, low: 0, high: 3, charged: 4 }
 }
+
+test "a report goes by its new allowance, unless its bounds are already wider" {
+  var store = Store(), basket = Basket()
+  store.apply(edit basket, add(store.row_for("milk"), 2))
+  store.open_report("sales", Question { measure: :units, allowance: 3 })
+  store.read_up_to("sales", 1)
+  expect not store.allow("sales", each(0, 1))
+  expect store.reports_in_the_way(add(0, 1)).is_empty()
+
+  expect store.allow("sales", 2)
+  expect store.reports_in_the_way(add(0, 1)) == ["sales"]
+
+  expect store.allow("sales", 7)
+  store.apply(edit basket, add(0, 5))
+  expect store.finish_report("sales") == Answer { total: 2, low: 0, high: 7, charged: 7 }
+}
+
+test "a report whose charges are over its new allowance affords just what's free" {
+  var store = Store(), basket = Basket()
+  milk_at = store.row_for("milk")
+  tea_at = store.row_for("tea")
+  store.open_report("sales", Question { measure: :units, allowance: 9 })
+  store.read_up_to("sales", 1)
+  store.apply(edit basket, add(milk_at, 2))
+  store.apply(edit basket, void(milk_at, 2))
+  expect store.allow("sales", 3)
+  expect store.reports_in_the_way(add(milk_at, 1)) == ["sales"]
+
+  store.apply(edit basket, add(tea_at, 1))
+  store.read_up_to("sales", 2)
+  expect store.reports["sales"].position == 1
+
+  _ = store.commit(basket)
+  store.read_up_to("sales", 2)
+  expect store.finish_report("sales") == Answer { total: 1, low: 1, high: 3, charged: 4 }
+}
