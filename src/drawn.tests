@@ -135,7 +135,7 @@ pub fn Ledger.add_run(edit self, lines: [Text], printed: Str) {
         refused[name].remove(0)
         baskets[name].clear()
       }
-      :report(_, _) => {}
+      :report(_, _) | :allow(_, _) => {}
     }
   }
 }

@@ -8,10 +8,10 @@
 //
 // A report that opened after a lane began to wait starts over too. Otherwise reports that overlap
 // each other could keep the lane waiting for good.
-import ./amounts { Amount, Line, Measure, Tally }
+import ./amounts { Amount, Line, Measure, Quantity, Tally }
 import ./events { Event, count_sales, questions_answered, total_sold }
 import ./reports {
-  Change, ChangeKind, Figure, Question, Report, committed_total, is_right, total_of,
+  Change, ChangeKind, Figure, Question, Report, committed_total, fits_within, is_right, total_of,
 }
 import ./steps { BasketStep, Priority, ReportStep, Scan, Step }
 import ./store { Basket, Store, is_blocked, is_in_the_way }
@@ -91,8 +91,8 @@ pub type Engine {
   // Sales only change by an event that tells of it.
   claim every method except [restore, submit] { tells_of_each_sale(old self, self) }
 
-  // No question is changed, dropped or answered out of turn.
-  claim every method except [submit] { keeps_questions(old self, self) }
+  // No question is dropped or answered out of turn, and only an `allow` changes one.
+  claim every method except [submit, allow] { keeps_questions(old self, self) }
 
 pub fn Engine.new() -> Engine { Engine {} }
 
@@ -141,11 +141,11 @@ pub fn Engine.submit(edit self, take step: Step) -> List<Event> {
     }
   }
 
-  // A name's answers are to the questions that it asked, in order.
+  // A name's answers are to the questions that it asked, in order, with their latest allowances.
   claim every name: Text {
     identical(
       questions_answered(name, result) + @unanswered(name),
-      (old self).unanswered(name) + questions_in(name, old step),
+      questions_after(name, old self, old step),
     )
   }
 
@@ -163,6 +163,7 @@ pub fn Engine.submit(edit self, take step: Step) -> List<Event> {
       reader.queue.push_back(action)
       if reader.stuck_at is none { @run_reader(name) }
     }
+    :allow(name, allowance) => if @allow(name, allowance) { @wake_readers() }
   }
 
   spec queued = self
@@ -175,6 +176,24 @@ pub fn Engine.submit(edit self, take step: Step) -> List<Event> {
   }
 
   replace(edit @events, [])
+}
+
+// Gives the name's open report the allowance, and a turn to the lanes that wait to change its rows.
+// Returns false if there's no such report, or its bounds are already wider than that.
+fn Engine.allow(edit self, name: Str, allowance: Quantity) -> Bool {
+  if not @store.reports.has(name) {
+    @events.push(:no_open_report(name))
+    return false
+  }
+
+  if not @store.allow(name, allowance) {
+    @events.push(:allowance_refused(name, allowance, @store.reports[name].answer))
+    return false
+  }
+
+  @events.push(:allowance_changed(name, allowance))
+  release(edit @readers[name].held_lanes, edit @ready_lanes)
+  true
 }
 
 // Runs the lane's first queued step, unless it has to wait.
@@ -552,6 +571,19 @@ spec fn opened_by(step: ReportStep) -> [Question] {
 
 pub spec fn questions_in(name: Str, step: Step) -> [Question] {
   if step is :report(asker, action) and asker == name { opened_by(action) } else { [] }
+}
+
+// What the name has to be answered once it's been given the step. An `allow` changes just the
+// allowance of its open report.
+spec fn questions_after(name: Str, engine: Engine, step: Step) -> [Question] {
+  if step is :allow(asker, allowance)
+      and asker == name
+      and engine.store.reports.get(name) is some(report)
+      and fits_within(report, allowance) {
+    return [Question { ..report.question, allowance }] + queued_questions(name, engine.readers)
+  }
+
+  engine.unanswered(name) + questions_in(name, step)
 }
 
 spec fn keeps_questions(before: Engine, after: Engine) -> Bool {

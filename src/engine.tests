@@ -374,7 +374,7 @@ test "every report's bounds hold the sum of the baskets committed before it, and
         ending.get_or_insert(name, Deque()).push_back(replace(edit scanned[name], []))
       }
       :report(name, :open(question, _)) => asked.get_or_insert(name, Deque()).push_back(question)
-      :report(_, _) => {}
+      :report(_, _) | :allow(_, _) => {}
     }
 
     for event in engine.submit(step) {
@@ -554,6 +554,7 @@ test "with room to spare, nobody waits, and a report is charged for exactly its 
           expect happened.is_empty()
         }
       }
+      :allow(_, _) => panic("these scripts have none")
     }
   }
 }

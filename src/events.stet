@@ -1,5 +1,5 @@
 // What the engine tells its user, and the line that's printed for each event.
-import ./amounts { Amount, Line, Tally }
+import ./amounts { Amount, Line, Quantity, Tally }
 import ./reports { Answer, Figure, Question, total_of }
 import ./steps { Scan }
 
@@ -11,6 +11,9 @@ pub type Event =
   | basket_waits_to_start(basket: Text, report: Text)
   | report_waits(report: Text, item: Text)
   | report_starts_over(report: Text, basket: Text)
+  | allowance_changed(report: Text, allowance: Quantity)
+  | allowance_refused(report: Text, allowance: Quantity, Answer)
+  | no_open_report(name: Text)
   | answered(report: Text, Question, Answer)
 
 pub fn describe(event: Event) -> Text {
@@ -23,6 +26,10 @@ pub fn describe(event: Event) -> Text {
     :basket_waits_to_start(basket, report) => "{basket} waits to start, as {report} is urgent"
     :report_waits(report, item) => "{report} waits to read {item}"
     :report_starts_over(report, basket) => "{report} starts over to let {basket} through"
+    :allowance_changed(report, allowance) => "{report} now allows {allowance}"
+    :allowance_refused(report, allowance, answer) =>
+      "{report} can't allow {allowance}: its bounds are already {answer.width()} apart"
+    :no_open_report(name) => "{name} has no open report"
     :answered(report, question, answer) => {
       total = "{question.measure.name} {answer.total}, between {answer.low} and {answer.high}"
       "{report} reports {total}, charged {answer.charged} of {question.allowance}"

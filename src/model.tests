@@ -29,7 +29,7 @@ data Report {
   waits_for: Text? = none,
 }
 
-fn Report.can_afford(self, cost: Int) -> Bool { @charged + cost <= @question.allowance }
+fn Report.can_afford(self, cost: Int) -> Bool { cost <= max(@question.allowance - @charged, 0) }
 
 fn Report.cost_of(self, scan: Entry) -> Int {
   if @passed.has(scan.item) { worth([scan], @question).abs() } else { 0 }
@@ -66,6 +66,7 @@ pub fn Model.submit(edit self, step: Step) -> List<Text> {
       @report_steps.get_or_insert(name, []).push(action)
       if not @is_waiting(name) { @run_report(name) }
     }
+    :allow(name, allowance) => @allow(name, Int(allowance))
   }
 
   while not @turns.is_empty() {
@@ -77,6 +78,24 @@ pub fn Model.submit(edit self, step: Step) -> List<Text> {
   }
 
   replace(edit @printed, [])
+}
+
+fn Model.allow(edit self, name: Str, allowance: Int) {
+  report = @open.get(name) else {
+    @printed.push("{name} has no open report")
+    return
+  }
+
+  width = report.high - report.low
+  if width > allowance {
+    @printed.push("{name} can't allow {allowance}: its bounds are already {width} apart")
+    return
+  }
+
+  @open[name].question.allowance = allowance
+  @printed.push("{name} now allows {allowance}")
+  @end_waits(name, is_to_start: false)
+  @wake_reports()
 }
 
 fn Model.is_waiting(self, report: Str) -> Bool { @open.get(report)?.waits_for is not none }

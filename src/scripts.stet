@@ -18,6 +18,9 @@ pub fn Script.accept(edit self, line: [u8]) -> Step? {
   match step {
     :basket(name, action) => @accept_basket_step(name, action)
     :report(name, action) => @accept_report_step(name, action)
+
+    // Only the engine knows whether the name's report has been answered yet.
+    :allow(_, _) => {}
   }
 
   step

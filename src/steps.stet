@@ -1,5 +1,5 @@
 // The steps that baskets and reports take, and how a line of a script spells one.
-import ./amounts { Amount, Measure }
+import ./amounts { Amount, Measure, Quantity }
 import ./reports { ChangeKind, Question }
 
 pub type Count = Int where it >= 1
@@ -15,14 +15,20 @@ pub type Priority = lanes_first | urgent
 
 pub type BasketStep = change(ChangeKind, Scan) | commit | abort
 pub type ReportStep = open(Question, Priority) | read_items(Count) | finish
-pub type Step = basket(name: Text, BasketStep) | report(name: Text, ReportStep)
+
+// A basket's or a report's step joins the queue of its name. An `allow` never does.
+pub type Step =
+  | basket(name: Text, BasketStep)
+  | report(name: Text, ReportStep)
+  | allow(name: Text, allowance: Quantity)
 
 pub table Mistake | message: LogLine {
   not_text        | "the line isn't printable UTF-8"
-  unknown_step    | "expected a name, and then add, void, refund, commit, abort, report, urgent, read or finish"
+  unknown_step    | "expected a name, and then add, void, refund, commit, abort, report, urgent, read, allow or finish"
   bad_scan        | "expected ITEM UNITS PRICE, with 1 or more units and a price in whole cents"
   scan_too_large  | "the units times the price has to be less than 2^63"
   bad_question    | "expected cents or units, and then an allowance from 0 to 2^63 - 1"
+  bad_allowance   | "expected just an allowance, from 0 to 2^63 - 1"
   bad_count       | "expected the number of items to read, from 1 to 2^63 - 1"
   extra_words     | "expected the end of the line"
   no_such_basket  | "no basket of that name is open"
@@ -53,6 +59,7 @@ pub fn parse(line: [u8]) -> Step? {
     "report" => Step.report(name, :open(parse_question(rest), :lanes_first))
     "urgent" => Step.report(name, :open(parse_question(rest), :urgent))
     "read" => Step.report(name, :read_items(parse_count(rest)))
+    "allow" => Step.allow(name, parse_allowance(rest))
     "finish" => Step.report(name, :finish)
     else => fail Mistake.unknown_step
   }
@@ -99,6 +106,11 @@ fn parse_question(words: [Str]) -> Question {
   var items = Set<Text>()
   for item in words[2..] { items.add(item) }
   Question { measure, allowance, items }
+}
+
+fn parse_allowance(words: [Str]) -> Quantity {
+  [word] = words else fail Mistake.bad_allowance
+  parse_number(word, at_least: 0) else fail Mistake.bad_allowance
 }
 
 fn parse_count(words: [Str]) -> Count {

@@ -11,6 +11,7 @@ test "each kind of step" {
     == Step.report("sales", :open(question, :lanes_first))
   expect parse("sales urgent units 0 milk tea") == Step.report("sales", :open(question, :urgent))
   expect parse("sales read 3") == Step.report("sales", :read_items(3))
+  expect parse("sales allow 0") == Step.allow("sales", 0)
   expect parse("sales finish") == Step.report("sales", :finish)
 }
 
@@ -71,4 +72,7 @@ test "each mistake in a line" {
   expect parse("ann {verb} milk 2 4611686018427387904") fails :scan_too_large
   expect parse("sales report {each("", "cents", "euros 1", "cents -1")}") fails :bad_question
   expect parse("sales read {each("", "0", "1 2", "milk")}") fails :bad_count
+  expect parse(
+    "sales allow {each("", "-1", "1.5", "9223372036854775808", "cents 5", "5 milk", "# 5")}"
+  ) fails :bad_allowance
 }
