@@ -53,6 +53,10 @@ fn line_with_refunds(edit rng: random.Rng) -> Text {
   "{pick(edit rng, lane_names)} refund {scan}"
 }
 
+fn allow_line(edit rng: random.Rng, below: Int) -> Text {
+  "{pick(edit rng, report_names)} allow {rng.below(below)}"
+}
+
 // Returns lines that make no mistake. They may leave baskets and reports open.
 pub fn random_lines(seed: u64, allowances: [Text]) -> List<Text> {
   draw_lines(seed, (edit rng) => random_line(edit rng, allowances))
@@ -80,6 +84,20 @@ pub fn random_script(seed: u64, allowances: [Text]) -> List<Step> {
 pub fn urgent_script(seed: u64) -> List<Step> { steps_of(draw_lines(seed, urgent_line)) }
 
 pub fn refund_script(seed: u64) -> List<Step> { steps_of(refund_lines(seed)) }
+
+// A script with refunds, in which reports are often loosened and tightened.
+pub fn allow_script(seed: u64) -> List<Step> {
+  steps_of(draw_lines(seed, (edit rng) => {
+    if rng.below(6) == 0 { allow_line(edit rng, below: 10) } else { line_with_refunds(edit rng) }
+  }))
+}
+
+// The same, for one in which baskets are often held back.
+pub fn urgent_allow_script(seed: u64) -> List<Step> {
+  steps_of(draw_lines(seed, (edit rng) => {
+    if rng.below(6) == 0 { allow_line(edit rng, below: 3) } else { urgent_line(edit rng) }
+  }))
+}
 
 fn steps_of(lines: [Text]) -> List<Step> {
   var script = Script(), accepted = List<Step>()

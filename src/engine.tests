@@ -329,6 +329,72 @@ test "an item can be left with cents and no units, and then has nothing to refun
   expect play(lines)[1..] == ["b can't refund tea 1 3: units 0, cents 3 left"]
 }
 
+test "a report that's tightened below its charges, but not its bounds, is still answered" {
+  lines = [
+    "a add tea 1 5", "a commit", "r report units 9", "r read 1", "a add tea 2 5", "a void tea 2 5",
+    "a add jam 1 5", "r allow 3", "r finish", "a commit",
+  ]
+  expect play(lines)[1..] == [
+    "r now allows 3",
+    "r waits to read jam",
+    "a commits sale 2: units 1, cents 5",
+    "r reports units 2, between 2 and 4, charged 4 of 3",
+  ]
+}
+
+test "an allow doesn't make a report that has started over read again" {
+  lines = [
+    "a add tea 1 5", "a commit", "r report units 0", "r read 1", "a add tea 1 5",
+    "s report units 0", "s read 1", "r finish", "s allow 0", "s read 1",
+  ]
+  expect play(lines[..9])[3..] == ["s starts over to let a through", "s now allows 0"]
+  expect play(lines).last() == "s waits to read tea"
+}
+
+test "an allow gives a turn to just its own report's baskets, which may then wait for another" {
+  lines = [
+    "a add tea 1 5", "a commit", "r report units 0", "r read 1", "s report units 0", "s read 1",
+    "b add tea 1 5", "b commit", "s allow 0", "r allow 0", "r allow 1", "s allow 1",
+  ]
+  expect play(lines)[1..] == [
+    "b waits for r, which has read tea",
+    "s now allows 0",
+    "r now allows 0",
+    "b waits for r, which has read tea",
+    "r now allows 1",
+    "b waits for s, which has read tea",
+    "s now allows 1",
+    "b commits sale 2: units 1, cents 5",
+  ]
+}
+
+test "a basket that gets one change through keeps its place among those that wait" {
+  lines = [
+    "a add tea 1 5", "a commit", "r report units 0", "r read 1", "b add tea 1 5", "b add tea 1 5",
+    "b commit", "c add tea 1 5", "c commit", "r allow 1", "r allow 2",
+  ]
+  expect play(lines)[3..] == [
+    "r now allows 1",
+    "b waits for r, which has read tea",
+    "c waits for r, which has read tea",
+    "r now allows 2",
+    "b commits sale 2: units 2, cents 10",
+    "c waits for r, which has read tea",
+  ]
+}
+
+test "a waiting refund is judged again at an allow" {
+  lines = [
+    "a add tea 2 5", "a commit", "r report cents 1", "r read 1", "b refund tea 2 5",
+    "c refund tea 1 1", "r allow 20",
+  ]
+  expect play(lines)[1..] == [
+    "b waits for r, which has read tea",
+    "r now allows 20",
+    "b can't refund tea 2 5: units 1, cents 9 left",
+  ]
+}
+
 // Whoever is waiting can't afford to go on, and a basket only waits for a report that's waiting
 // if it has yet to start, and the report is urgent.
 fn expect_only_needed_waits(engine: Engine) {
@@ -366,7 +432,14 @@ test "every report's bounds hold the sum of the baskets committed before it, and
   var engine = Engine(), sales = List<Entry>()
   var scanned = Map<Text, List<Entry>>(), ending = Map<Text, Deque<List<Entry>>>()
   var asked = Map<Text, Deque<reports.Question>>()
-  for step in each(random_script(seed, drawn.tight_allowances), drawn.refund_script(seed)) {
+  script = each(
+    random_script(seed, drawn.tight_allowances),
+    drawn.refund_script(seed),
+    drawn.allow_script(seed),
+    drawn.urgent_allow_script(seed),
+  )
+  var has_allowed = false
+  for step in script {
     match step {
       :basket(name, :change(kind, scan)) =>
         scanned.get_or_insert(name, []).push(entry_for(kind, scan))
@@ -387,11 +460,15 @@ test "every report's bounds hold the sum of the baskets committed before it, and
         edit queued = ending.get_or_insert(name, Deque())
         edit basket = if queued.is_empty() { scanned[name] } else { queued[0] }
         basket.remove(basket.find(entry_for(:refund, scan)) else panic("it asked for that refund"))
+      } else if event is :allowance_changed(name, allowance) {
+        asked[name][0].allowance = allowance
+        has_allowed = true
       } else if event is :answered(name, _, answer) {
         question = asked[name].pop_front() else panic("it was asked")
         truth = worth(sales, question)
         expect answer.low <= truth <= answer.high and answer.low <= answer.total <= answer.high
         expect answer.high - answer.low <= question.allowance
+        expect has_allowed or answer.charged <= question.allowance
         expect question.allowance > 0 or answer.total == truth
       }
     }
@@ -439,6 +516,7 @@ test "a lane has caught up once the reports that were open when it began to wait
 ) {
   _ = expect_no_lane_is_overtaken(random_script(seed, drawn.tight_allowances))
   _ = expect_no_lane_is_overtaken(drawn.refund_script(seed))
+  _ = expect_no_lane_is_overtaken(drawn.allow_script(seed))
 }
 
 test "no lane is overtaken in a thousand fixed scripts, where lanes often outwait a report" {
@@ -490,6 +568,7 @@ test "each basket that's held back names a report, and no other until that one h
   _ = expect_each_hold_is_said_once(random_script(seed, drawn.tight_allowances))
   _ = expect_each_hold_is_said_once(drawn.urgent_script(seed))
   _ = expect_each_hold_is_said_once(drawn.refund_script(seed))
+  _ = expect_each_hold_is_said_once(drawn.urgent_allow_script(seed))
 }
 
 test "each hold is said once in a thousand fixed scripts, where reports often wait again" {
@@ -575,6 +654,8 @@ test "every wait, restart, charge and bound is the plain model's" (seed: u64) {
   _ = compare_with_model(random_script(seed, drawn.tight_allowances))
   _ = compare_with_model(drawn.urgent_script(seed))
   _ = compare_with_model(drawn.refund_script(seed))
+  _ = compare_with_model(drawn.allow_script(seed))
+  _ = compare_with_model(drawn.urgent_allow_script(seed))
 }
 
 test "the model agrees on a thousand fixed scripts, which often wait in every way" {
@@ -594,4 +675,27 @@ test "the model agrees on a thousand fixed scripts with refunds, which go every 
   ] {
     expect printed.count(text => text.contains(words)) >= 200
   }
+}
+
+// Counts the runs in which the line after a new allowance has those words.
+fn count_after_allow(printed: [Text], words: Str) -> Int {
+  printed.count(
+    text => text.split_text("now allows")
+      .list()[1..]
+      .any(rest => rest.lines().get(1) is some(next) and next.contains(words))
+  )
+}
+
+test "the model agrees on a thousand fixed scripts with allows, which go every way" {
+  printed = List.filled_by(1000, seed => compare_with_model(drawn.allow_script(u64(seed))))
+  for words in ["can't allow", "has no open report", "starts over"] {
+    expect printed.count(text => text.contains(words)) >= 200
+  }
+
+  for words in ["reports", "waits to read", "waits for", "commits"] {
+    expect count_after_allow(printed, words) >= 100
+  }
+
+  // Some are tightened below their charges.
+  expect printed.count(text => text.contains("charged 4 of 3")) > 0
 }
