@@ -12,6 +12,7 @@ import ./amounts { Amount, Line, Measure, Quantity, Tally }
 import ./events { Event, count_sales, questions_answered, total_sold }
 import ./reports {
   Change, ChangeKind, Figure, Question, Report, committed_total, fits_within, is_right, total_of,
+  with_allowance,
 }
 import ./steps { BasketStep, Priority, ReportStep, Scan, Step }
 import ./store { Basket, Store, is_blocked, is_in_the_way }
@@ -166,21 +167,60 @@ pub fn Engine.submit(edit self, take step: Step) -> List<Event> {
     :allow(name, allowance) => if @allow(name, allowance) { @wake_readers() }
   }
 
-  spec queued = self
+  prove every name: Text {
+    identical(
+      questions_answered(name, @events) + @unanswered(name),
+      questions_after(name, old self, old step),
+    )
+  }
+
+  @run_ready_lanes()
+  replace(edit @events, [])
+}
+
+fn Engine.run_ready_lanes(edit self) {
   while @ready_lanes.pop_front() is some(name) {
     invariant tells_of_each_sale(old self, self)
-    invariant keeps_questions(queued, self)
+    invariant keeps_questions(old self, self)
 
     @run_next_step(name)
     @wake_readers()
   }
-
-  replace(edit @events, [])
 }
 
 // Gives the name's open report the allowance, and a turn to the lanes that wait to change its rows.
 // Returns false if there's no such report, or its bounds are already wider than that.
 fn Engine.allow(edit self, name: Str, allowance: Quantity) -> Bool {
+  claim result == ((old @store.reports).get(name) is some(open) and fits_within(open, allowance))
+  claim every other: Text {
+    identical(
+      questions_answered(other, @events) + @unanswered(other),
+      questions_answered(other, old @events)
+        + questions_after(other, old self, :allow(name, allowance)),
+    )
+  }
+
+  // Nothing changes but that one allowance, and whose turn it is.
+  claim identical(@store.rows, old @store.rows) and identical(@lanes, old @lanes)
+  claim every other, report in old @store.reports {
+    is_changed = result and other == name
+    identical(
+      @store.reports[other],
+      if is_changed { with_allowance(report, allowance) } else { report },
+    )
+  }
+
+  claim every other, reader in old @readers {
+    is_changed = result and other == name
+    identical(
+      @readers[other],
+      if is_changed { Reader { ..reader, held_lanes: [] } } else { reader },
+    )
+  }
+
+  claim @ready_lanes.items()
+    == (old @ready_lanes).items() + if result { (old @readers)[name].held_lanes[..] } else { [] }
+
   if not @store.reports.has(name) {
     @events.push(:no_open_report(name))
     return false
