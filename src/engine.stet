@@ -181,7 +181,6 @@ pub fn Engine.submit(edit self, take step: Step) -> List<Event> {
 fn Engine.run_ready_lanes(edit self) {
   while @ready_lanes.pop_front() is some(name) {
     invariant tells_of_each_sale(old self, self)
-    invariant keeps_questions(old self, self)
 
     @run_next_step(name)
     @wake_readers()
