@@ -53,11 +53,12 @@ Each line is one step of a named basket or report, so the script says how they i
 | `NAME report cents ALLOWANCE [ITEM...]` | Opens a report on those items, or on all. `units` can replace `cents` |
 | `NAME urgent cents ALLOWANCE [ITEM...]` | The same, but no new basket starts while this report is waiting |
 | `NAME read COUNT` | Reads the report's next COUNT items |
+| `NAME allow ALLOWANCE` | Gives the open report a new allowance, in the same measure |
 | `NAME finish` | Reads the rest, and prints the total and its bounds |
 
 A name can be used again once it has ended. While a step waits, later steps of its name queue behind
-it, and the rest of the script goes on. When the script ends, or stops at a mistake, its open baskets
-roll back and its open reports finish.
+it, except for `allow`, and the rest of the script goes on. When the script ends, or stops at a mistake,
+its open baskets roll back and its open reports finish.
 
 A line that starts with `#` is a comment. A comment can also follow a step, as in
 `r report cents 0 # all of it`. It starts at the first `#` that has a space or a tab before it, and a
@@ -105,6 +106,22 @@ A basket that an urgent report holds back says `waits to start` once, even if th
 item and at once has to wait again. It gets another line if it goes on to wait for a different report,
 and the next report of the same name is a different one.
 
+## Changing an allowance
+
+`r allow 500` acts at once, even if the report is waiting or its `finish` is still unanswered, and
+prints `r now allows 500`. The report keeps its place, total, bounds, charges and urgency, and its answer
+prints the new allowance. A later report that's queued under the name keeps its own.
+
+A waiting report then goes on, if it can afford the item that stopped it. The baskets that wait for the
+report to let them change an item try again, in the order that they began to wait for it. One that
+still has to wait says so again.
+
+A report can't be tightened to less than the width that its bounds already have. That `allow` changes
+nothing, and nor does one for a name with no open report. Neither is a mistake, so the run goes on:
+
+    r can't allow 100: its bounds are already 258 apart
+    s has no open report
+
 ## What's proved, and what's tested
 
 The proofs cover any order of steps, from a parsed step to the events that it causes and the bytes
@@ -113,10 +130,14 @@ answered.
 
 Proved of reports:
 - Each answer's bounds hold the net total that was committed at that moment. They're no wider than
-  the allowance, and a zero allowance gives the exact total.
-- A name's answers are to the questions that it asked, in order.
-- Each read and each change is charged, and moves the bounds, as in the table. The charges never
-  exceed the allowance, and only a read adds to the total.
+  the report's latest allowance, and a zero allowance gives the exact total.
+- A name's answers are to the questions that it asked, in order, each with its latest allowance.
+- Each read and each change is charged, and moves the bounds, as in the table. Nothing is charged past
+  the allowance, though an `allow` can lower that below the charges so far. Only a read adds to the
+  total.
+- An `allow` takes effect just when the name has an open report whose bounds fit in the new allowance.
+  It changes that allowance, and lines up the baskets that were waiting for the report to let them
+  change an item. Until somebody goes on, every item, basket and report is otherwise as it was.
 - A commit or a rollback leaves every report's charges and bounds as they were.
 
 Proved of baskets:
@@ -163,6 +184,8 @@ Only tested:
   lane are the ones that were open when it began to wait. On random scripts, every line that's printed
   is compared with [a plain model](src/model.tests), and a million scans are audited in the built
   program.
+- That after an `allow`, nobody is left waiting for something that the report can now afford, and the
+  order in which baskets try again.
 - That a basket which is held back says so, and just once for as long as a report holds it without a
   break.
 - That a run passes every event on to be saved, and that a checkpoint is written whole and at the
