@@ -124,52 +124,52 @@ nothing, and nor does one for a name with no open report. Neither is a mistake, 
 
 ## What's proved, and what's tested
 
-The proofs cover any order of steps, from a parsed step to the events that it causes and the bytes
-that are handed to the log. They're about calls that return, so they don't say that anyone is ever
-answered.
+The proofs hold for any order of steps, but they leave two gaps, which are only tested. They don't say
+that anyone is ever answered. And they don't rule out that an add, a void, a refund or an abort is
+skipped, or carried out twice. So totals are proved right for what was committed, and it's tested that
+this is what the script asked for.
 
 Proved of reports:
 - Each answer's bounds hold the net total that was committed at that moment. They're no wider than
   the report's latest allowance, and a zero allowance gives the exact total.
 - A name's answers are to the questions that it asked, in order, each with its latest allowance.
-- Each read and each change is charged, and moves the bounds, as in the table. Nothing is charged past
-  the allowance, though an `allow` can lower that below the charges so far. Only a read adds to the
+- Each read and each change is charged, and moves the bounds, as in the table. Only a read adds to the
   total.
+- Nothing is charged past the allowance, though an `allow` can lower that below the charges so far.
 - An `allow` takes effect just when the name has an open report whose bounds fit in the new allowance.
-  It changes that allowance, and lines up the baskets that were waiting for the report to let them
-  change an item. Until somebody goes on, every item, basket and report is otherwise as it was.
+  The `allow` itself changes no item, no basket, and nothing of any report but that allowance.
 - A commit or a rollback leaves every report's charges and bounds as they were.
 
 Proved of baskets:
-- Each item has one row, whose unfinished part is exactly what the open baskets hold of it.
-- A scan that goes ahead changes its basket by its units and price, under its own item.
+- The part of an item's total that counts as unfinished is exactly what the open baskets hold of it.
+- Carrying out an add, a void or a refund changes its basket by just those units of that item, at that
+  price.
 - An add, a void, a refund or an abort leaves what's committed alone. A commit is one sale, of just
   the adds and refunds that its basket holds.
-- The sales among a step's events add up to all that it committed, item by item, both net and in
-  refunds.
+- The sales that a step passes on to be saved add up to all that it committed, item by item, both net
+  and in refunds.
 
 Proved of refunds:
 - No item's committed units or cents are ever below zero, whichever open baskets commit or roll back.
   That goes for a store that has been loaded, too.
 - Once its basket may start, a refund is refused just when it's for more units or cents than are
   left. It then starts its basket, and leaves every item and every report as it was.
-- A refund that waits puts nothing in its basket.
+- A refund that waits for an allowance puts nothing in its basket.
 
 Proved of waits:
-- On its turn, a basket's step is taken just once, and a commit or an abort never waits. A change
-  waits in just two cases. Either its basket is new and an urgent report is waiting, or a report can't
-  afford it that isn't itself waiting, and is ahead of its lane. In the second case, a refund that's
-  refused doesn't wait.
-- If a change goes ahead, the reports that can't afford it start over, and making way for it leaves
-  the others as they were.
-- A read only makes its report wait at a row that it can't afford. While a report waits, it holds up
-  no change.
+- Once its turn comes, a commit or an abort never waits.
+- A change waits in just two cases. One is that its basket hasn't started, and an urgent report is
+  waiting. The other is that a report can't afford it, isn't itself waiting, and was open before the
+  lane began to wait. A refund that's refused only waits in the first case.
+- When a change goes ahead, the reports that can't afford it start over. Making way for it leaves the
+  others as they were.
+- A report only begins to wait at an item that it can't afford.
+- A basket that has started never waits for a report that's itself waiting.
 
 Proved of saving:
-- A run prints only after saving its pending events has succeeded. If there are sales among them,
-  that adds one record to the log, which reads back as their count, and each item's net and refunds.
-- A record that's replayed adds just what it holds. One with no refunds is never refused, if it can
-  be read.
+- A run prints only after it has saved the sales that were passed on to be saved. They make one
+  record in the log, which reads back as their count, and each item's net and refunds.
+- Loading a record adds just what it holds. One with no refunds is never refused, if it can be read.
 - The lists that a checkpoint and `show` are made from add up to each item's committed net and
   refunds.
 
@@ -179,16 +179,15 @@ Checked on every call: no read or change goes ahead that a report can't afford, 
 more than it put in, and old sales aren't loaded while a basket or a report is open.
 
 Only tested:
-- That a step joins the queue of its name in order, that whoever waits is woken, and that every commit
-  and report is answered in the end. Also which reports count as urgent, and that those ahead of a
-  lane are the ones that were open when it began to wait. On random scripts, every line that's printed
-  is compared with [a plain model](src/model.tests), and a million scans are audited in the built
-  program.
-- That after an `allow`, nobody is left waiting for something that the report can now afford, and the
-  order in which baskets try again.
-- That a basket which is held back says so, and just once for as long as a report holds it without a
-  break.
-- That a run passes every event on to be saved, and that a checkpoint is written whole and at the
+- That a name's steps are carried out in order, that whoever waits is woken, and that every commit
+  and report is answered in the end. Also keeping track of which reports are urgent, and which were
+  open before a lane began to wait. On random scripts, every line that's printed is compared with
+  [a plain model](src/model.tests), and a million scans are audited in the built program.
+- That after an `allow`, the baskets that wait for the report try again, in order, and nobody is left
+  waiting for something that it can now afford.
+- That each wait, refusal, rollback, start over and `allow` prints its line. A basket that's held back
+  says so just once, for as long as a report holds it without a break.
+- That a run passes every sale on to be saved, and that a checkpoint is written whole and at the
   right moment. On random scripts, a reopened store is compared with the run that wrote it, and with
   the script itself.
 - That the refunds which a run saves are accepted when they're loaded, and that an older store opens.
