@@ -222,6 +222,76 @@ test "old sales of an item called # still count and show" with scenarios {
   })
 }
 
+test "joined scripts that each begin with a byte-order mark lose no scan" with scenarios {
+  with_tool(() => {
+    day = "\u{feff}ann add milk 2 129\nann add tea 1 250\nann commit\n"
+    expect run_command("run shop", input: day + day) == prints([
+      "ann commits sale 1: units 3, cents 508",
+      "ann commits sale 2: units 3, cents 508",
+    ])
+    expect run_command("show shop") == prints([
+      "milk: units 4, cents 516",
+      "tea: units 2, cents 500",
+      "in all: sales 2, units 6, cents 1016",
+    ])
+  })
+}
+
+test "byte-order marks may begin a step, a comment or a blank line" with scenarios {
+  with_tool(() => {
+    script = [
+      "\u{feff}\u{feff}a add milk 1 100",
+      "\u{feff}# Tuesday",
+      "\u{feff}",
+      "\u{feff}\u{feff}a add tea 1 250 # a mark \u{feff} in a comment",
+      "\u{feff}  a commit",
+      "\u{feff}r report cents 0",
+      "r finish",
+      "\u{feff}",
+    ]
+    expect run_command("run shop", input: script.join("\r\n")) == prints([
+      "a commits sale 1: units 2, cents 350",
+      "r reports cents 350, between 350 and 350, charged 0 of 0",
+    ])
+  })
+}
+
+test "a byte-order mark before an item is a mistake" with scenarios {
+  with_tool(() => {
+    script = [
+      "a add milk 1 100",
+      "a commit",
+      "b add tea 1 250",
+      "b add \u{feff}milk 1 100",
+      "b commit",
+    ]
+    expect run_script(script) == CommandResult {
+      exit_code: 1,
+      stdout: lines(["a commits sale 1: units 1, cents 100", "b rolls back"]),
+      stderr: "totals: line 4: the line isn't printable UTF-8\n",
+    }
+  })
+}
+
+// A sale of two kinds of milk, from when the name of one could begin with a byte-order mark.
+const log_with_marked_item =
+  "0a323138343231333439362031200a0a3138363534303738362031352082d8c745e4a203cc39c245"
+    + "deac826463846dfb4a02826463846d000047efbbbf6d696c6b826463846d183201826463846d0000"
+    + "446d696c6b010a0a33343039393537313536203d38370a"
+
+test "old sales of an item with a byte-order mark still count and show" with scenarios {
+  with_tool(() => {
+    write_file("shop/sales.0", codec.from_hex(log_with_marked_item) else panic("it's hex"))
+    expect run_script(["r report cents 0", "r finish"])
+      == prints(["r reports cents 60, between 60 and 60, charged 0 of 0"])
+    expect run_command("show shop") == prints([
+      "milk: units 1, cents 50",
+      "\u{feff}milk: units 2, cents 10",
+      "in all: sales 1, units 3, cents 60",
+    ])
+  })
+}
+
 test "sales that were saved before there were refunds can be refunded" with scenarios {
   with_frequent_checkpoints(() => {
     write_file("shop/sales.0", codec.from_hex(log_with_hash_item) else panic("it's hex"))
