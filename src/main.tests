@@ -273,6 +273,26 @@ test "a byte-order mark before an item is a mistake" with scenarios {
   })
 }
 
+test "byte-order marks that begin lines change nothing that a run prints, saves or exits with" (
+  seed: u64,
+  mark_counts: [u8; 7],
+  ends_in_mistake: Bool,
+) with scenarios {
+  with_tool(() => {
+    expect run_command("run marked").exit_code == 0
+    var script: List<Text> = ["", "# Tuesday", " "], marked = ""
+    script.append(drawn.refund_lines(seed))
+    if ends_in_mistake { script.push("a add milk 2") }
+    for at, line in script {
+      marked.add("{"\u{feff}".repeat(mark_counts[at % 7] % 3)}{line}\n")
+    }
+
+    expect run_command("run marked", input: marked)
+      == run_command("run shop", input: script.join("\n"))
+    expect run_command("show marked") == run_command("show shop")
+  })
+}
+
 // A sale of two kinds of milk, from when the name of one could begin with a byte-order mark.
 const log_with_marked_item =
   "0a323138343231333439362031200a0a3138363534303738362031352082d8c745e4a203cc39c245"

@@ -86,6 +86,13 @@ spec fn is_comment(ending: [u8]) -> Bool {
   ending is [' ' | '\t', '#'] | [' ' | '\t', '#', ' ' | '\t', ..]
 }
 
+// Rule 13 of NOTES.md. A line is the same step, or the same mistake, after one more byte-order
+// mark.
+pub proof fn mark_changes_nothing(line: [u8], marked: [u8]) {
+  require marked == [0xef, 0xbb, 0xbf] + line
+  claim identical(meaning_of(marked), meaning_of(line))
+}
+
 fn meaning_of(line: [u8]) -> (Step?, Mistake?) {
   step = parse(line) catch mistake { return (none, mistake) }
   (step, none)

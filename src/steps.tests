@@ -59,6 +59,13 @@ test "a report's items are just the words before the first lone #" (words: List<
     == Step.report("r", :open(Question { measure: :cents, allowance: 0, items }, :lanes_first))
 }
 
+test "a byte-order mark anywhere in a step but its very start is a mistake" {
+  line = each(" ann add milk 2 129 ", "r report cents 0 milk tea", "ann commit", " ")
+  for at in 1..=line.size {
+    expect parse("{line[..at]}\u{feff}{line[at..]} # note") fails :not_text
+  }
+}
+
 test "each mistake in a line" {
   expect parse([0xff]) fails :not_text
   expect parse("ann add mi\u{1b}lk 1 1") fails :not_text
