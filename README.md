@@ -42,7 +42,8 @@ count of sales in the last line that `show` prints, which has to be the same as 
 
 ## Scripts
 
-Each line is one step of a named basket or report, so the script says how they interleave.
+Each line is one step of a named basket or report, so the script says how they interleave. Lines end in
+LF or CRLF.
 
 | Line | What it does |
 |-|-|
@@ -60,11 +61,15 @@ A name can be used again once it has ended. While a step waits, later steps of i
 it, except for `allow`, and the rest of the script goes on. When the script ends, or stops at a mistake,
 its open baskets roll back and its open reports finish.
 
-A line that starts with `#` is a comment. A comment can also follow a step, as in
-`r report cents 0 # all of it`. It starts at the first `#` that has a space or a tab before it, and a
-space, a tab or the end of the line after it, and it may hold any bytes. Any other `#` is part of a
-word, so `#4011` is an item. So is `#all`, and `r report cents 0 #all` reports on just that item. An
-item called just `#` can't be named, but sales of it that a store already holds still count and show.
+A line that starts with `#` is a comment, so a name can't begin with `#`. A comment can also follow a
+step, as in `r report cents 0 # all of it`. It starts at the first `#` that has a space or a tab before
+it, and a space, a tab or the end of the line after it, and it may hold any bytes. Any other `#` is part
+of a word, so `#4011` is an item. So is `#all`, and `r report cents 0 #all` reports on just that item.
+An item called just `#` can't be named, but sales of it that a store already holds still count and show.
+
+Byte-order marks (U+FEFF) at the very start of any line are ignored, so files that begin with one can be
+joined. Anywhere else outside a comment, such a mark is a mistake. Sales that a store already holds
+under an item that has one still count and show.
 
 ## Refunds
 
@@ -173,7 +178,8 @@ Proved of saving:
 - The lists that a checkpoint and `show` are made from add up to each item's committed net and
   refunds.
 
-Proved of scripts: a line is the same step, or the same mistake, with a comment after it.
+Proved of scripts: a line is the same step, or the same mistake, with a comment after it, or with
+byte-order marks before it.
 
 Checked on every call: no read or change goes ahead that a report can't afford, no basket takes out
 more than it put in, and old sales aren't loaded while a basket or a report is open.

@@ -2,6 +2,8 @@
 import ./amounts { Amount, Measure, Quantity }
 import ./reports { ChangeKind, Question }
 
+const byte_order_mark = "\u{feff}"
+
 pub type Count = Int where it >= 1
 pub type Price = Int where it >= 0
 
@@ -39,13 +41,34 @@ pub table Mistake | message: LogLine {
 
 // Returns none for a blank line or a comment. The name comes first, so that a line which was cut
 // short can't commit some other basket.
-pub fn parse(line: [u8]) -> Step? {
+pub fn parse(line: [u8]) -> Step? { parse_unmarked(after_marks(line)) }
+
+// Some editors begin each file with a byte-order mark, so joined files can have them on any line.
+fn after_marks(line: [u8]) -> [u8] {
+  claim result == unmarked(line)
+
+  var rest = line
+  while rest.strip_prefix(byte_order_mark) is some(shorter) {
+    invariant unmarked(rest) == unmarked(line)
+
+    rest = shorter
+  }
+
+  rest
+}
+
+spec fn unmarked(line: [u8]) -> [u8] {
+  if line is [0xef, 0xbb, 0xbf, ..] { unmarked(line[3..]) } else { line }
+}
+
+fn parse_unmarked(line: [u8]) -> Step? {
   if line.trim_start().starts_with("#") { return none }
 
   text = before_comment(line).utf8() else fail Mistake.not_text
   words = text.words().list()
   name = try words.first()
   if words.any(word => word.chars.any(c => c.is_unsafe_to_print())) { fail Mistake.not_text }
+  if text.contains(byte_order_mark) { fail Mistake.not_text }
 
   verb = words.get(1) else fail Mistake.unknown_step
   rest = words[2..]
@@ -80,6 +103,17 @@ fn before_comment(line: [u8]) -> [u8] {
 pub proof fn comment_changes_nothing(line: [u8], commented: [u8]) {
   require commented.strip_prefix(line) is some(ending) and is_comment(ending)
   claim identical(meaning_of(commented), meaning_of(line))
+
+  marks_end_before_comment(line, commented[line.size..])
+  prove commented == line + commented[line.size..]
+  prove after_marks(commented) == after_marks(line) + commented[line.size..]
+}
+
+proof fn marks_end_before_comment(line: [u8], ending: [u8]) {
+  require is_comment(ending)
+  claim unmarked(line + ending) == unmarked(line) + ending
+
+  if line is [0xef, 0xbb, 0xbf, ..] { marks_end_before_comment(line[3..], ending) }
 }
 
 spec fn is_comment(ending: [u8]) -> Bool {
