@@ -769,6 +769,28 @@ test "a store with a lost file or a wrong bit gives the right totals, or says th
   })
 }
 
+// Fills a sector of the file, or as much of it as the file has.
+fn spoil(file: Str, at: Size, sector_size: Size, filler: u8) {
+  var contents = read_file_bytes(file) else panic("the file is there")
+  for i in at..min(at + sector_size, contents.size) { contents[i] = filler }
+  write_file(file, contents)
+}
+
+fn spoil_last_sale(filler: u8) {
+  log = read_file_bytes("shop/sales.0") else panic("a store has both files")
+  last_jam = log.find_last('j') else panic("it has a sale")
+  spoil("shop/sales.0", last_jam - last_jam % 512, 512, filler)
+}
+
+test "a store of 40 sales is refused when the sector of the last one is spoiled" with scenarios {
+  with_tool(() => {
+    expect run_command("run shop", input: one_sale.repeat(40)).exit_code == 0
+    spoil_last_sale(each(0, 0xff))
+    expect is_refused(run_command("show shop"))
+    expect is_refused(run_command("run shop", input: one_sale))
+  })
+}
+
 test "a copy that was cut short has the right totals for the count of sales that it shows"
     with scenarios {
   with_frequent_checkpoints(() => {
