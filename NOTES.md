@@ -30,6 +30,8 @@ the tighter answer, but lose the place, total and charges that the ticket says i
 11. The store keeps each item's refunds for its whole life.
 12. After an `allow`, nobody is left waiting for something that the report can now afford.
 13. A byte-order mark at the start of a line never changes what a run prints, saves or exits with.
+14. After a run has ended normally, one spoiled sector of 512 or 4,096 bytes never gives a wrong total.
+    `show` and `run` each have every sale, or refuse the store.
 
 ## Other rules that a user would notice
 - An allowance is the whole width between the bounds, and not a plus-or-minus.

@@ -791,6 +791,82 @@ test "a store of 40 sales is refused when the sector of the last one is spoiled"
   })
 }
 
+type PastRun = sells | sells_in_one_batch | only_reports | is_killed | ends_in_mistake
+
+// Returns how many sales it made.
+fn make_past_run(past: PastRun) -> Int {
+  printed = match past {
+    :sells => run_sales(3).stdout()
+    :sells_in_one_batch => run_command("run shop", input: one_sale.repeat(150)).stdout
+    :only_reports => count_jam().stdout
+    :is_killed => sell_and_kill(one_sale)
+    :ends_in_mistake => run_command("run shop", input: one_sale + "a pay\n").stdout
+  }
+
+  printed.count("commits sale")
+}
+
+// Returns what was printed.
+fn sell_and_kill(script: Str) -> Text {
+  running = start_command("run shop")
+  running.type_text(script)
+  wait(1s)
+  running.signal(:kill)
+  _ = running.wait_for_exit(1s)
+  running.stdout()
+}
+
+fn store_files() -> Map<Text, List<u8>> {
+  main_host().edit_disk(disk => disk.files.filter((name, _) => name.starts_with("shop/")))
+}
+
+fn put_back(files: Map<Text, List<u8>>) {
+  for file, _ in store_files() { remove_file(file) }
+  for file, contents in files { write_file(file, contents) }
+}
+
+test "after a normal end, no spoiled sector of any file gives a wrong total" (
+  past_runs: [PastRun; 3],
+  has_checkpoints: Bool,
+  has_large_sectors: Bool,
+  other_filler: u8,
+) with scenarios {
+  set_time_limit(120s)
+  checkpoint_bytes = if has_checkpoints { 1 } else { journal.usual_checkpoint_bytes }
+  sector_size: Size = if has_large_sectors { 4096 } else { 512 }
+  scenarios.run(() => obey_command(checkpoint_bytes), autostart: false, () => {
+    var sales = 0
+    for past in past_runs { sales += make_past_run(past) }
+    if past_runs[2] is :is_killed { sales += make_past_run(:only_reports) }
+    power_loss()
+
+    whole = store_files()
+    for file, contents in whole {
+      // Of the zeros that follow a log's last line, this tries just one sector.
+      used = contents.find_last_where(byte => byte != 0) else 0
+      for sector in 0..min(used / sector_size + 2, contents.size.ceil_div(sector_size)) {
+        for filler in [0, ~other_filler] {
+          spoil(file, sector * sector_size, sector_size, filler)
+          expect_all_sales_or_refusal(sales)
+          put_back(whole)
+        }
+      }
+    }
+
+    expect run_command("show shop") == shown_after(sales) and whole.has("shop/sales.0")
+  })
+}
+
+// Each is tried twice, since a run mustn't hide the damage from the commands after it.
+fn expect_all_sales_or_refusal(sales: Int) {
+  for _ in 0..2 {
+    shown = run_command("show shop")
+    expect shown == shown_after(sales) or is_refused(shown)
+    counted = count_jam()
+    expect counted.stdout == exact_count(sales) or is_refused(counted)
+  }
+}
+
 test "a copy that was cut short has the right totals for the count of sales that it shows"
     with scenarios {
   with_frequent_checkpoints(() => {
