@@ -77,7 +77,12 @@ the tighter answer, but lose the place, total and charges that the ticket says i
 - After a crash or a failed save, `run` needs room on the disk for a copy of the log. Without it the
   store is refused, even to a script that only reports. `show` still works.
 - A store that's damaged is refused. But after a crash, damage in the last batch that was saved can
-  look like a write that was cut short. That batch is then dropped, with a message from `run`.
+  look like a write that was cut short. That batch is then dropped, with a message from `run`, unless
+  an earlier run had sealed it.
+- A run seals the store even if its script stops at a mistake, or it only reported. If it can't, it
+  exits with 3, though its sales are saved. One that saved no sale says nothing, and ends as usual.
+- A seal that's spoiled or lost is ignored, and the next run replaces it. One that the disk won't read
+  gets the store refused.
 - A store whose log refunds more of an item than it has sold is refused too.
 - A log that has lost its end still opens, since a crash can leave the same thing. `run` warns if the
   cut is inside a record, and `show` never does.

@@ -34,7 +34,12 @@ prints:
     in all: sales 3, units 6, cents 895
 
 The exit code is 1 for a mistake in the script, 2 for a bad command line or a script or store that
-can't be read, 3 if sales couldn't be saved, and 4 if output was lost.
+can't be read, 3 if sales couldn't be saved or sealed, and 4 if output was lost.
+
+A store is a log, in `sales.0` and `sales.1`, and a seal. A run that ends normally notes in
+`sales.seal` how many sales the log has. If a spoiled sector takes any of those away, `show` and `run`
+refuse the store, and leave it as it is. Restore a backup of the whole folder, or remove the seal to go
+on with any sales that can still be read.
 
 A log that has lost its end still opens, since a crash can leave the same thing. So a copy of a store
 that was cut short may hold just the earlier sales, and `show` gives no warning. Check a copy by the
@@ -203,7 +208,8 @@ Only tested:
   library's `server/wal`. There's one exception, in rule 5 of [NOTES.md](NOTES.md): `show` can count
   a sale whose sync failed, and that its run didn't get to take out of the log.
 - That `show` works during a run and its checkpoints.
-- That a lost file or a wrong bit never gives wrong totals in a store whose last run ended normally.
+- That a lost file, a wrong bit or one spoiled sector never gives wrong totals in a store whose last run
+  ended normally.
 - That a copy which was cut short has the right totals for the count of sales that it shows.
 - The rest of reading scripts, such as that a `#` in a word starts no comment. Also the numbers of
   sales, and the words and sums that are printed, such as what a refusal says is left.

@@ -8,6 +8,7 @@ import ./amounts { Line }
 import ./engine { Engine }
 import ./events { Event, count_sales, total_sold }
 import ./reports { Figure, Question, committed_total, total_of }
+import ./seals { Seal, seal_file }
 
 const log_name = "sales"
 const log_files: List<Text> = ["{log_name}.0", "{log_name}.1"]
@@ -21,13 +22,14 @@ data Sales { count: Size = 0, lines: List<Line> = [] }
 
 Sales is Bytes { is_saved = true }
 
-pub type Journal { log: wal.BlockingLog }
+pub type Journal { folder: Path, log: wal.BlockingLog, has_saved: Bool = false }
 
 // Opens or creates the store, which no other run can then open, and loads it into a new engine.
 // A checkpoint is made once the log has grown by at least `checkpoint_bytes`.
 pub fn open(folder: Path, checkpoint_bytes: Int = usual_checkpoint_bytes) -> (Journal, Engine) {
   claim if succeeds { wal.BlockingLog.is_ok returned true }
 
+  check_before_opening(folder)
   var loaded = Engine()
   var log = wal.open_blocking(folder, log_name, record => replay(edit loaded, record))
 
@@ -38,7 +40,39 @@ pub fn open(folder: Path, checkpoint_bytes: Int = usual_checkpoint_bytes) -> (Jo
   }
 
   log.set_checkpoint_size(checkpoint_bytes)
-  (Journal { log }, loaded)
+  (Journal { folder, log }, loaded)
+}
+
+// Opening a log cuts off an end that's spoiled, after which nobody could tell that it was.
+fn check_before_opening(folder: Path) {
+  seal = seals.read(folder) else return
+  var sale_count = 0
+  wal.read(folder, log_name, record => {
+    sales = bytes.try_decode<Sales>(record) else return false
+    sale_count += sales.count
+    true
+  }) catch e {
+    if e.cause is :damaged { return }  // Opening it fails too, and says more.
+    if e.cause is not :missing { fail e }
+  }
+
+  check_seal(folder, seal, sale_count)
+
+  // A log that was cut short grows again once it's opened, and would then look spoiled.
+  if sale_count < seal.sale_count { seals.remove(folder) }
+}
+
+// Fails if a log that was found to hold `sale_count` sales is spoiled. The seal has to be read
+// before the log, since a run may add sales and seal them meanwhile.
+fn check_seal(folder: Path, seal: Seal, sale_count: Int) {
+  if sale_count >= seal.sale_count or seal.is_log_cut_short(folder) { return }
+
+  // It may have been short until just now, when a run opened it.
+  if seals.read(folder) != seal { return }
+
+  fail error.other(
+    "it's damaged, and just {sale_count} of its {seal.sale_count} sales can be read. Restore a backup, or remove {seal_file} to go on without the rest"
+  )
 }
 
 // Loads the store without changing it, even while a run has it open.
@@ -52,6 +86,7 @@ pub fn read(folder: Path) -> Engine {
 }
 
 fn read_once(folder: Path) -> Engine {
+  sealed = seals.read(folder)
   var loaded = Engine()
   wal.read(folder, log_name, record => replay(edit loaded, record)) catch e {
     if e.cause is :missing and lost_file(folder) is some(file) {
@@ -61,6 +96,7 @@ fn read_once(folder: Path) -> Engine {
     fail e
   }
 
+  if sealed is some(seal) { check_seal(folder, seal, loaded.sale_count) }
   sync_log(folder)
   loaded
 }
@@ -139,9 +175,20 @@ pub fn Journal.save(edit self, happened: [Event], after: Engine) {
     fail error.other("the disk reported an error")
   }
 
+  @has_saved = true
   @log.checkpoint_if_due(put => {
     for record in checkpoint_of(after) { put(bytes.encode(record)) }
   })
+}
+
+// Ends a run that has saved all of its sales, so that none of the store's can be lost unnoticed.
+pub fn Journal.seal(self, sale_count: Size) {
+  if sale_count == 0 { return }
+
+  // A run that only reports still works on a disk that's full.
+  seals.save(@folder, sale_count, log_files) catch e {
+    if @has_saved { fail e }
+  }
 }
 
 // Returns whether a record that failed has been taken out of the log. One that stays there reads

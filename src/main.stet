@@ -23,6 +23,7 @@ type Failure =
   | cant_read(io.Error)
   | cant_open(error.Error)
   | cant_save(error.Error)
+  | cant_seal(io.Error)
   | cant_print(io.Error)
 
 // `unpublished` is what has happened in the engine but hasn't been saved or printed yet.
@@ -75,6 +76,11 @@ fn run(folder: Path, script_file: Path?, checkpoint_bytes: Int) {
   }
 
   session.publish()
+  session.journal.seal(session.engine.sale_count) catch e {
+    if stopped_by is some(failure) { _ = report_failure(failure) }
+    fail Failure.cant_seal(e)
+  }
+
   if take stopped_by is some(failure) { fail failure }
 }
 
@@ -97,6 +103,7 @@ fn report_failure(failure: Failure) -> u8 {
       reason = system.unquoted_line(e.operator_message())
       io.report(3, "totals: the sales after the last one printed {outcome}: {reason}")
     }
+    :cant_seal(e) => io.report(3, "totals: every sale printed was saved, but not sealed: {e}")
     :cant_print(e) => io.report(4, "totals: output was lost, and may have told of saved sales: {e}")
   }
 }

@@ -867,6 +867,76 @@ fn expect_all_sales_or_refusal(sales: Int) {
   }
 }
 
+test "a spoiled store says what it has lost, and opens once its seal is removed" with scenarios {
+  with_tool(() => {
+    expect sell(9) == 9
+    spoil_last_sale(0)
+    expect run_command(each("show shop", "run shop")) == CommandResult {
+      exit_code: 2,
+      stderr: "totals: can't open the store: it's damaged, and just 7 of its 9 sales can be read. "
+        + "Restore a backup, or remove sales.seal to go on without the rest\n",
+    }
+
+    remove_file("shop/sales.seal")
+    expect sell(1) == 1 and run_command("show shop") == shown_after(8)
+  })
+}
+
+test "a store from before there were seals gets one from a run, and not from show" with scenarios {
+  with_tool(() => {
+    write_file("shop/sales.0", codec.from_hex(log_with_hash_item) else panic("it's hex"))
+    unsealed = store_files()
+    expect run_command("show shop").exit_code == 0 and store_files() == unsealed
+
+    expect run_command("run shop", input: one_sale.repeat(40)).exit_code == 0
+    spoil_last_sale(0)
+    expect is_refused(run_command("show shop"))
+  })
+}
+
+test "after a crash, a spoiled last batch is still dropped, though earlier sales were sealed"
+    with scenarios {
+  with_tool(() => {
+    expect sell(2) == 2 and sell_and_kill(one_sale.repeat(40)).contains("sale 42")
+    spoil_last_sale(each(0, 0xff))
+    expect run_command("show shop") == shown_after(2)
+    expect count_jam().stdout == exact_count(2)
+  })
+}
+
+test "whatever fails in a run on a sealed log that was cut short, the store still opens"
+    with scenarios {
+  with_tool(() => {
+    expect sell(9) == 9
+    whole = read_file_bytes("shop/sales.0") else panic("a store has both files")
+    first_jam = whole.find('j') else panic("it has a sale")
+    first_sale_end = first_jam + whole[first_jam..].find_or_end('\n') + 1
+    write_file("shop/sales.0", whole[..first_sale_end + each(0, 20)])
+    expect run_command("show shop") == shown_after(1)
+
+    printed = simulate(() => sell(1))
+    expect count_whole_sales(at_most: 2) > printed
+    expect count_jam().exit_code == 0
+  })
+}
+
+test "a run that can't seal the store fails, unless it only reported" with scenarios {
+  with_tool(() => {
+    expect sell(1) == 1
+    sales = each(0, 1)
+    running = start_command("run shop")
+    running.type_text(one_sale.repeat(sales) + "r report cents 0\n")
+    wait(1s)
+    set_disk_fault(:full)
+    running.close_input()
+    expect running.wait_for_exit(1m) == sales * 3
+    expect running.stderr().count("totals: every sale printed was saved, but not sealed") == sales
+
+    set_disk_fault(:ok)
+    expect run_command("show shop") == shown_after(1 + sales)
+  })
+}
+
 test "a copy that was cut short has the right totals for the count of sales that it shows"
     with scenarios {
   with_frequent_checkpoints(() => {
@@ -985,7 +1055,11 @@ test "whatever fails, each sale that was printed is kept, and each basket is who
 test "a basket is all or nothing, even if the recovery fails too" with scenarios {
   with_tool(() => {
     script = lines(["b add tea 9 50", "a add tea 1 50", "a add jam 1 70", "a commit"])
-    check_all_or_nothing("run shop", input: script, reads: ["show shop"])
+
+    // A seal has the lengths of the log's files, which a recovery changes.
+    check_all_or_nothing("run shop", input: script, reads: ["show shop"], ignored_files: [
+      "shop/sales.seal",
+    ])
   })
 }
 
@@ -1011,7 +1085,7 @@ test "a basket that sets off a checkpoint is all or nothing, even if the recover
 
     // The sale may be kept without its checkpoint, which leaves the same sales in other bytes.
     check_all_or_nothing("run shop", input: one_sale, reads: ["show shop"], ignored_files: [
-      "shop/sales.0", "shop/sales.1",
+      "shop/sales.0", "shop/sales.1", "shop/sales.seal",
     ])
   })
 }
