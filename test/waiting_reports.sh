@@ -7,7 +7,7 @@ fail() { echo "$1"; failed=true; }
 failed=false
 
 # Each report takes the steps in $1, which commas separate. The lanes scan $2 items, and the lines in $3
-# come in every hundred scans.
+# come in every hundred scans. If there's a $4, the store has met that item before the gum.
 day() {
   awk -v steps="$1" -v items="$2" -v also="$3" 'BEGIN {
     step_count = split(steps, step, ",")
@@ -22,6 +22,7 @@ day() {
   }' > script
 
   rm -rf shop
+  [ -z "${4-}" ] || printf 'past add %s 1 7\npast commit\n' "$4" | "$PROGRAM" run shop > out 2> err
   if (ulimit -t 20; exec "$PROGRAM" run shop script > out 2> err); then
     [ "$(grep -c '^r[0-9]* reports' out)" -eq 10000 ] || fail "answers are missing: $*"
     [ "$(grep -c '^lane[0-9]* commits' out)" -eq 90910 ] || fail "sales are missing: $*"
@@ -32,5 +33,18 @@ day() {
 
 day 'report cents 0 gum,finish' 5000 ''
 day 'report cents 0,finish' 5000 ''
+
+# The reports have read an item before they wait, or don't wait but are never finished.
+day 'report cents 0,finish' 5000 '' figs
+day 'report units 0 figs gum,finish' 5000 '' figs
+day 'report cents 99,read 1' 5000 ''
+
+# The lanes are busy with an item that the reports have yet to read, or with the one that they wait for.
+day 'report cents 0 gum item0,finish' 2 ''
+day 'report cents 98,finish' 5000 "$(yes 'x add gum 1 99,x commit' | head -n 40 | paste -sd , -)"
+
+# Other reports come and go, which are charged for scans or hold baskets back.
+day 'report cents 0 gum,finish' 50 's report cents 999999,s read 50,x add item1 1 5,x commit,s finish'
+day 'report cents 0 gum,finish' 50 'u urgent cents 0 item1,u finish'
 
 ! "$failed"
