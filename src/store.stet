@@ -1,6 +1,7 @@
 // The store in memory: a row for each item, the baskets that change the rows, and the reports
 // that read them. It says what may happen now, and leaves any waiting to its caller.
 import ./amounts { Amount, Line, Quantity, Tally }
+import ./read_index { ReadIndex }
 import ./reports {
   Answer, Change, Figure, Question, Report, can_afford, committed_total, cost_of_reading,
   current_total, fits_within, has_counted, has_firm_bounds, highest_total, is_charged, overlap,
@@ -22,6 +23,7 @@ pub type Store {
   pub readonly rows: List<Row>,
   positions: Map<Text, Size>,
   pub readonly reports: Map<Text, Report>,
+  index: ReadIndex = ReadIndex(),
 }
   claim every _, report in @reports { has_firm_bounds(report, @rows) }
 
@@ -79,7 +81,10 @@ pub fn Store.reports_in_the_way(self, change: Change) -> List<Text> {
   }
 
   item = @rows[change.at].item
-  @reports.filter_map((name, report) => if report.can_tolerate(change, item) { none } else { name })
+  var slots = @index.readers_of(change.at)
+  slots.retain(slot => not @reports.value_at(slot).can_tolerate(change, item))
+  slots.sort()
+  slots.map(slot => copy @reports.key_at(slot))
 }
 
 // Makes the change, and charges it to each report that it overlaps. No report may be in its way,
@@ -117,7 +122,8 @@ pub fn Store.apply(edit self, edit basket: Basket, change: Change) {
     @reports.has(name) and is_charged(report, @reports[name], change, @rows[change.at].item)
   }
 
-  charge_all(edit @reports, change, @rows[change.at].item)
+  @index.prune(change.at)
+  charge_all(edit @reports, @index.readers_of(change.at), change, @rows[change.at].item)
 
   edit held = basket.held.get_or_insert(change.at, Tally {})
   match change.kind {
@@ -140,11 +146,11 @@ pub fn Store.apply(edit self, edit basket: Basket, change: Change) {
   }
 }
 
-fn charge_all(edit open: Map<Text, Report>, change: Change, item: Str) {
+fn charge_all(edit open: Map<Text, Report>, slots: [Size], change: Change, item: Str) {
   claim every name: Text { open.has(name) == (old open).has(name) }
   claim every name, report in open { is_charged((old open)[name], report, change, item) }
 
-  for _, edit report in open { report.tolerate(change, item) }
+  for slot in slots { open.value_at(slot).tolerate(change, item) }
 }
 
 // Returns what was sold and refunded.
@@ -244,6 +250,7 @@ pub fn Store.open_report(edit self, name: Str, take question: Question) {
   require not @reports.has(name)
   claim identical(@reports[name].question, old question)
 
+  @index.open(covers_all: question.items.is_empty())
   @reports[name] = Report(question)
 }
 
@@ -285,13 +292,51 @@ pub fn Store.read_up_to(edit self, name: Str, end: Size) {
   claim has_counted(before, @reports[name], @rows[before.position..@reports[name].position])
   claim @reports[name].position >= end or is_blocked(@reports[name], @rows)
 
+  slot = @slot_of(name)
+  @name_new_rows(slot)
   edit report = @reports[name]
   while report.position < end and report.can_read(@rows[report.position]) {
     report.read_row(@rows[report.position])
   }
+
+  @index.move_to(slot, report.position)
 }
 
-pub fn Store.start_report_over(edit self, name: Str) { @reports[name].start_over() }
+fn Store.slot_of(self, name: Str) -> Size {
+  @reports.position(name) else panic("the report is open")
+}
+
+// Tells the index which rows the report names, among those that it doesn't know of yet.
+fn Store.name_new_rows(edit self, slot: Size) {
+  reach = @index.reaches[slot]
+  if reach.covers_all { return }
+  named = @rows_of(@reports.value_at(slot).question.items, reach.rows_known)
+  @index.name_rows(slot, named, @rows.size)
+}
+
+// Returns the items' rows from `start` on, in order. It goes by the items or the rows, whichever
+// are fewer.
+fn Store.rows_of(self, items: Set<Text>, start: Size) -> List<Size> {
+  var found = List<Size>()
+  if items.size < @rows.size - start {
+    for item in items {
+      if @positions.get(item) is some(at) and at >= start { found.push(at) }
+    }
+
+    found.sort()
+  } else {
+    for at in start..@rows.size {
+      if items.has(@rows[at].item) { found.push(at) }
+    }
+  }
+
+  found
+}
+
+pub fn Store.start_report_over(edit self, name: Str) {
+  @index.move_to(@slot_of(name), 0)
+  @reports[name].start_over()
+}
 
 // The report has to have read every row, including any that were added after it opened.
 pub fn Store.finish_report(edit self, name: Str) -> Answer {
@@ -302,6 +347,7 @@ pub fn Store.finish_report(edit self, name: Str) -> Answer {
   claim if question.allowance == 0 { result.total == committed_total(question, @rows, :net) }
 
   answer = @reports[name].answer
+  @index.close(@slot_of(name))
   @reports.swap_remove(name)
   answer
 }
