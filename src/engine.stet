@@ -16,6 +16,7 @@ import ./reports {
 }
 import ./steps { BasketStep, Priority, ReportStep, Scan, Step }
 import ./store { Basket, Store, is_blocked, is_in_the_way }
+import ./waitlist { Need, Waitlist }
 
 // The open basket of one name. The first of its queued steps is the one that's waiting.
 // `reports_before` is how many reports had been opened when that queue formed. A basket that a
@@ -58,6 +59,7 @@ pub type Engine {
   reports_opened: Size = 0,
   lanes: Map<Text, Lane> = Map(),
   readers: Map<Text, Reader> = Map(),
+  waitlist: Waitlist = Waitlist(),
   ready_lanes: Deque<Text> = Deque(),
   events: List<Event> = [],
 }
@@ -231,6 +233,7 @@ fn Engine.allow(edit self, name: Str, allowance: Quantity) -> Bool {
   }
 
   @events.push(:allowance_changed(name, allowance))
+  @waitlist.make_due(name)
   release(edit @readers[name].held_lanes, edit @ready_lanes)
   true
 }
@@ -326,6 +329,7 @@ fn Engine.try_change(edit self, lane: Str, kind: ChangeKind, scan: Scan) -> Bool
   edit scanning = @lanes[lane]
   scanning.has_started = true
   @store.apply(edit scanning.basket, change)
+  if kind is :void { @waitlist.note_cheaper_row(change.at) }
   true
 }
 
@@ -336,6 +340,7 @@ fn Engine.commit(edit self, lane: Str) {
     @store.rows[at].committed() == row.committed().plus((old @lanes)[lane].basket.part_of(at))
   }
 
+  for at, _ in @lanes[lane].basket.held { @waitlist.note_cheaper_row(at) }
   sold = @store.commit(replace(edit @lanes[lane].basket, Basket()))
   @lanes[lane].has_started = false
   @sale_count += 1
@@ -351,6 +356,7 @@ fn Engine.roll_back(edit self, lane: Str) {
       == committed_total(question, old @store.rows, figure)
   }
 
+  for at, _ in @lanes[lane].basket.held { @waitlist.note_cheaper_row(at) }
   @store.roll_back(replace(edit @lanes[lane].basket, Basket()))
   @lanes[lane].has_started = false
   @events.push(:rolled_back(lane))
@@ -428,6 +434,7 @@ fn Engine.clear_the_way(edit self, lane: Str, change: Change) -> Bool {
 
     // One that isn't waiting reads its rows again at its next step.
     @store.start_report_over(report)
+    @waitlist.make_due(report)
     release(edit @readers[report].held_lanes, edit @ready_lanes)
     @events.push(:report_starts_over(report, lane))
   }
@@ -438,18 +445,30 @@ fn Engine.clear_the_way(edit self, lane: Str, change: Change) -> Bool {
 // A report that has started over also waits until it can afford the row that stopped it. Reading
 // the rows before that any sooner would only put it in the lanes' way again.
 fn Engine.wake_readers(edit self) {
-  woken: List<Text> = @readers.filter_map((name, reader) => {
-    at = try reader.stuck_at
-    if @store.reports[name].can_read(@store.rows[at]) { name } else { none }
-  })
-
-  for name in woken {
+  var due = @waitlist.take_due(@store.rows)
+  due.sort_by_int(name => @slot_of(name))
+  for name in due {
     invariant tells_of_each_sale(old self, self)
     invariant keeps_questions(old self, self)
 
-    @readers[name].stuck_at = none
-    @run_reader(name)
+    at = @readers[name].stuck_at else panic("it was waiting")
+    if @store.reports[name].can_read(@store.rows[at]) {
+      @readers[name].stuck_at = none
+      @run_reader(name)
+    } else {
+      @wait_at(name, at)
+    }
   }
+}
+
+// Readers take turns in the order of their slots.
+fn Engine.slot_of(self, name: Str) -> Size { @readers.position(name) else panic("it has a reader") }
+
+fn Engine.wait_at(edit self, name: Str, at: Size) {
+  report = @store.reports[name]
+  @waitlist.add(name, Need { at, measure: report.question.measure, room: report.room() })
+  @readers[name].stuck_at = at
+  release(edit @readers[name].held_lanes, edit @ready_lanes)
 }
 
 // Runs the reader's steps until it has none left, or is stuck.
@@ -498,9 +517,8 @@ fn Engine.reach_goal(edit self, name: Str) -> Bool {
 
   at = @store.reports[name].position
   if at < end {
-    @readers[name].stuck_at = at
+    @wait_at(name, at)
     @events.push(:report_waits(name, @store.rows[at].item))
-    release(edit @readers[name].held_lanes, edit @ready_lanes)
     return false
   }
 

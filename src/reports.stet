@@ -51,16 +51,10 @@ pub fn Report.allow(edit self, allowance: Quantity) -> Bool {
 }
 
 // What's free always fits, or a report whose charges are over its allowance could never finish.
-fn Report.has_room_for(self, charge: Quantity) -> Bool {
-  charge == 0 or charge <= @question.allowance - @answer.charged
-}
+pub fn Report.room(self) -> Quantity { max(@question.allowance - @answer.charged, 0) }
 
-// Open adds and open refunds never cancel, since either may roll back without the other.
 pub fn Report.can_read(self, row: Row) -> Bool {
-  if not @question.covers(row.item) { return true }
-
-  adds = row.unfinished.sold.counted_in(@question.measure)
-  @has_room_for(adds + row.unfinished.refunded.counted_in(@question.measure))
+  not @question.covers(row.item) or row.cost(@question.measure) <= @room()
 }
 
 // Reads the next row. The lower bound is for when just its open refunds commit, and the upper one
@@ -99,7 +93,7 @@ fn Report.charge_for(self, change: Change, item: Str) -> Quantity {
 }
 
 pub fn Report.can_tolerate(self, change: Change, item: Str) -> Bool {
-  @has_room_for(@charge_for(change, item))
+  @charge_for(change, item) <= @room()
 }
 
 pub fn Report.tolerate(edit self, change: Change, item: Str) {

@@ -1,5 +1,5 @@
 // One item's sales and refunds. There's a single version of them, which baskets change in place.
-import ./amounts { Amount, Tally }
+import ./amounts { Amount, Measure, Quantity, Tally }
 
 // `value` includes the changes of open baskets, and `unfinished` is how much those come to.
 pub type Row {
@@ -18,6 +18,12 @@ pub fn Row.committed(self) -> Tally {
   claim result.net(:units) >= 0 and result.net(:cents) >= 0
 
   @value.minus(@unfinished)
+}
+
+// What a report is charged for reading the row. Open adds and open refunds never cancel, since
+// either may roll back without the other.
+pub fn Row.cost(self, measure: Measure) -> Quantity {
+  @unfinished.sold.counted_in(measure) + @unfinished.refunded.counted_in(measure)
 }
 
 // The committed sales, less every refund that's committed or open.
