@@ -8,6 +8,7 @@
 //
 // A report that opened after a lane began to wait starts over too. Otherwise reports that overlap
 // each other could keep the lane waiting for good.
+import sorted { SortedMap }
 import ./amounts { Amount, Line, Measure, Quantity, Tally }
 import ./events { Event, count_sales, questions_answered, total_sold }
 import ./reports {
@@ -60,6 +61,7 @@ pub type Engine {
   lanes: Map<Text, Lane> = Map(),
   readers: Map<Text, Reader> = Map(),
   waitlist: Waitlist = Waitlist(),
+  waiting_urgent: SortedMap<Size, ()> = SortedMap.new(),  // Those readers' slots.
   ready_lanes: Deque<Text> = Deque(),
   events: List<Event> = [],
 }
@@ -368,22 +370,16 @@ fn Engine.defer_start(edit self, lane: Str) -> Bool {
   claim result or identical(self, old self)
 
   if @lanes[lane].has_started { return false }
-  name = @waiting_urgent_report() else return false
+  first = @waiting_urgent.first() else return false
+  name = copy @readers.key_at(first.key)
   @readers[name].deferred_lanes.push(lane)
-  if not @readers.any((_, reader) => reader.announced_lanes.has(lane)) {
+  if not @waiting_urgent.iter()
+      .any((slot, _) => @readers.value_at(slot).announced_lanes.has(lane)) {
     @readers[name].announced_lanes.add(lane)
     @events.push(:basket_waits_to_start(lane, name))
   }
 
   true
-}
-
-fn Engine.waiting_urgent_report(self) -> Text? {
-  for name, reader in @readers {
-    if reader.priority is :urgent and reader.stuck_at is not none { return name }
-  }
-
-  none
 }
 
 // Ends the wait that lanes have announced for this report. Those that another report has deferred
@@ -392,7 +388,7 @@ fn Engine.end_announced_waits(edit self, report: Str) {
   if @readers[report].announced_lanes.is_empty() { return }
 
   ended = replace(edit @readers[report].announced_lanes, Set())
-  for name in @readers.keys() {
+  for name in @waiting_urgent.iter().map((slot, _) => copy @readers.key_at(slot)) {
     invariant tells_of_each_sale(old self, self)
     invariant keeps_questions(old self, self)
 
@@ -446,7 +442,7 @@ fn Engine.clear_the_way(edit self, lane: Str, change: Change) -> Bool {
 // the rows before that any sooner would only put it in the lanes' way again.
 fn Engine.wake_readers(edit self) {
   var due = @waitlist.take_due(@store.rows)
-  due.sort_by_int(name => @slot_of(name))
+  due.sort_by_int(name => slot_of(name, @readers))
   for name in due {
     invariant tells_of_each_sale(old self, self)
     invariant keeps_questions(old self, self)
@@ -454,6 +450,7 @@ fn Engine.wake_readers(edit self) {
     at = @readers[name].stuck_at else panic("it was waiting")
     if @store.reports[name].can_read(@store.rows[at]) {
       @readers[name].stuck_at = none
+      _ = @waiting_urgent.remove(slot_of(name, @readers))
       @run_reader(name)
     } else {
       @wait_at(name, at)
@@ -462,12 +459,15 @@ fn Engine.wake_readers(edit self) {
 }
 
 // Readers take turns in the order of their slots.
-fn Engine.slot_of(self, name: Str) -> Size { @readers.position(name) else panic("it has a reader") }
+fn slot_of(name: Str, readers: Map<Text, Reader>) -> Size {
+  readers.position(name) else panic("it has a reader")
+}
 
 fn Engine.wait_at(edit self, name: Str, at: Size) {
   report = @store.reports[name]
   @waitlist.add(name, Need { at, measure: report.question.measure, room: report.room() })
   @readers[name].stuck_at = at
+  if @readers[name].priority is :urgent { _ = @waiting_urgent.put(slot_of(name, @readers), ()) }
   release(edit @readers[name].held_lanes, edit @ready_lanes)
 }
 
@@ -499,7 +499,16 @@ fn Engine.run_reader(edit self, name: Str) {
     @end_announced_waits(name)
   }
 
-  if not @store.reports.has(name) { @readers.swap_remove(name) }
+  if not @store.reports.has(name) { @remove_reader(name) }
+}
+
+// The last reader moves into its slot.
+fn Engine.remove_reader(edit self, name: Str) {
+  if @waiting_urgent.remove(@readers.size - 1) is not none {
+    _ = @waiting_urgent.put(slot_of(name, @readers), ())
+  }
+
+  @readers.swap_remove(name)
 }
 
 // Returns false if the report gets stuck on the way.
