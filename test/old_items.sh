@@ -44,4 +44,14 @@ day() {
 day old_first 'report cents 5000,finish' 1000000
 day spread 'report cents 5000,finish' 1000000
 
+# The report counts units, or names half of the day's items.
+named=$(awk 'BEGIN { for (i = 0; i < 2500; i++) printf " item%d", i * 2 }')
+day old_first 'report units 40,finish' 1000000
+day old_first "report cents 2000$named,finish" 1000000
+day spread "report cents 2000$named,finish" 1000000
+
+# Many reports come and go, and none has to wait.
+day spread 'report cents 999999,read 60000,finish' 10
+day old_first 'report cents 999999 old5 item7,read 2,finish' 10
+
 ! "$failed"
