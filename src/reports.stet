@@ -1,6 +1,6 @@
 // A report's running total, and what has been charged against its allowance.
 import ./amounts { Amount, Line, Measure, Quantity, Tally }
-import ./rows { Row }
+import ./rows { Reading, Row }
 
 // What a report asks for. With no items, it covers the whole store.
 pub data Question { measure: Measure, allowance: Quantity, items: Set<Text> = Set() }
@@ -54,25 +54,19 @@ pub fn Report.allow(edit self, allowance: Quantity) -> Bool {
 pub fn Report.room(self) -> Quantity { max(@question.allowance - @answer.charged, 0) }
 
 pub fn Report.can_read(self, row: Row) -> Bool {
-  not @question.covers(row.item) or row.cost(@question.measure) <= @room()
+  not @question.covers(row.item) or row.reading(@question.measure).cost() <= @room()
 }
 
-// Reads the next row. The lower bound is for when just its open refunds commit, and the upper one
-// for when just its open adds do.
-pub fn Report.read_row(edit self, row: Row) {
-  require @can_read(row)
+// Reads the rows from its position up to `end`, given what those that it covers add up to.
+pub fn Report.read_to(edit self, end: Size, found: Reading) {
+  require found.cost() <= @room()
 
-  @position += 1
-  if not @question.covers(row.item) { return }
-
-  value = row.value.net(@question.measure)
-  adds = row.unfinished.sold.counted_in(@question.measure)
-  refunds = row.unfinished.refunded.counted_in(@question.measure)
+  @position = end
   @answer = Answer {
-    total: @answer.total + value,
-    low: @answer.low + (value - adds),
-    high: @answer.high + (value + refunds),
-    charged: @answer.charged + (adds + refunds),
+    total: @answer.total + (found.low + found.adds),
+    low: @answer.low + found.low,
+    high: @answer.high + (found.low + found.cost()),
+    charged: @answer.charged + found.cost(),
   }
 }
 

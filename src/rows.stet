@@ -20,10 +20,10 @@ pub fn Row.committed(self) -> Tally {
   @value.minus(@unfinished)
 }
 
-// What a report is charged for reading the row. Open adds and open refunds never cancel, since
-// either may roll back without the other.
-pub fn Row.cost(self, measure: Measure) -> Quantity {
-  @unfinished.sold.counted_in(measure) + @unfinished.refunded.counted_in(measure)
+pub fn Row.reading(self, measure: Measure) -> Reading {
+  adds = @unfinished.sold.counted_in(measure)
+  refunds = @unfinished.refunded.counted_in(measure)
+  Reading { low: @value.net(measure) - adds, adds, refunds }
 }
 
 // The committed sales, less every refund that's committed or open.
@@ -58,3 +58,14 @@ pub fn Row.commit(edit self, tally: Tally) {
 
   @unfinished = @unfinished.minus(tally)
 }
+
+// What a report finds in some rows. `adds` and `refunds` are those of open baskets, and `low` is
+// the net if just the refunds commit.
+pub data Reading { low: Quantity = 0, adds: Quantity = 0, refunds: Quantity = 0 }
+
+pub fn Reading.plus(self, other: Reading) -> Reading {
+  Reading { low: @low + other.low, adds: @adds + other.adds, refunds: @refunds + other.refunds }
+}
+
+// Open adds and open refunds never cancel, since either may roll back without the other.
+pub fn Reading.cost(self) -> Quantity { @adds + @refunds }

@@ -7,7 +7,8 @@ import ./reports {
   current_total, fits_within, has_counted, has_firm_bounds, highest_total, is_charged, overlap,
   total_of, with_allowance, worth,
 }
-import ./rows { Row }
+import ./rows { Reading, Row }
+import ./subtotals { Subtotals, Width, span_at, widest_span }
 
 // A checkout transaction. `held` is what it has in each row, which a rollback has to take out.
 // Adds commute, and so do refunds that fit together, so baskets share rows and never wait for each
@@ -24,6 +25,7 @@ pub type Store {
   positions: Map<Text, Size>,
   pub readonly reports: Map<Text, Report>,
   index: ReadIndex = ReadIndex(),
+  subtotals: Subtotals = Subtotals(),
 }
   claim every _, report in @reports { has_firm_bounds(report, @rows) }
 
@@ -66,6 +68,7 @@ pub fn Store.restore(edit self, line: Line) -> Bool {
   }
 
   at = @row_for(line.item)
+  @subtotals.forget(at)
   @rows[at].restore(line.tally())
 }
 
@@ -125,6 +128,7 @@ pub fn Store.apply(edit self, edit basket: Basket, change: Change) {
   @index.prune(change.at)
   charge_all(edit @reports, @index.readers_of(change.at), change, @rows[change.at].item)
 
+  @subtotals.forget(change.at)
   edit held = basket.held.get_or_insert(change.at, Tally {})
   match change.kind {
     :add | :refund => {
@@ -188,6 +192,7 @@ pub fn Store.commit(edit self, take basket: Basket) -> List<Line> {
         and follows_basket(row, @rows[i], done, Tally {})
     }
 
+    @subtotals.forget(at)
     @rows[at].commit(tally)
     if not tally.is_zero() { sold.push(Line(@rows[at].item, tally)) }
   }
@@ -222,6 +227,7 @@ pub fn Store.roll_back(edit self, take basket: Basket) {
       )
     }
 
+    @subtotals.forget(at)
     @rows[at].take_back(tally)
   }
 }
@@ -270,6 +276,10 @@ pub fn Store.allow(edit self, name: Str, allowance: Quantity) -> Bool {
 // Returns the position after the next `count` items that the report covers, or after the last row.
 pub fn Store.end_of_next_items(self, name: Str, count: Int) -> Size {
   report = @reports[name]
+  if report.question.items.is_empty() {
+    return report.position + min(count, @rows.size - report.position)
+  }
+
   var end = report.position, found = 0
   while end < @rows.size and found < count {
     if report.question.covers(@rows[end].item) { found += 1 }
@@ -295,11 +305,36 @@ pub fn Store.read_up_to(edit self, name: Str, end: Size) {
   slot = @slot_of(name)
   @name_new_rows(slot)
   edit report = @reports[name]
-  while report.position < end and report.can_read(@rows[report.position]) {
-    report.read_row(@rows[report.position])
+  if report.question.items.is_empty() {
+    read_every_row(edit report, end, @rows, edit @subtotals)
+  } else {
+    while report.position < end and report.can_read(@rows[report.position]) {
+      row = @rows[report.position]
+      found = if report.question.covers(row.item) {
+        row.reading(report.question.measure)
+      } else {
+        Reading {}
+      }
+
+      report.read_to(report.position + 1, found)
+    }
   }
 
   @index.move_to(slot, report.position)
+}
+
+// A report can afford each row of a span in turn just when it can afford their sum.
+fn read_every_row(edit report: Report, end: Size, rows: [Row], edit sums: Subtotals) {
+  var widest: Width = widest_span
+  while report.position < end {
+    span = span_at(report.position, end, widest)
+    found = sums.read(span, report.question.measure, rows)
+    if found.cost() <= report.room() {
+      report.read_to(span.end(), found)
+    } else {
+      widest = span.part_width() else return
+    }
+  }
 }
 
 fn Store.slot_of(self, name: Str) -> Size {

@@ -1,3 +1,6 @@
+import random
+import ./amounts { Measure }
+
 fn bottles(count: u8) -> Amount { Amount { units: count, cents: Int(count) * 100 } }
 
 fn milk(count: u8) -> Line { Line { item: "milk", amount: bottles(count) } }
@@ -184,4 +187,62 @@ test "a report whose charges are over its new allowance affords just what's free
   _ = store.commit(basket)
   store.read_up_to("sales", 2)
   expect store.finish_report("sales") == Answer { total: 1, low: 1, high: 3, charged: 4 }
+}
+
+// What a report has found once it has read on towards `end`, a row at a time.
+fn read_plainly(store: Store, report: Report, end: Size) -> (Int, Answer) {
+  var answer = report.answer
+  for at in report.position..end {
+    row = store.rows[at]
+    adds = report.question.share(row.item, row.unfinished.sold)
+    refunds = report.question.share(row.item, row.unfinished.refunded)
+    if answer.charged + adds + refunds > report.question.allowance { return (at, answer) }
+
+    net = report.question.share(row.item, row.value.sold.minus(row.value.refunded))
+    answer.total += net
+    answer.low += net - adds
+    answer.high += net + refunds
+    answer.charged += adds + refunds
+  }
+
+  (end, answer)
+}
+
+test "on a large store that keeps changing, a read finds what it would a row at a time" {
+  set_time_limit(120s)
+  size = each(15, 16, 17, 300, 4096, 9000, 70_000)
+  var store = Store(), basket = Basket(), rng = random.new(u64(size))
+  for at in 0..size {
+    expect store.restore(Line { item: "{at}", amount: bottles(200) })
+  }
+
+  for round in 0..60 {
+    items = Set.of(List.filled_by([0, 0, 3, 40][round % 4], _ => "{rng.below(size + 9)}"))
+    measure = Measure.all[rng.below(2)]
+    allowance = bottles(u8(rng.below(9))).counted_in(measure)
+    store.open_report("r", Question { measure, allowance, items })
+    for _ in 0..4 {
+      at = store.row_for("{rng.below(size + 9)}")
+      change = if at < size and rng.below(3) == 0 { refund(at, 1) } else { add(at, 2) }
+      if not store.reports_in_the_way(change).is_empty() { store.start_report_over("r") }
+      store.apply(edit basket, change)
+
+      report = copy store.reports["r"]
+      count = 1 + rng.below(if items.is_empty() { size } else { items.size })
+      unread = List.filled_by(store.rows.size - report.position, i => report.position + i)
+      last = unread.filter(i => report.question.covers(store.rows[i].item)).get(count - 1)
+      end = store.end_of_next_items("r", count)
+      expect end == (last.map(i => i + 1) else store.rows.size)
+
+      expected = read_plainly(store, report, end)
+      store.read_up_to("r", end)
+      expect (store.reports["r"].position, store.reports["r"].answer) == expected
+    }
+
+    ended = replace(edit basket, Basket())
+    if rng.below(2) == 0 { _ = store.commit(ended) } else { store.roll_back(ended) }
+    (_, answer) = read_plainly(store, store.reports["r"], store.rows.size)
+    store.read_up_to("r", store.rows.size)
+    expect store.finish_report("r") == answer
+  }
 }

@@ -43,7 +43,8 @@ pub fn Waitlist.note_cheaper_row(edit self, at: Size) {
 pub fn Waitlist.take_due(edit self, rows: [Row]) -> List<Text> {
   while @cheaper_rows.pop() is some(at) {
     for measure in Measure.all {
-      while @roomiest(at, measure, rows[at].cost(measure)) is some(name) { @make_due(name) }
+      cost = rows[at].reading(measure).cost()
+      while @roomiest(at, measure, cost) is some(name) { @make_due(name) }
     }
   }
 
