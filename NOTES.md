@@ -87,5 +87,6 @@ the tighter answer, but lose the place, total and charges that the ticket says i
 - A log that has lost its end still opens, since a crash can leave the same thing. `run` warns if the
   cut is inside a record, and `show` never does.
 - `show` needs both of the store's files. `run` replaces a lost one if the other holds the sales.
-- A report goes by every item in the store, even if it names just one.
+- A scan takes time for each report that has read its item, but not for the others. Items that haven't
+  changed cost a report next to nothing, once any report has read them.
 - The totals of all items are held in memory.

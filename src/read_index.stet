@@ -11,6 +11,9 @@ pub data Reach {
   rows_known: Size = 0,
 }
 
+// Returns the named rows that it has yet to read.
+pub fn Reach.unread(self) -> [Size] { @named[@named.partition_point(at => at < @position)..] }
+
 pub spec fn Reach.has_read(self, at: Int) -> Bool {
   at < @position and (@covers_all or @named.has(at))
 }

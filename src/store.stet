@@ -274,19 +274,17 @@ pub fn Store.allow(edit self, name: Str, allowance: Quantity) -> Bool {
 }
 
 // Returns the position after the next `count` items that the report covers, or after the last row.
-pub fn Store.end_of_next_items(self, name: Str, count: Int) -> Size {
-  report = @reports[name]
-  if report.question.items.is_empty() {
-    return report.position + min(count, @rows.size - report.position)
+pub fn Store.end_of_next_items(edit self, name: Str, count: Int) -> Size {
+  require count >= 1
+
+  slot = @slot_of(name)
+  @name_new_rows(slot)
+  reach = @index.reaches[slot]
+  if reach.covers_all {
+    return reach.position + min(count, @rows.size - reach.position)
   }
 
-  var end = report.position, found = 0
-  while end < @rows.size and found < count {
-    if report.question.covers(@rows[end].item) { found += 1 }
-    end += 1
-  }
-
-  end
+  if reach.unread().get(count - 1) is some(last) { last + 1 } else { @rows.size }
 }
 
 // Reads on until the report has read the rows before `end`, or gets to one that it can't afford.
@@ -308,16 +306,7 @@ pub fn Store.read_up_to(edit self, name: Str, end: Size) {
   if report.question.items.is_empty() {
     read_every_row(edit report, end, @rows, edit @subtotals)
   } else {
-    while report.position < end and report.can_read(@rows[report.position]) {
-      row = @rows[report.position]
-      found = if report.question.covers(row.item) {
-        row.reading(report.question.measure)
-      } else {
-        Reading {}
-      }
-
-      report.read_to(report.position + 1, found)
-    }
+    read_named_rows(edit report, end, @rows, @index.reaches[slot].unread())
   }
 
   @index.move_to(slot, report.position)
@@ -335,6 +324,19 @@ fn read_every_row(edit report: Report, end: Size, rows: [Row], edit sums: Subtot
       widest = span.part_width() else return
     }
   }
+}
+
+// `unread` has the rows ahead of the report that it covers, in order.
+fn read_named_rows(edit report: Report, end: Size, rows: [Row], unread: [Size]) {
+  for at in unread {
+    if at >= end { break }
+    report.read_to(at, Reading {})
+    found = rows[at].reading(report.question.measure)
+    if found.cost() > report.room() { return }
+    report.read_to(at + 1, found)
+  }
+
+  if report.position < end { report.read_to(end, Reading {}) }
 }
 
 fn Store.slot_of(self, name: Str) -> Size {
