@@ -169,6 +169,51 @@ test "a # that touches a word is part of an item" with scenarios {
   })
 }
 
+test "a report warns of an item that the store hasn't met, and is answered all the same"
+    with scenarios {
+  with_tool(() => {
+    script = [
+      "a add milk 1 100",
+      "a add tea 1 250",
+      "a commit",
+      "r report cents 0 milk, tea",
+      "r finish",
+    ]
+    expect run_script(script) == CommandResult {
+      stdout: lines([
+        "a commits sale 1: units 2, cents 350",
+        "r reports cents 250, between 250 and 250, charged 0 of 0",
+      ]),
+      stderr: "totals: r asked about \"milk,\", which the store hasn't met\n",
+    }
+  })
+}
+
+fn warning(report: Str, item: Str) -> Text {
+  "totals: {report} asked about \"{item}\", which the store hasn't met\n"
+}
+
+test "an item that the store meets while a report waits gets no warning" with scenarios {
+  with_tool(() => {
+    script = [
+      "a add tea 1 250",
+      "r report cents 1 000 tea jam",
+      "r finish",
+      "b add jam 1 70",
+      "b commit",
+    ]
+    expect run_script(script) == CommandResult {
+      stdout: lines([
+        "r waits to read tea",
+        "b commits sale 1: units 1, cents 70",
+        "a rolls back",
+        "r reports cents 70, between 70 and 70, charged 0 of 1",
+      ]),
+      stderr: warning("r", "000"),
+    }
+  })
+}
+
 test "a step that a comment cuts short is a mistake" with scenarios {
   with_tool(() => {
     script = ["a add tea 1 250", each("a add milk 2 # 129", "a add # 2 129"), "a commit"]
