@@ -64,6 +64,18 @@ pub fn random_lines(seed: u64, allowances: [Text]) -> List<Text> {
 
 pub fn refund_lines(seed: u64) -> List<Text> { draw_lines(seed, line_with_refunds) }
 
+// Here reports also name rare items, which the store meets late or never.
+pub fn slip_lines(seed: u64) -> List<Text> {
+  draw_lines(seed, (edit rng) => {
+    rare = List.filled_by(3, _ => "rare{rng.below(12)}")
+    match rng.below(16) {
+      0 => "{pick(edit rng, lane_names)} {pick(edit rng, ["add", "refund"])} {rare[0]} 1 3"
+      1..=2 => "{pick(edit rng, report_names)} report units 1 {rare.join(" ")} tea"
+      else => line_with_refunds(edit rng)
+    }
+  })
+}
+
 fn draw_lines(seed: u64, draw_line: fn(edit random.Rng) -> Text) -> List<Text> {
   var rng = random.new(seed), script = Script(), accepted = List<Text>()
   for _ in 0..rng.below(400) {
@@ -99,7 +111,7 @@ pub fn urgent_allow_script(seed: u64) -> List<Step> {
   }))
 }
 
-fn steps_of(lines: [Text]) -> List<Step> {
+pub fn steps_of(lines: [Text]) -> List<Step> {
   var script = Script(), accepted = List<Step>()
   for line in lines {
     accepted.push(script.accept(line) else panic("no line is blank"))

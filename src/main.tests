@@ -6,6 +6,7 @@ import server/scenarios {
   write_file,
 }
 import ./drawn
+import ./model { Model }
 
 // Runs a test's commands on a machine that has an empty store named shop.
 fn with_tool(scene: fn()) {
@@ -211,6 +212,49 @@ test "an item that the store meets while a report waits gets no warning" with sc
       ]),
       stderr: warning("r", "000"),
     }
+  })
+}
+
+// Returns how many warnings there were.
+fn compare_warnings_with_model(seed: u64) -> Int {
+  script = drawn.slip_lines(seed)
+  var plain = Model()
+  for step in drawn.steps_of(script) { _ = plain.submit(step) }
+
+  expect run_command("run shop{seed}").exit_code == 0
+  ended = run_command("run shop{seed}", input: script.join("\n"))
+  expect ended.exit_code == 0
+  expect ended.stderr == plain.unmet.map(((report, item)) => warning(report, item)).join("")
+  plain.unmet.size
+}
+
+test "a run warns of just the items that the plain model hasn't met at each answer" (seed: u64)
+    with scenarios {
+  with_tool(() => { _ = compare_warnings_with_model(seed) })
+}
+
+test "so it does in fifty fixed scripts, which often warn" with scenarios {
+  with_tool(() => {
+    counts = List.filled_by(50, seed => compare_warnings_with_model(u64(seed)))
+    expect counts.count(n => n > 1) >= 25
+  })
+}
+
+test "each item gets one warning, in the order named, and just as it was spelled" with scenarios {
+  with_tool(() => {
+    odd = each("6\"", "a\\b", "crème", "x".repeat(3000))
+    expect run_script(["r report cents 0 tea {odd} tea figs {odd}"]).stderr
+      == warning("r", "tea") + warning("r", odd) + warning("r", "figs")
+  })
+}
+
+test "an item that an earlier run wholly refunded gets no warning, unlike one that it never sold"
+    with scenarios {
+  with_tool(() => {
+    earlier = ["a add tea 1 5", "a commit", "a refund tea 1 5", "a commit", "a add jam 1 5"]
+    expect run_script(earlier).exit_code == 0
+    expect run_script(["a add oil 1 5", "r report cents 5 tea jam oil", "r finish"]).stderr
+      == warning("r", "jam")
   })
 }
 

@@ -47,6 +47,7 @@ pub type Model {
   waits: List<Wait> = [],
   turns: List<Text> = [],
   printed: List<Text> = [],
+  pub readonly unmet: List<(Text, Text)> = [],  // Each warning so far, as a report and an item.
 }
 
 pub fn Model.new() -> Model { Model {} }
@@ -249,6 +250,10 @@ fn Model.try_reading(edit self, name: Str) -> Bool {
   @end_waits(name, is_to_start: true)
   if report.goal is none {
     @printed.push("{name} reports {report.describe()}")
+    for item in report.question.items {
+      if not @items.has(item) { @unmet.push((name, item)) }
+    }
+
     @open.swap_remove(name)
     @note_break(name)
     for _, edit lane in @lanes { lane.ahead.retain(other => other != name) }
