@@ -56,7 +56,11 @@ the tighter answer, but lose the place, total and charges that the ticket says i
 - Names and items are single words of printable UTF-8, and are compared exactly. A basket and a
   report may share a name.
 - Any word outside a comment is an item. One that nobody has bought has no sales, so a misspelled one
-  reports 0.
+  reports 0, with a warning.
+- The store meets an item when an add of it goes ahead. So one that's then voided or rolled back gets
+  no warning in that run, but does in the next, and one whose add is still queued gets one.
+- A warning comes after its answer, and maybe after later lines that were saved with it. It gives the
+  item just as it was spelled, with nothing escaped.
 - A form feed or a stray CR separates words, but isn't a space or a tab. So a `#` beside one starts no
   comment, and is the one way that's left to spell the item `#`.
 - A number in a script, and a scan's units times its price, is below 2^63. Totals can be larger.

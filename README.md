@@ -76,6 +76,11 @@ Byte-order marks (U+FEFF) at the very start of any line are ignored, so files th
 joined. Anywhere else outside a comment, such a mark is a mistake. Sales that a store already holds
 under an item that has one still count and show.
 
+When a report is answered, each item that it names and that the store hasn't met gets one line on standard
+error, in the order named. The answer and the exit code are the same as without it:
+
+    totals: r asked about "milk,", which the store hasn't met
+
 ## Refunds
 
 A basket can mix refunds with adds, and they all count when it commits. A void doesn't undo a refund,

@@ -84,7 +84,7 @@ pub type Engine {
 
   // Each answer is right for the sales that came before it.
   claim every at, event in @events {
-    if event is :answered(_, question, answer) {
+    if event is :answered(_, question, answer, _) {
       is_right(
         question,
         answer,
@@ -140,7 +140,7 @@ pub fn Engine.submit(edit self, take step: Step) -> List<Event> {
 
   // Each answer is right for what was committed at its own moment, though more sales may follow it.
   claim every at, event in result {
-    if event is :answered(_, question, answer) {
+    if event is :answered(_, question, answer, _) {
       earlier = committed_total(question, old @store.rows, :net)
       is_right(question, answer, earlier + total_sold(question, result[..at], :net))
     }
@@ -534,7 +534,8 @@ fn Engine.reach_goal(edit self, name: Str) -> Bool {
   release(edit @readers[name].deferred_lanes, edit @ready_lanes)
   if goal is :finish {
     question = @store.reports[name].question
-    @events.push(:answered(name, question, @store.finish_report(name)))
+    unmet_items = @store.unmet_items(question)
+    @events.push(:answered(name, question, @store.finish_report(name), unmet_items))
     release(edit @readers[name].held_lanes, edit @ready_lanes)
   }
 

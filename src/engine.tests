@@ -463,7 +463,7 @@ test "every report's bounds hold the sum of the baskets committed before it, and
       } else if event is :allowance_changed(name, allowance) {
         asked[name][0].allowance = allowance
         has_allowed = true
-      } else if event is :answered(name, _, answer) {
+      } else if event is :answered(name, _, answer, _) {
         question = asked[name].pop_front() else panic("it was asked")
         truth = worth(sales, question)
         expect answer.low <= truth <= answer.high and answer.low <= answer.total <= answer.high
@@ -494,7 +494,7 @@ fn expect_no_lane_is_overtaken(script: [Step]) -> Int {
     happened = engine.submit(step)
     ahead.retain((lane, _) => engine.lanes.get(lane)?.queue.first() is not none)
     for event in happened {
-      :answered(report, _, _) = event else continue
+      :answered(report, _, _, _) = event else continue
       for _, edit open in ahead {
         if open.swap_remove(report) { long_waits += 1 }
       }
@@ -541,7 +541,7 @@ fn expect_each_hold_is_said_once(script: [Step]) -> Int {
 
           named[lane] = report
         }
-        :answered(report, _, _) => named.retain((_, other) => other != report)
+        :answered(report, _, _, _) => named.retain((_, other) => other != report)
         :report_waits(report, _) => silences += named.count((_, other) => other == report)
         else => {}
       }
@@ -626,7 +626,7 @@ test "with room to spare, nobody waits, and a report is charged for exactly its 
         }
 
         if action is :finish {
-          expect happened is [:answered(_, _, answer)]
+          expect happened is [:answered(_, _, answer, _)]
             and answer.total == report.total
             and answer.charged == report.charged
         } else {

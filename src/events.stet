@@ -14,7 +14,7 @@ pub type Event =
   | allowance_changed(report: Text, allowance: Quantity)
   | allowance_refused(report: Text, allowance: Quantity, Answer)
   | no_open_report(name: Text)
-  | answered(report: Text, Question, Answer)
+  | answered(report: Text, Question, Answer, unmet_items: List<Text>)
 
 pub fn describe(event: Event) -> Text {
   match event {
@@ -30,11 +30,17 @@ pub fn describe(event: Event) -> Text {
     :allowance_refused(report, allowance, answer) =>
       "{report} can't allow {allowance}: its bounds are already {answer.width()} apart"
     :no_open_report(name) => "{name} has no open report"
-    :answered(report, question, answer) => {
+    :answered(report, question, answer, _) => {
       total = "{question.measure.name} {answer.total}, between {answer.low} and {answer.high}"
       "{report} reports {total}, charged {answer.charged} of {question.allowance}"
     }
   }
+}
+
+// Returns the event's lines for standard error.
+pub fn warnings(event: Event) -> List<Text> {
+  :answered(report, _, _, unmet_items) = event else return []
+  unmet_items.map(item => "totals: {report} asked about \"{item}\", which the store hasn't met")
 }
 
 fn describe_sum(lines: [Line]) -> Text {
@@ -73,7 +79,7 @@ pub spec fn total_sold(question: Question, happened: [Event], figure: Figure) ->
 }
 
 pub spec fn questions_answered(name: Str, happened: [Event]) -> [Question] {
-  happened.flat_map(event => if event is :answered(report, question, _) and report == name {
+  happened.flat_map(event => if event is :answered(report, question, _, _) and report == name {
     [question]
   } else {
     []

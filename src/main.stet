@@ -40,6 +40,12 @@ fn Session.publish(edit self) {
   happened = replace(edit @unpublished, [])
   @journal.save(happened, @engine) catch e { fail Failure.cant_save(e) }
   print(happened.map(event => events.describe(event)))
+  warn(happened.flat_map(event => events.warnings(event)))
+}
+
+// Unlike output, these may be lost without stopping the run.
+fn warn(lines: [Text]) {
+  if not lines.is_empty() { io.print_error(lines.join("\n")) }
 }
 
 fn print(lines: [Text]) {

@@ -162,11 +162,14 @@ test "a # that touches a word is part of an item" with scenarios {
       "s report cents 0 #all",
       "s finish",
     ]
-    expect run_script(script) == prints([
-      "a commits sale 1: units 5, cents 294",
-      "r reports cents 165, between 165 and 165, charged 0 of 0",
-      "s reports cents 0, between 0 and 0, charged 0 of 0",
-    ])
+    expect run_script(script) == CommandResult {
+      stdout: lines([
+        "a commits sale 1: units 5, cents 294",
+        "r reports cents 165, between 165 and 165, charged 0 of 0",
+        "s reports cents 0, between 0 and 0, charged 0 of 0",
+      ]),
+      stderr: warning("s", "#all"),
+    }
   })
 }
 

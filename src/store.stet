@@ -77,6 +77,11 @@ pub fn Store.refundable(self, item: Str) -> Amount {
   if @positions.get(item) is some(at) { @rows[at].refundable() } else { Amount {} }
 }
 
+// Returns the items that the question names and that have no row, in the order named.
+pub fn Store.unmet_items(self, question: Question) -> List<Text> {
+  question.items.filter_map(item => if @positions.has(item) { none } else { item })
+}
+
 // Returns the names of the reports that have too little allowance left for the change.
 pub fn Store.reports_in_the_way(self, change: Change) -> List<Text> {
   claim every name: Text {
