@@ -82,6 +82,13 @@ pub type Engine {
   // A report that's waiting holds up no change, so the two never wait for each other.
   claim every _, reader in @readers { reader.stuck_at is none or reader.held_lanes.is_empty() }
 
+  claim @waiting_urgent.is_valid()
+  claim every entry in @waiting_urgent.entries() { entry.key < @readers.size }
+  claim every slot, entry in @readers.entry_list() {
+    @waiting_urgent.has(slot)
+      == (entry.value.priority is :urgent and entry.value.stuck_at is not none)
+  }
+
   // Each answer is right for the sales that came before it.
   claim every at, event in @events {
     if event is :answered(_, question, answer, _) {
@@ -385,14 +392,18 @@ fn Engine.defer_start(edit self, lane: Str) -> Bool {
 // Ends the wait that lanes have announced for this report. Those that another report has deferred
 // say so now, since they get no turn in which to do it.
 fn Engine.end_announced_waits(edit self, report: Str) {
+  claim differ_only_in_announcements(old @readers, @readers)
+
   if @readers[report].announced_lanes.is_empty() { return }
 
   ended = replace(edit @readers[report].announced_lanes, Set())
   for name in @waiting_urgent.iter().map((slot, _) => copy @readers.key_at(slot)) {
+    invariant differ_only_in_announcements(old @readers, @readers)
     invariant tells_of_each_sale(old self, self)
     invariant keeps_questions(old self, self)
 
     for lane in @readers[name].deferred_lanes.filter(lane => ended.has(lane)) {
+      invariant differ_only_in_announcements(old @readers, @readers)
       invariant tells_of_each_sale(old self, self)
       invariant keeps_questions(old self, self)
 
@@ -473,24 +484,16 @@ fn Engine.wait_at(edit self, name: Str, at: Size) {
 
 // Runs the reader's steps until it has none left, or is stuck.
 fn Engine.run_reader(edit self, name: Str) {
+  proved require is_free(name, @readers)
+
   first_number = @readers[name].number
   while not @store.reports.has(name) or @reach_goal(name) {
     invariant tells_of_each_sale(old self, self)
     invariant keeps_questions(old self, self)
+    invariant is_free(name, @readers)
 
-    edit reader = @readers[name]
-    step = reader.queue.pop_front() else break
-    reader.goal = match take step {
-      :open(question, priority) => {
-        @reports_opened += 1
-        reader.number = @reports_opened
-        reader.priority = priority
-        @store.open_report(name, question)
-        :up_to(0)
-      }
-      :read_items(count) => :up_to(@store.end_of_next_items(name, count))
-      :finish => :finish
-    }
+    if @readers[name].queue.is_empty() { break }
+    @set_next_goal(name)
   }
 
   // A report that's stuck again at once has had no break, but the name's next one is another
@@ -502,9 +505,44 @@ fn Engine.run_reader(edit self, name: Str) {
   if not @store.reports.has(name) { @remove_reader(name) }
 }
 
+// Takes the reader's first queued step, which may open a report.
+fn Engine.set_next_goal(edit self, name: Str) {
+  proved require is_free(name, @readers)
+  claim is_free(name, @readers)
+
+  edit reader = @readers[name]
+  step = reader.queue.pop_front() else panic("it has a step")
+  spec opened = opened_by(step)
+  reader.goal = match take step {
+    :open(question, priority) => {
+      @reports_opened += 1
+      reader.number = @reports_opened
+      reader.priority = priority
+      @store.open_report(name, question)
+      :up_to(0)
+    }
+    :read_items(count) => :up_to(@store.end_of_next_items(name, count))
+    :finish => :finish
+  }
+
+  prove identical(queued_questions(name, old @readers), opened + queued_questions(name, @readers))
+  prove identical(open_question(name, @store), open_question(name, old @store) + opened)
+  prove identical(@unanswered(name), (old self).unanswered(name))
+  prove every other: Text {
+    other == name or identical(open_question(other, @store), open_question(other, old @store))
+  }
+
+  prove every other: Text {
+    other == name
+      or identical(queued_questions(other, @readers), queued_questions(other, old @readers))
+  }
+}
+
 // The last reader moves into its slot.
 fn Engine.remove_reader(edit self, name: Str) {
-  if @waiting_urgent.remove(@readers.size - 1) is not none {
+  proved require is_free(name, @readers) and @readers[name].queue.is_empty()
+
+  if @waiting_urgent.remove(Size(@readers.size - 1)) is not none {
     _ = @waiting_urgent.put(slot_of(name, @readers), ())
   }
 
@@ -544,6 +582,18 @@ fn Engine.reach_goal(edit self, name: Str) -> Bool {
 
 fn release(edit waiting: List<Text>, edit ready: Deque<Text>) {
   for lane in take replace(edit waiting, []) { ready.push_back(lane) }
+}
+
+// The name has a reader, which isn't waiting.
+spec fn is_free(name: Str, readers: Map<Text, Reader>) -> Bool {
+  readers.get(name) is some(reader) and reader.stuck_at is none
+}
+
+spec fn differ_only_in_announcements(before: Map<Text, Reader>, after: Map<Text, Reader>) -> Bool {
+  every name, was in before {
+    after.get(name) is some(now)
+      and identical(now, Reader { ..was, announced_lanes: now.announced_lanes })
+  }
 }
 
 spec fn queued_steps(name: Str, lanes: Map<Text, Lane>) -> [BasketStep] {

@@ -1,14 +1,14 @@
 // The store in memory: a row for each item, the baskets that change the rows, and the reports
 // that read them. It says what may happen now, and leaves any waiting to its caller.
 import ./amounts { Amount, Line, Quantity, Tally }
-import ./read_index { ReadIndex }
+import ./read_index { Reach, ReadIndex, has_no_repeats }
 import ./reports {
   Answer, Change, Figure, Question, Report, can_afford, committed_total, cost_of_reading,
-  current_total, fits_within, has_counted, has_firm_bounds, highest_total, is_charged, overlap,
-  total_of, with_allowance, worth,
+  current_total, fits_within, has_counted, has_firm_bounds, highest_total, is_charged, lowest_total,
+  overlap, total_of, with_allowance, worth,
 }
 import ./rows { Reading, Row }
-import ./subtotals { Subtotals, Width, span_at, widest_span }
+import ./subtotals { Subtotals, Width, is_sum_of, span_at, widest_span }
 
 // A checkout transaction. `held` is what it has in each row, which a rollback has to take out.
 // Adds commute, and so do refunds that fit together, so baskets share rows and never wait for each
@@ -32,6 +32,13 @@ pub type Store {
   // Each item has one row.
   claim every item, at in @positions { at < @rows.size and @rows[at].item == item }
   claim every at, row in @rows { @positions.get(row.item) == at }
+
+  // The subtotals and the index are never out of date.
+  claim @subtotals.are_right_for(@rows)
+  claim @index.reaches.size == @reports.size
+  claim every slot, entry in @reports.entry_list() {
+    is_reach_of(entry.value, @index.reaches[slot], @rows)
+  }
 
   // An open report stays open, on the same question, until it's finished or given a new allowance.
   claim every method except [open_report, allow, finish_report] {
@@ -90,8 +97,16 @@ pub fn Store.reports_in_the_way(self, change: Change) -> List<Text> {
 
   item = @rows[change.at].item
   var slots = @index.readers_of(change.at)
+  prove every slot, entry in @reports.entry_list() {
+    slots.has(slot) or overlap(entry.value, change, item) == 0
+  }
+
   slots.retain(slot => not @reports.value_at(slot).can_tolerate(change, item))
   slots.sort()
+  prove every slot, entry in @reports.entry_list() {
+    slots.has(slot) == is_in_the_way(entry.value, change, @rows)
+  }
+
   slots.map(slot => copy @reports.key_at(slot))
 }
 
@@ -130,8 +145,7 @@ pub fn Store.apply(edit self, edit basket: Basket, change: Change) {
     @reports.has(name) and is_charged(report, @reports[name], change, @rows[change.at].item)
   }
 
-  @index.prune(change.at)
-  charge_all(edit @reports, @index.readers_of(change.at), change, @rows[change.at].item)
+  @charge_readers(change)
 
   @subtotals.forget(change.at)
   edit held = basket.held.get_or_insert(change.at, Tally {})
@@ -153,13 +167,55 @@ pub fn Store.apply(edit self, edit basket: Basket, change: Change) {
       <= highest_total(report.question, (old @rows)[..report.position])
         + if change.kind is :add { cost } else { 0 }
   }
+
+  prove every _, report in old @reports {
+    cost = overlap(report, change, @rows[change.at].item)
+    lowest_total(report.question, @rows[..report.position])
+      >= lowest_total(report.question, (old @rows)[..report.position])
+        - if change.kind is :refund { cost } else { 0 }
+  }
+
+  prove every _, report in old @reports {
+    lowest_total(report.question, @rows[..report.position]) >= 0
+  }
+}
+
+fn Store.charge_readers(edit self, change: Change) {
+  claim identical(@rows, old @rows)
+  claim every name: Text { @reports.has(name) == (old @reports).has(name) }
+  claim every name, report in @reports {
+    is_charged((old @reports)[name], report, change, @rows[change.at].item)
+  }
+
+  @index.prune(change.at)
+  charge_all(edit @reports, @index.readers_of(change.at), change, @rows[change.at].item)
 }
 
 fn charge_all(edit open: Map<Text, Report>, slots: [Size], change: Change, item: Str) {
+  proved require has_no_repeats(slots)
+  proved require every slot, entry in open.entry_list() {
+    slots.has(slot) or overlap(entry.value, change, item) == 0
+  }
+
+  claim open.size == (old open).size and every slot, entry in (old open).entry_list() {
+    open.key_at(slot) == entry.key and is_charged(entry.value, open.value_at(slot), change, item)
+  }
+
   claim every name: Text { open.has(name) == (old open).has(name) }
   claim every name, report in open { is_charged((old open)[name], report, change, item) }
 
-  for slot in slots { open.value_at(slot).tolerate(change, item) }
+  for done, slot in slots {
+    invariant open.size == (old open).size and every other, entry in (old open).entry_list() {
+      open.key_at(other) == entry.key
+        and if slots[..done].has(other) {
+          is_charged(entry.value, open.value_at(other), change, item)
+        } else {
+          identical(entry.value, open.value_at(other))
+        }
+    }
+
+    open.value_at(slot).tolerate(change, item)
+  }
 }
 
 // Returns what was sold and refunded.
@@ -281,6 +337,7 @@ pub fn Store.allow(edit self, name: Str, allowance: Quantity) -> Bool {
 // Returns the position after the next `count` items that the report covers, or after the last row.
 pub fn Store.end_of_next_items(edit self, name: Str, count: Int) -> Size {
   require count >= 1
+  claim identical(@rows, old @rows) and identical(@reports, old @reports)
 
   slot = @slot_of(name)
   @name_new_rows(slot)
@@ -319,10 +376,18 @@ pub fn Store.read_up_to(edit self, name: Str, end: Size) {
 
 // A report can afford each row of a span in turn just when it can afford their sum.
 fn read_every_row(edit report: Report, end: Size, rows: [Row], edit sums: Subtotals) {
+  proved require report.question.items.is_empty() and sums.are_right_for(rows)
+  proved require max(report.position, end) <= rows.size
+  claim has_read_on(old report, report, rows) and sums.are_right_for(rows)
+  claim report.position >= end or is_blocked(report, rows)
+
   var widest: Width = widest_span
   while report.position < end {
+    invariant has_read_on(old report, report, rows) and sums.are_right_for(rows)
+
     span = span_at(report.position, end, widest)
     found = sums.read(span, report.question.measure, rows)
+    proof whole_store_reads_sums(report.question, found, rows[span.start..span.end()])
     if found.cost() <= report.room() {
       report.read_to(span.end(), found)
     } else {
@@ -333,15 +398,32 @@ fn read_every_row(edit report: Report, end: Size, rows: [Row], edit sums: Subtot
 
 // `unread` has the rows ahead of the report that it covers, in order.
 fn read_named_rows(edit report: Report, end: Size, rows: [Row], unread: [Size]) {
-  for at in unread {
+  proved require not report.question.items.is_empty() and max(report.position, end) <= rows.size
+  proved require are_rows_of(report.question.items, unread, rows, report.position)
+  claim has_read_on(old report, report, rows)
+  claim report.position >= end or is_blocked(report, rows)
+
+  for done, at in unread {
+    invariant has_read_on(old report, report, rows)
+    invariant are_rows_of(report.question.items, unread[done..], rows, report.position)
+
     if at >= end { break }
-    report.read_to(at, Reading {})
+    skip_to(edit report, at, rows)
     found = rows[at].reading(report.question.measure)
     if found.cost() > report.room() { return }
     report.read_to(at + 1, found)
   }
 
-  if report.position < end { report.read_to(end, Reading {}) }
+  if report.position < end { skip_to(edit report, end, rows) }
+}
+
+// Passes rows that the report doesn't cover.
+fn skip_to(edit report: Report, end: Size, rows: [Row]) {
+  proved require report.position <= end <= rows.size
+  proved require every at in report.position..end { not report.question.covers(rows[at].item) }
+  claim has_read_on(old report, report, rows) and report.position == end
+
+  report.read_to(end, Reading {})
 }
 
 fn Store.slot_of(self, name: Str) -> Size {
@@ -350,6 +432,8 @@ fn Store.slot_of(self, name: Str) -> Size {
 
 // Tells the index which rows the report names, among those that it doesn't know of yet.
 fn Store.name_new_rows(edit self, slot: Size) {
+  claim @index.reaches[slot].covers_all or @index.reaches[slot].rows_known == @rows.size
+
   reach = @index.reaches[slot]
   if reach.covers_all { return }
   named = @rows_of(@reports.value_at(slot).question.items, reach.rows_known)
@@ -359,13 +443,25 @@ fn Store.name_new_rows(edit self, slot: Size) {
 // Returns the items' rows from `start` on, in order. It goes by the items or the rows, whichever
 // are fewer.
 fn Store.rows_of(self, items: Set<Text>, start: Size) -> List<Size> {
+  claim are_rows_of(items, result, @rows, start)
+
   var found = List<Size>()
   if items.size < @rows.size - start {
     for item in items {
+      invariant has_no_repeats(found)
+      invariant every at in found {
+        start <= at < @rows.size and items.has(@rows[at].item) and not _rest.has(@rows[at].item)
+      }
+
+      invariant every at in start..@rows.size {
+        if items.has(@rows[at].item) and not _rest.has(@rows[at].item) { found.has(at) }
+      }
+
       if @positions.get(item) is some(at) and at >= start { found.push(at) }
     }
 
     found.sort()
+    prove has_no_repeats(found)
   } else {
     for at in start..@rows.size {
       if items.has(@rows[at].item) { found.push(at) }
@@ -404,6 +500,49 @@ pub spec fn is_in_the_way(report: Report, change: Change, rows: [Row]) -> Bool {
 pub spec fn is_blocked(report: Report, rows: [Row]) -> Bool {
   row = rows.get(report.position) else return false
   not can_afford(report, cost_of_reading(report.question, row))
+}
+
+// The report has counted, and been charged for, just the rows that it has passed.
+spec fn has_read_on(before: Report, after: Report, rows: [Row]) -> Bool {
+  if not (before.position <= after.position <= rows.size) { return false }
+
+  passed = rows[before.position..after.position]
+  identical(after.question, before.question)
+    and has_counted(before, after, passed)
+    and after.answer.charged
+      == before.answer.charged + passed.sum(row => cost_of_reading(before.question, row))
+}
+
+proof fn whole_store_reads_sums(question: Question, found: Reading, rows: [Row]) {
+  require question.items.is_empty() and is_sum_of(found, question.measure, rows)
+  claim lowest_total(question, rows) == found.low
+  claim current_total(question, rows) == found.low + found.adds
+  claim highest_total(question, rows) == found.low + found.adds + found.refunds
+  claim rows.sum(row => cost_of_reading(question, row)) == found.adds + found.refunds
+}
+
+spec fn is_reach_of(report: Report, reach: Reach, rows: [Row]) -> Bool {
+  reach.position == report.position
+    and reach.covers_all == report.question.items.is_empty()
+    and if not reach.covers_all {
+      reach.position <= reach.rows_known <= rows.size
+        and are_rows_of(report.question.items, reach.named, rows[..reach.rows_known], 0)
+    }
+}
+
+// `found` has just the items' rows from `start` on, in order.
+spec fn are_rows_of(items: Set<Text>, found: [Size], rows: [Row], start: Size) -> Bool {
+  is_rising(found)
+    and (every at in found { start <= at < rows.size and items.has(rows[at].item) })
+    and every at in start..rows.size {
+      if items.has(rows[at].item) { found.has(at) }
+    }
+}
+
+spec fn is_rising(positions: [Size]) -> Bool {
+  every j in 0..positions.size {
+    every i in 0..j { positions[i] < positions[j] }
+  }
 }
 
 spec fn has_same_sales(now: [Row], before: [Row]) -> Bool {
