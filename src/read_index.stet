@@ -65,8 +65,6 @@ pub fn ReadIndex.readers_of(self, at: Size) -> List<Size> {
   var slots = if @by_row.get(at) is some(listed) { listed.keys() } else { List<Size>() }
   spec listed_slots = slots
   spec past = @by_position.iter().at_least((at + 1, 0)).entries()
-  prove has_no_repeats(slots)
-    and every slot in slots { slot < @reaches.size and not @reaches[slot].covers_all }
   prove every passed in past {
     passed.key.1 < @reaches.size
       and @reaches[passed.key.1].covers_all

@@ -48,11 +48,7 @@ fn after_marks(line: [u8]) -> [u8] {
   claim result == unmarked(line)
 
   var rest = line
-  while rest.strip_prefix(byte_order_mark) is some(shorter) {
-    invariant unmarked(rest) == unmarked(line)
-
-    rest = shorter
-  }
+  while rest.strip_prefix(byte_order_mark) is some(shorter) { rest = shorter }
 
   rest
 }

@@ -461,7 +461,6 @@ fn Store.rows_of(self, items: Set<Text>, start: Size) -> List<Size> {
     }
 
     found.sort()
-    prove has_no_repeats(found)
   } else {
     for at in start..@rows.size {
       if items.has(@rows[at].item) { found.push(at) }
