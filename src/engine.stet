@@ -11,12 +11,13 @@
 import sorted { SortedMap }
 import ./amounts { Amount, Line, Measure, Quantity, Tally }
 import ./events { Event, count_sales, questions_answered, total_sold }
+import ./reads { is_blocked }
 import ./reports {
   Change, ChangeKind, Figure, Question, Report, committed_total, fits_within, is_right, total_of,
   with_allowance,
 }
 import ./steps { BasketStep, Priority, ReportStep, Scan, Step }
-import ./store { Basket, Store, is_blocked, is_in_the_way }
+import ./store { Basket, Store, is_in_the_way }
 import ./waitlist { Need, Waitlist }
 
 // The open basket of one name. The first of its queued steps is the one that's waiting.
