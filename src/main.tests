@@ -786,6 +786,67 @@ test "an allowance that the bounds are already wider than is refused, and the ru
   })
 }
 
+test "of two reports that wait for an abandoned basket, each goes on as soon as it can"
+    with scenarios {
+  with_tool(() => {
+    script = [
+      "gone add gum 1 99",
+      "r report cents 0 gum",
+      "r finish",
+      "s report units 0",
+      "s finish",
+      "a add tea 2 250",
+      "a commit",
+      "r allow 99",
+      "b add tea 1 250",
+      "gone abort",
+      "b commit",
+    ]
+    expect run_script(script) == prints([
+      "r waits to read gum",
+      "s waits to read gum",
+      "a commits sale 1: units 2, cents 500",
+      "r now allows 99",
+      "r reports cents 99, between 0 and 99, charged 99 of 99",
+      "gone rolls back",
+      "s waits to read tea",
+      "b commits sale 2: units 1, cents 250",
+      "s reports units 3, between 3 and 3, charged 0 of 0",
+    ])
+  })
+}
+
+test "a report that starts over finds what has changed among the old items" with scenarios {
+  with_tool(() => {
+    script = [
+      "p add old1 2 100",
+      "p add old2 1 300",
+      "p add tea 1 50",
+      "p add jam 1 70",
+      "p commit",
+      "a add jam 2 70",
+      "r report cents 100",
+      "r finish",
+      "b add tea 3 50",
+      "b commit",
+      "c refund old1 1 100",
+      "c commit",
+      "d add old2 1 60",
+      "a commit",
+    ]
+    expect run_script(script) == prints([
+      "p commits sale 1: units 5, cents 620",
+      "r waits to read jam",
+      "r starts over to let b through",
+      "b commits sale 2: units 3, cents 150",
+      "c commits sale 3: units -1, cents -100, after refunds of units 1, cents 100",
+      "a commits sale 4: units 2, cents 140",
+      "r reports cents 870, between 810 and 870, charged 60 of 100",
+      "d rolls back",
+    ])
+  })
+}
+
 test "totals and bounds go past 64 bits" with scenarios {
   with_tool(() => {
     most = "9223372036854775807"
