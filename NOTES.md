@@ -1,10 +1,10 @@
 # Notes
 
 ## Open question
-What should `allow` do when the report's bounds are already wider than the new allowance? The ticket
-has the report keep its bounds and answer with the new allowance, which would break rule 2. So just
-that `allow` is refused, and changes nothing. The report could start over instead, which would give
-the tighter answer, but lose the place, total and charges that the ticket says it keeps.
+A run ends normally, a later one crashes, and a sector that holds the first run's sales is spoiled.
+Should the store open without them? It used to, if they were at the log's end, and recovery after a
+crash is meant to be unchanged. But the crash can't have lost them, so I went by rule 14, and the store
+is refused until its seal is removed.
 
 ## Rules that must always hold
 1. The true committed total at a report's finish, net of refunds, lies within the bounds that it
@@ -82,7 +82,7 @@ the tighter answer, but lose the place, total and charges that the ticket says i
   store is refused, even to a script that only reports. `show` still works.
 - A store that's damaged is refused. But after a crash, damage in the last batch that was saved can
   look like a write that was cut short. That batch is then dropped, with a message from `run`, unless
-  an earlier run had sealed it.
+  the damage also takes sales that an earlier run had sealed.
 - A run seals the store even if its script stops at a mistake, or it only reported. If it can't, it
   exits with 3, though its sales are saved. One that saved no sale says nothing, and ends as usual.
 - A seal that's spoiled or lost is ignored, and the next run replaces it. One that the disk won't read

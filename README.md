@@ -212,9 +212,12 @@ Only tested:
   disk, also during checkpoints. Only the simulated ones have refunds. The log itself is the
   library's `server/wal`. There's one exception, in rule 5 of [NOTES.md](NOTES.md): `show` can count
   a sale whose sync failed, and that its run didn't get to take out of the log.
+- That a report warns of just the items that the store hasn't met, and that a lost warning stops nothing.
+- That a million scans take seconds and not minutes, with 10,000 reports waiting or 100,000 old items.
 - That `show` works during a run and its checkpoints.
 - That a lost file, a wrong bit or one spoiled sector never gives wrong totals in a store whose last run
   ended normally.
 - That a copy which was cut short has the right totals for the count of sales that it shows.
-- The rest of reading scripts, such as that a `#` in a word starts no comment. Also the numbers of
-  sales, and the words and sums that are printed, such as what a refusal says is left.
+- The rest of reading scripts, such as that a `#` in a word starts no comment, and that a byte-order mark
+  inside a step is a mistake. Also the numbers of sales, and the words and sums that are printed, such as
+  what a refusal says is left.
