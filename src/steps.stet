@@ -116,7 +116,7 @@ spec fn is_comment(ending: [u8]) -> Bool {
   ending is [' ' | '\t', '#'] | [' ' | '\t', '#', ' ' | '\t', ..]
 }
 
-// Rule 13 of NOTES.md. A line is the same step, or the same mistake, after one more byte-order
+// Rule 8 of NOTES.md. A line is the same step, or the same mistake, after one more byte-order
 // mark.
 pub proof fn mark_changes_nothing(line: [u8], marked: [u8]) {
   require marked == [0xef, 0xbb, 0xbf] + line
