@@ -8,17 +8,21 @@ import server/scenarios {
 import ./drawn
 import ./model { Model }
 
-// Runs a test's commands on a machine that has an empty store named shop.
-fn with_tool(scene: fn()) {
-  scenarios.run(main, autostart: false, () => {
-    expect run_command("run shop").exit_code == 0
-    scene()
-  })
+// With `frequent`, the log doesn't have to grow by megabytes before a checkpoint.
+type Checkpoints = usual | frequent
+
+// Runs a test's commands on a machine that has no store.
+fn with_machine(checkpoints: Checkpoints, scene: fn()) {
+  scenarios.run(
+    () => if checkpoints is :frequent { obey_command(checkpoint_bytes: 1) } else { main() },
+    autostart: false,
+    scene,
+  )
 }
 
-// The same, but the log doesn't have to grow by megabytes before a checkpoint.
-fn with_frequent_checkpoints(scene: fn()) {
-  scenarios.run(() => obey_command(checkpoint_bytes: 1), autostart: false, () => {
+// Runs a test's commands on a machine that has an empty store named shop.
+fn with_shop(checkpoints: Checkpoints = :usual, scene: fn()) {
+  with_machine(checkpoints, () => {
     expect run_command("run shop").exit_code == 0
     scene()
   })
@@ -31,7 +35,7 @@ fn run_script(script: [Str]) -> CommandResult { run_command("run shop", input: l
 fn prints(output: [Str]) -> CommandResult { CommandResult { stdout: lines(output) } }
 
 test "sales are kept from one run to the next" with scenarios {
-  with_tool(() => {
+  with_shop(() => {
     expect run_script(["a add tea 3 50", "a add jam 1 70", "a void tea 1 50", "a commit"])
       == prints(["a commits sale 1: units 3, cents 170"])
 
@@ -49,7 +53,7 @@ test "sales are kept from one run to the next" with scenarios {
 }
 
 test "a free item and a sale of nothing are kept too" with scenarios {
-  with_tool(() => {
+  with_shop(() => {
     expect run_script(["a add bag 2 0", "a commit"]).exit_code == 0
     expect run_script(["a add tea 1 50", "a void tea 1 50", "a commit"])
       == prints(["a commits sale 2: units 0, cents 0"])
@@ -61,7 +65,7 @@ test "a free item and a sale of nothing are kept too" with scenarios {
 test "after each run, the store holds what the scripts have committed" (seeds: [u64; 3])
     with scenarios {
   has_refunds = each(false, true)
-  with_tool(() => {
+  with_shop(() => {
     var ledger = drawn.Ledger()
     for seed in seeds {
       script = if has_refunds {
@@ -82,7 +86,7 @@ test "after each run, the store holds what the scripts have committed" (seeds: [
 
 test "the end of a script rolls back its open baskets, and answers its open reports"
     with scenarios {
-  with_tool(() => {
+  with_shop(() => {
     expect run_script(["a add tea 1 50", "r report cents 0", "r read 1"]) == prints([
       "r waits to read tea",
       "a rolls back",
@@ -94,7 +98,7 @@ test "the end of a script rolls back its open baskets, and answers its open repo
 
 test "a mistake stops the script, but a commit that was queued before it goes through"
     with scenarios {
-  with_tool(() => {
+  with_shop(() => {
     script = [
       "a add tea 1 50", "a commit", "r report units 0", "r read 1",
       "a add tea 1 50", "a commit", "b add jam 2 70", "b void jam 1 7", "b commit",
@@ -114,14 +118,14 @@ test "a mistake stops the script, but a commit that was queued before it goes th
 }
 
 test "a comment in Latin-1 doesn't stop the script" with scenarios {
-  with_tool(() => {
+  with_shop(() => {
     expect run_command("run shop", input: concat(["a add tea 1 50\n# caf", [0xe9], "\na commit\n"]))
       == prints(["a commits sale 1: units 1, cents 50"])
   })
 }
 
 test "a comment after a report isn't a list of items" with scenarios {
-  with_tool(() => {
+  with_shop(() => {
     expect run_script(["a add milk 2 129", "a commit", "r report cents 0 # all of it", "r finish"])
       == prints([
         "a commits sale 1: units 2, cents 258",
@@ -131,7 +135,7 @@ test "a comment after a report isn't a list of items" with scenarios {
 }
 
 test "a comment may follow any step, and end with LF, CRLF or the script" with scenarios {
-  with_tool(() => {
+  with_shop(() => {
     script = [
       "a add milk 3 129 # three",
       "a void milk 1 129\t#\tone was warm",
@@ -151,7 +155,7 @@ test "a comment may follow any step, and end with LF, CRLF or the script" with s
 }
 
 test "a # that touches a word is part of an item" with scenarios {
-  with_tool(() => {
+  with_shop(() => {
     script = [
       "a add #4011 3 25 # bananas",
       "a add no#2 1 90",
@@ -175,7 +179,7 @@ test "a # that touches a word is part of an item" with scenarios {
 
 test "a report warns of an item that the store hasn't met, and is answered all the same"
     with scenarios {
-  with_tool(() => {
+  with_shop(() => {
     script = [
       "a add milk 1 100",
       "a add tea 1 250",
@@ -198,7 +202,7 @@ fn warning(report: Str, item: Str) -> Text {
 }
 
 test "an item that the store meets while a report waits gets no warning" with scenarios {
-  with_tool(() => {
+  with_shop(() => {
     script = [
       "a add tea 1 250",
       "r report cents 1 000 tea jam",
@@ -233,18 +237,18 @@ fn compare_warnings_with_model(seed: u64) -> Int {
 
 test "a run warns of just the items that the plain model hasn't met at each answer" (seed: u64)
     with scenarios {
-  with_tool(() => { _ = compare_warnings_with_model(seed) })
+  with_shop(() => { _ = compare_warnings_with_model(seed) })
 }
 
 test "so it does in fifty fixed scripts, which often warn" with scenarios {
-  with_tool(() => {
+  with_shop(() => {
     counts = List.filled_by(50, seed => compare_warnings_with_model(u64(seed)))
     expect counts.count(n => n > 1) >= 25
   })
 }
 
 test "each item gets one warning, in the order named, and just as it was spelled" with scenarios {
-  with_tool(() => {
+  with_shop(() => {
     odd = each("6\"", "a\\b", "crème", "x".repeat(3000))
     expect run_script(["r report cents 0 tea {odd} tea figs {odd}"]).stderr
       == warning("r", "tea") + warning("r", odd) + warning("r", "figs")
@@ -253,7 +257,7 @@ test "each item gets one warning, in the order named, and just as it was spelled
 
 test "an item that an earlier run wholly refunded gets no warning, unlike one that it never sold"
     with scenarios {
-  with_tool(() => {
+  with_shop(() => {
     earlier = ["a add tea 1 5", "a commit", "a refund tea 1 5", "a commit", "a add jam 1 5"]
     expect run_script(earlier).exit_code == 0
     expect run_script(["a add oil 1 5", "r report cents 5 tea jam oil", "r finish"]).stderr
@@ -262,7 +266,7 @@ test "an item that an earlier run wholly refunded gets no warning, unlike one th
 }
 
 test "a step that a comment cuts short is a mistake" with scenarios {
-  with_tool(() => {
+  with_shop(() => {
     script = ["a add tea 1 250", each("a add milk 2 # 129", "a add # 2 129"), "a commit"]
     expect run_script(script) == CommandResult {
       exit_code: 1,
@@ -277,7 +281,7 @@ test "comments change nothing that a run prints, saves or exits with" (
   words: List<u8>,
   ends_in_mistake: Bool,
 ) with scenarios {
-  with_tool(() => {
+  with_shop(() => {
     expect run_command("run commented").exit_code == 0
     var script = drawn.random_lines(seed, drawn.tight_allowances), commented = List<u8>()
     if ends_in_mistake { script.push("a add milk 2") }
@@ -298,7 +302,7 @@ const log_with_hash_item =
     + "826463846dfb4a024123826463846d18320143746561010a0a373530303339313330203d36340a"
 
 test "old sales of an item called # still count and show" with scenarios {
-  with_frequent_checkpoints(() => {
+  with_shop(checkpoints: :frequent, () => {
     write_file("shop/sales.0", codec.from_hex(log_with_hash_item) else panic("it's hex"))
     expect run_script(["r report cents 0 #", "r finish"])
       == prints(["r reports cents 60, between 60 and 60, charged 0 of 0"])
@@ -315,7 +319,7 @@ test "old sales of an item called # still count and show" with scenarios {
 }
 
 test "joined scripts that each begin with a byte-order mark lose no scan" with scenarios {
-  with_tool(() => {
+  with_shop(() => {
     day = "\u{feff}ann add milk 2 129\nann add tea 1 250\nann commit\n"
     expect run_command("run shop", input: day + day) == prints([
       "ann commits sale 1: units 3, cents 508",
@@ -330,7 +334,7 @@ test "joined scripts that each begin with a byte-order mark lose no scan" with s
 }
 
 test "byte-order marks may begin a step, a comment or a blank line" with scenarios {
-  with_tool(() => {
+  with_shop(() => {
     script = [
       "\u{feff}\u{feff}a add milk 1 100",
       "\u{feff}# Tuesday",
@@ -349,7 +353,7 @@ test "byte-order marks may begin a step, a comment or a blank line" with scenari
 }
 
 test "a byte-order mark before an item is a mistake" with scenarios {
-  with_tool(() => {
+  with_shop(() => {
     script = [
       "a add milk 1 100",
       "a commit",
@@ -370,7 +374,7 @@ test "byte-order marks that begin lines change nothing that a run prints, saves 
   mark_counts: [u8; 7],
   ends_in_mistake: Bool,
 ) with scenarios {
-  with_tool(() => {
+  with_shop(() => {
     expect run_command("run marked").exit_code == 0
     var script: List<Text> = ["", "# Tuesday", " "], marked = ""
     script.append(drawn.refund_lines(seed))
@@ -392,7 +396,7 @@ const log_with_marked_item =
     + "446d696c6b010a0a33343039393537313536203d38370a"
 
 test "old sales of an item with a byte-order mark still count and show" with scenarios {
-  with_tool(() => {
+  with_shop(() => {
     write_file("shop/sales.0", codec.from_hex(log_with_marked_item) else panic("it's hex"))
     expect run_script(["r report cents 0", "r finish"])
       == prints(["r reports cents 60, between 60 and 60, charged 0 of 0"])
@@ -405,7 +409,7 @@ test "old sales of an item with a byte-order mark still count and show" with sce
 }
 
 test "sales that were saved before there were refunds can be refunded" with scenarios {
-  with_frequent_checkpoints(() => {
+  with_shop(checkpoints: :frequent, () => {
     write_file("shop/sales.0", codec.from_hex(log_with_hash_item) else panic("it's hex"))
     expect run_script(["a refund tea 1 50", "a refund tea 1 0", "a commit"]) == prints([
       "a can't refund tea 1 0: units 0, cents 0 left",
@@ -420,7 +424,7 @@ test "sales that were saved before there were refunds can be refunded" with scen
 }
 
 test "refunds and exchanges commit as sales, and are kept from one run to the next" with scenarios {
-  with_tool(() => {
+  with_shop(() => {
     script = [
       "a add milk 3 129",
       "a add tea 2 250",
@@ -464,7 +468,7 @@ test "refunds and exchanges commit as sales, and are kept from one run to the ne
 }
 
 test "a refund of more than is left is refused, and the run goes on" with scenarios {
-  with_tool(() => {
+  with_shop(() => {
     script = [
       "a add milk 3 129",
       "a commit",
@@ -494,7 +498,7 @@ test "a refund of more than is left is refused, and the run goes on" with scenar
 }
 
 test "a report is charged for open adds and open refunds alike" with scenarios {
-  with_tool(() => {
+  with_shop(() => {
     script = [
       "a add milk 5 100",
       "a commit",
@@ -518,7 +522,7 @@ test "a report is charged for open adds and open refunds alike" with scenarios {
 }
 
 test "a refund that waits reserves nothing, and is judged again" with scenarios {
-  with_tool(() => {
+  with_shop(() => {
     script = [
       "a add milk 3 100",
       "a add tea 1 50",
@@ -553,7 +557,7 @@ test "a refund that waits reserves nothing, and is judged again" with scenarios 
 
 test "a refused refund starts its basket, and one that's held back is judged when it starts"
     with scenarios {
-  with_tool(() => {
+  with_shop(() => {
     script = [
       "a add milk 2 100",
       "a commit",
@@ -582,7 +586,7 @@ test "a refused refund starts its basket, and one that's held back is judged whe
 }
 
 test "a void doesn't take back a refund" with scenarios {
-  with_tool(() => {
+  with_shop(() => {
     expect run_script([
       "a add milk 2 129",
       "a commit",
@@ -600,7 +604,7 @@ test "a void doesn't take back a refund" with scenarios {
 
 test "a waiting report goes on once a new allowance covers the item that stopped it"
     with scenarios {
-  with_tool(() => {
+  with_shop(() => {
     script = [
       "a add milk 2 129",
       "a commit",
@@ -623,7 +627,7 @@ test "a waiting report goes on once a new allowance covers the item that stopped
 }
 
 test "baskets that wait for a report try again, in order, at each new allowance" with scenarios {
-  with_tool(() => {
+  with_shop(() => {
     script = [
       "a add milk 2 129",
       "a commit",
@@ -652,7 +656,7 @@ test "baskets that wait for a report try again, in order, at each new allowance"
 }
 
 test "loosening an urgent report lets the lanes start again" with scenarios {
-  with_tool(() => {
+  with_shop(() => {
     script = [
       "a add tea 1 300",
       "a add oil 1 400",
@@ -677,7 +681,7 @@ test "loosening an urgent report lets the lanes start again" with scenarios {
 }
 
 test "a report that's tightened keeps its charges, and makes baskets wait sooner" with scenarios {
-  with_tool(() => {
+  with_shop(() => {
     script = [
       "a add milk 2 129",
       "a commit",
@@ -701,7 +705,7 @@ test "a report that's tightened keeps its charges, and makes baskets wait sooner
 }
 
 test "an allow is for the report that's open now, if there is one" with scenarios {
-  with_tool(() => {
+  with_shop(() => {
     script = [
       "r allow 5",
       "a add tea 1 300",
@@ -729,7 +733,7 @@ test "an allow is for the report that's open now, if there is one" with scenario
 }
 
 test "a report that starts over has its new allowance" with scenarios {
-  with_tool(() => {
+  with_shop(() => {
     script = [
       "a add tea 1 100",
       "a add jam 1 500",
@@ -750,7 +754,7 @@ test "a report that starts over has its new allowance" with scenarios {
 }
 
 test "an allow takes the largest allowance, but no measure" with scenarios {
-  with_tool(() => {
+  with_shop(() => {
     script = [
       "r report cents 5",
       "r allow 9223372036854775807 # the most",
@@ -770,7 +774,7 @@ test "an allow takes the largest allowance, but no measure" with scenarios {
 
 test "an allowance that the bounds are already wider than is refused, and the run goes on"
     with scenarios {
-  with_tool(() => {
+  with_shop(() => {
     script = [
       "a add milk 2 129", "r report cents 300", "r read 1", "b add milk 1 129", "b commit",
       "r allow 0", "r allow 0257", "r finish",
@@ -788,7 +792,7 @@ test "an allowance that the bounds are already wider than is refused, and the ru
 
 test "of two reports that wait for an abandoned basket, each goes on as soon as it can"
     with scenarios {
-  with_tool(() => {
+  with_shop(() => {
     script = [
       "gone add gum 1 99",
       "r report cents 0 gum",
@@ -817,7 +821,7 @@ test "of two reports that wait for an abandoned basket, each goes on as soon as 
 }
 
 test "a report that starts over finds what has changed among the old items" with scenarios {
-  with_tool(() => {
+  with_shop(() => {
     script = [
       "p add old1 2 100",
       "p add old2 1 300",
@@ -848,7 +852,7 @@ test "a report that starts over finds what has changed among the old items" with
 }
 
 test "totals and bounds go past 64 bits" with scenarios {
-  with_tool(() => {
+  with_shop(() => {
     most = "9223372036854775807"
     add = "a add gold {most} 1"
     expect run_script([add, add, "a commit"]).exit_code == 0
@@ -860,7 +864,7 @@ test "totals and bounds go past 64 bits" with scenarios {
 }
 
 test "so do refunds, and a net below zero" with scenarios {
-  with_tool(() => {
+  with_shop(() => {
     most = "9223372036854775807"
     (add, refund) = ("a add gold {most} 1", "a refund gold {most} 1")
     expect run_script([add, add, "a commit"]).exit_code == 0
@@ -875,7 +879,7 @@ test "so do refunds, and a net below zero" with scenarios {
 }
 
 test "a script or a store that's missing" with scenarios {
-  with_tool(() => {
+  with_shop(() => {
     expect run_command("run new x") == CommandResult {
       exit_code: 2,
       stderr: "totals: can't read the script: \"x\": no such file or folder\n",
@@ -887,7 +891,7 @@ test "a script or a store that's missing" with scenarios {
 }
 
 test "show doesn't call a store that has lost a file no store at all" with scenarios {
-  with_tool(() => {
+  with_shop(() => {
     expect sell(1) == 1
     remove_file("shop/sales.1")
     expect run_command("show shop") == CommandResult {
@@ -902,7 +906,7 @@ type Harm = remove | flip_bit(at: u8)
 test "a store with a lost file or a wrong bit gives the right totals, or says that it can't open" (
   harm: Harm,
 ) with scenarios {
-  with_frequent_checkpoints(() => {
+  with_shop(checkpoints: :frequent, () => {
     // These leave a checkpoint with a sale after it.
     expect sell(5) == 5
     file = "shop/sales.{each(0, 1)}"
@@ -915,10 +919,7 @@ test "a store with a lost file or a wrong bit gives the right totals, or says th
       }
     }
 
-    shown = run_command("show shop")
-    expect shown == shown_after(5) or is_refused(shown)
-    counted = count_jam()
-    expect counted.stdout == exact_count(5) or is_refused(counted)
+    expect_all_sales_or_refusal(5)
   })
 }
 
@@ -936,7 +937,7 @@ fn spoil_last_sale(filler: u8) {
 }
 
 test "a store of 40 sales is refused when the sector of the last one is spoiled" with scenarios {
-  with_tool(() => {
+  with_shop(() => {
     expect run_command("run shop", input: one_sale.repeat(40)).exit_code == 0
     spoil_last_sale(each(0, 0xff))
     expect is_refused(run_command("show shop"))
@@ -980,14 +981,13 @@ fn put_back(files: Map<Text, List<u8>>) {
 
 test "after a normal end, no spoiled sector of any file gives a wrong total" (
   past_runs: [PastRun; 3],
-  has_checkpoints: Bool,
+  checkpoints: Checkpoints,
   has_large_sectors: Bool,
   other_filler: u8,
 ) with scenarios {
   set_time_limit(120s)
-  checkpoint_bytes = if has_checkpoints { 1 } else { journal.usual_checkpoint_bytes }
   sector_size: Size = if has_large_sectors { 4096 } else { 512 }
-  scenarios.run(() => obey_command(checkpoint_bytes), autostart: false, () => {
+  with_machine(checkpoints, () => {
     var sales = 0
     for past in past_runs { sales += make_past_run(past) }
     if past_runs[2] is :is_killed { sales += make_past_run(:only_reports) }
@@ -1021,7 +1021,7 @@ fn expect_all_sales_or_refusal(sales: Int) {
 }
 
 test "a spoiled store says what it has lost, and opens once its seal is removed" with scenarios {
-  with_tool(() => {
+  with_shop(() => {
     expect sell(9) == 9
     spoil_last_sale(0)
     expect run_command(each("show shop", "run shop")) == CommandResult {
@@ -1036,7 +1036,7 @@ test "a spoiled store says what it has lost, and opens once its seal is removed"
 }
 
 test "a store from before there were seals gets one from a run, and not from show" with scenarios {
-  with_tool(() => {
+  with_shop(() => {
     write_file("shop/sales.0", codec.from_hex(log_with_hash_item) else panic("it's hex"))
     unsealed = store_files()
     expect run_command("show shop").exit_code == 0 and store_files() == unsealed
@@ -1049,7 +1049,7 @@ test "a store from before there were seals gets one from a run, and not from sho
 
 test "after a crash, a spoiled last batch is still dropped, though earlier sales were sealed"
     with scenarios {
-  with_tool(() => {
+  with_shop(() => {
     expect sell(2) == 2 and sell_and_kill(one_sale.repeat(40)).contains("sale 42")
     spoil_last_sale(each(0, 0xff))
     expect run_command("show shop") == shown_after(2)
@@ -1059,7 +1059,7 @@ test "after a crash, a spoiled last batch is still dropped, though earlier sales
 
 test "whatever fails in a run on a sealed log that was cut short, the store still opens"
     with scenarios {
-  with_tool(() => {
+  with_shop(() => {
     expect sell(9) == 9
     whole = read_file_bytes("shop/sales.0") else panic("a store has both files")
     first_jam = whole.find('j') else panic("it has a sale")
@@ -1074,7 +1074,7 @@ test "whatever fails in a run on a sealed log that was cut short, the store stil
 }
 
 test "a run that can't seal the store fails, unless it only reported" with scenarios {
-  with_tool(() => {
+  with_shop(() => {
     expect sell(1) == 1
     sales = each(0, 1)
     running = start_command("run shop")
@@ -1092,7 +1092,7 @@ test "a run that can't seal the store fails, unless it only reported" with scena
 
 test "a copy that was cut short has the right totals for the count of sales that it shows"
     with scenarios {
-  with_frequent_checkpoints(() => {
+  with_shop(checkpoints: :frequent, () => {
     // These leave a checkpoint with a sale after it.
     expect sell(5) == 5
     var counts = Set<Int>()
@@ -1120,7 +1120,7 @@ fn is_refused(result: CommandResult) -> Bool {
 }
 
 test "a sale is saved and printed while the next line is still arriving" with scenarios {
-  with_tool(() => {
+  with_shop(() => {
     process = start_command("run shop")
     process.type_text("a add tea 1 50\na commit\nb add ja")
     expect becomes_true(1s, () => process.stdout() == "a commits sale 1: units 1, cents 50\n")
@@ -1128,7 +1128,7 @@ test "a sale is saved and printed while the next line is still arriving" with sc
 }
 
 test "a run stops when its output is lost" with scenarios {
-  with_tool(() => {
+  with_shop(() => {
     process = start_command("run shop")
     process.close_output()
     process.type_text("a add tea 1 50\na commit\n")
@@ -1138,7 +1138,7 @@ test "a run stops when its output is lost" with scenarios {
 
 test "an unfinished basket leaves nothing after a kill, though a report has read it"
     with scenarios {
-  with_tool(() => {
+  with_shop(() => {
     process = start_command("run shop")
     process.type_text(lines([
       "b add tea 7 50", "b add jam 1 70", "a add tea 1 50", "a commit", "r report units 8",
@@ -1198,7 +1198,7 @@ fn count_records_of_jam() -> Int {
 
 test "whatever fails, each sale that was printed is kept, and each basket is whole or absent"
     with scenarios {
-  with_tool(() => {
+  with_shop(() => {
     printed = simulate(() => sell(3))
     power_loss()
     expect count_whole_sales(at_most: 3) >= printed
@@ -1206,7 +1206,7 @@ test "whatever fails, each sale that was printed is kept, and each basket is who
 }
 
 test "a basket is all or nothing, even if the recovery fails too" with scenarios {
-  with_tool(() => {
+  with_shop(() => {
     script = lines(["b add tea 9 50", "a add tea 1 50", "a add jam 1 70", "a commit"])
 
     // A seal has the lengths of the log's files, which a recovery changes.
@@ -1217,7 +1217,7 @@ test "a basket is all or nothing, even if the recovery fails too" with scenarios
 }
 
 test "whatever fails around a checkpoint, no sale is lost, split or counted twice" with scenarios {
-  with_frequent_checkpoints(() => {
+  with_shop(checkpoints: :frequent, () => {
     // With no fault, the first sale and the fourth are followed by a checkpoint.
     printed = simulate(() => sell(5))
     power_loss()
@@ -1233,7 +1233,7 @@ test "whatever fails around a checkpoint, no sale is lost, split or counted twic
 
 test "a basket that sets off a checkpoint is all or nothing, even if the recovery fails too"
     with scenarios {
-  with_frequent_checkpoints(() => {
+  with_shop(checkpoints: :frequent, () => {
     expect sell(3) == 3
 
     // The sale may be kept without its checkpoint, which leaves the same sales in other bytes.
@@ -1244,7 +1244,7 @@ test "a basket that sets off a checkpoint is all or nothing, even if the recover
 }
 
 test "the sales in those two tests do reach a checkpoint" with scenarios {
-  with_frequent_checkpoints(() => {
+  with_shop(checkpoints: :frequent, () => {
     if each(true, false) {
       expect sell(5) == 5 and count_records_of_jam() == 2
     } else {
@@ -1275,7 +1275,7 @@ fn exchange(count: Int) -> Int {
 
 test "whatever fails, an exchange is whole or absent, and an open refund leaves nothing"
     with scenarios {
-  with_frequent_checkpoints(() => {
+  with_shop(checkpoints: :frequent, () => {
     expect run_command("run shop", input: sale_of_teas).exit_code == 0
     printed = simulate(() => exchange(4))
     power_loss()
@@ -1292,7 +1292,7 @@ test "whatever fails, an exchange is whole or absent, and an open refund leaves 
 }
 
 test "a sale that can't be saved isn't printed" with scenarios {
-  with_tool(() => {
+  with_shop(() => {
     process = start_command("run shop")
     process.type_text("a add tea 1 50\na add jam 1 70\na commit\n")
     expect becomes_true(1s, () => process.stdout().contains("sale 1"))
@@ -1306,7 +1306,7 @@ test "a sale that can't be saved isn't printed" with scenarios {
 }
 
 test "whatever fails, sales that a run says weren't saved never turn up" with scenarios {
-  with_frequent_checkpoints(() => {
+  with_shop(checkpoints: :frequent, () => {
     ended = simulate(() => run_sales(3))
     if each(true, false) { power_loss() }
     if ended.stderr().contains("weren't saved") {
@@ -1316,7 +1316,7 @@ test "whatever fails, sales that a run says weren't saved never turn up" with sc
 }
 
 test "a run on a disk that fills up says that its sale wasn't saved" with scenarios {
-  with_tool(() => {
+  with_shop(() => {
     running = start_command("run shop")
     wait(1s)
     set_disk_fault(:full)
@@ -1329,7 +1329,7 @@ test "a run on a disk that fills up says that its sale wasn't saved" with scenar
 
 test "whatever fails in the run that creates a store, its sales are kept and the next run works"
     with scenarios {
-  scenarios.run(main, autostart: false, () => {
+  with_machine(:usual, () => {
     printed = simulate(() => sell(1))
     power_loss()
     expect sell(1) == 1
@@ -1344,7 +1344,7 @@ fn exact_count(units: Int) -> Text {
 }
 
 test "whatever stopped the last run, a sale that a report counts is kept" with scenarios {
-  with_frequent_checkpoints(() => {
+  with_shop(checkpoints: :frequent, () => {
     _ = simulate(() => sell(2))
     counted = count_jam()
     power_loss()
@@ -1353,7 +1353,7 @@ test "whatever stopped the last run, a sale that a report counts is kept" with s
 }
 
 test "whatever stopped the last run, a sale that show prints is kept" with scenarios {
-  with_frequent_checkpoints(() => {
+  with_shop(checkpoints: :frequent, () => {
     ended = simulate(() => run_sales(2))
 
     // NOTES.md's exception: the run couldn't take out a sale whose sync failed, or was killed
@@ -1391,7 +1391,7 @@ fn strand_a_sale() {
 }
 
 test "a disk that fails only briefly leaves no unsaved sale for show to count" with scenarios {
-  with_tool(() => {
+  with_shop(() => {
     messages = fail_a_sale(failed_removals: each(0..=3))
     expect count_whole_sales(at_most: 1) == 1
     expect messages.contains("weren't saved")
@@ -1401,7 +1401,7 @@ test "a disk that fails only briefly leaves no unsaved sale for show to count" w
 }
 
 test "no report counts a sale that a full disk keeps from being made safe" with scenarios {
-  with_tool(() => {
+  with_shop(() => {
     strand_a_sale()
     set_disk_fault(:full)
     refused = count_jam()
@@ -1420,7 +1420,7 @@ test "no report counts a sale that a full disk keeps from being made safe" with 
 }
 
 test "two commands at once act as if one ran after the other" with scenarios {
-  with_tool(() => {
+  with_shop(() => {
     write_file("tea", "a add tea 1 50\na commit\n")
     write_file("jam", "b add jam 1 70\nb commit\n")
     check_concurrent(
@@ -1433,7 +1433,7 @@ test "two commands at once act as if one ran after the other" with scenarios {
 }
 
 test "show works wherever a run's checkpoint overtakes it" with scenarios {
-  with_frequent_checkpoints(() => {
+  with_shop(checkpoints: :frequent, () => {
     expect sell(3) == 3
     write_file("sale", one_sale)
 
@@ -1447,7 +1447,7 @@ test "show works wherever a run's checkpoint overtakes it" with scenarios {
 }
 
 test "the exchange in the next test does reach a checkpoint" with scenarios {
-  with_frequent_checkpoints(() => {
+  with_shop(checkpoints: :frequent, () => {
     expect run_command("run shop", input: sale_of_teas).exit_code == 0
     expect exchange(2) == 2 and exchange(1) == 1 and count_records_of_jam() == 1
   })
@@ -1455,7 +1455,7 @@ test "the exchange in the next test does reach a checkpoint" with scenarios {
 
 test "show never meets a refund without its sale, wherever a checkpoint overtakes it"
     with scenarios {
-  with_frequent_checkpoints(() => {
+  with_shop(checkpoints: :frequent, () => {
     expect run_command("run shop", input: sale_of_teas).exit_code == 0
 
     expect exchange(2) == 2 and count_records_of_jam() == 3
@@ -1471,7 +1471,7 @@ test "show never meets a refund without its sale, wherever a checkpoint overtake
 const morning: [u8] = embed "../examples/morning.txt"
 
 test "the README's example" with scenarios {
-  with_tool(() => {
+  with_shop(() => {
     expect run_command("run shop", input: morning) == prints([
       "ann commits sale 1: units 3, cents 508",
       "rough reports cents 637, between 508 and 766, charged 258 of 500",
