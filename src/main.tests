@@ -97,7 +97,7 @@ test "totals and bounds go past 64 bits" with scenarios {
   })
 }
 
-test "a script or a store that's missing" with scenarios {
+test "a script or a store that's missing gets a message, and exit code 2" with scenarios {
   with_shop(() => {
     expect run_command("run new x") == CommandResult {
       exit_code: 2,

@@ -19,11 +19,11 @@ test "blank lines and comments hold no step" {
   expect parse(each("", " \t", "# ann commit", "  #note")) is none
 }
 
-test "a comment may hold any bytes" (words: List<u8>) {
+test "a line that's all comment may hold any bytes" (words: List<u8>) {
   expect parse(concat([each("#", " \t#"), words])) is none
 }
 
-test "so may a comment after a step" (words: List<u8>) {
+test "a comment after a step may hold any bytes" (words: List<u8>) {
   commented = concat(["ann commit", each(" # ", "\t#\t"), words, [0xe9, 0x1b]])
   expect parse(commented) == Step.basket("ann", :commit)
 }

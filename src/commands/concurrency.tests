@@ -31,7 +31,9 @@ test "show works wherever a run's checkpoint overtakes it" with scenarios {
   })
 }
 
-test "the exchange in the next test does reach a checkpoint" with scenarios {
+// The test of a checkpoint that overtakes `show` among refunds relies on this.
+test "with frequent checkpoints, the third exchange after the sale of teas sets one off"
+    with scenarios {
   with_shop(checkpoints: :frequent, () => {
     expect run_command("run shop", input: sale_of_teas).exit_code == 0
     expect exchange(2) == 2 and exchange(1) == 1 and count_records_of_jam() == 1

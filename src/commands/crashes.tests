@@ -96,7 +96,9 @@ test "a basket that sets off a checkpoint is all or nothing, even if the recover
   })
 }
 
-test "the sales in those two tests do reach a checkpoint" with scenarios {
+// The tests of faults around a checkpoint rely on this.
+test "with frequent checkpoints, the fourth sale sets one off, in the same run or the next"
+    with scenarios {
   with_shop(checkpoints: :frequent, () => {
     if each(true, false) {
       expect sell(5) == 5 and count_records_of_jam() == 2
@@ -184,8 +186,8 @@ test "whatever stopped the last run, a sale that show prints is kept" with scena
   with_shop(checkpoints: :frequent, () => {
     ended = simulate(() => run_sales(2))
 
-    // NOTES.md's exception: the run couldn't take out a sale whose sync failed, or was killed
-    // first.
+    // The exception in rule 5 of NOTES.md: the run couldn't take out a sale whose sync failed, or
+    // was killed first.
     is_stranded = main_host().edit_disk(disk => disk.has_lost_writes())
       and not ended.stderr().contains("weren't saved")
     shown = count_whole_sales(at_most: 2)

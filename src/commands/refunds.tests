@@ -181,7 +181,7 @@ test "a void doesn't take back a refund" with scenarios {
   })
 }
 
-test "so do refunds, and a net below zero" with scenarios {
+test "refunds, and a sale's net below zero, go past 64 bits" with scenarios {
   with_shop(() => {
     most = "9223372036854775807"
     (add, refund) = ("a add gold {most} 1", "a refund gold {most} 1")

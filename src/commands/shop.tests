@@ -26,7 +26,7 @@ pub fn is_refused(result: CommandResult) -> Bool {
     and result.stderr.contains("totals: can't open the store: ")
 }
 
-// One such basket, while another stays open on the tea and on some oil.
+// A basket of one tea and one jam is sold, while another stays open on the tea and on some oil.
 pub const one_sale = "b add tea 9 50\nb add oil 1 30\na add tea 1 50\na add jam 1 70\na commit\n"
 
 // Makes the sales in one run, each in a batch of its own.
@@ -42,10 +42,10 @@ pub fn run_sales(count: Int, sale: Str = one_sale) -> HostProcess {
   running
 }
 
-// The same, but returns how many were printed.
+// Makes `one_sale` that many times in one run, and returns how many sales were printed.
 pub fn sell(count: Int) -> Int { run_sales(count).stdout().count("commits sale") }
 
-// What `show` prints after this many baskets of one tea and one jam.
+// What `show` prints once `one_sale` has been made this many times.
 pub fn shown_after(sales: Int) -> CommandResult {
   if sales == 0 { return prints(["in all: sales 0, units 0, cents 0"]) }
   prints([
@@ -65,6 +65,7 @@ pub fn count_whole_sales(at_most: Int) -> Int {
 
 pub fn count_jam() -> CommandResult { run_script(["r report units 0 jam", "r finish"]) }
 
+// What `count_jam` prints if that many were sold.
 pub fn exact_count(units: Int) -> Text {
   "r reports units {units}, between {units} and {units}, charged 0 of 0\n"
 }
@@ -79,11 +80,12 @@ pub const sale_of_teas = "a add tea 20 50\na add jam 1 70\na commit\n"
 // A tea is exchanged for a jam, while another basket holds a refund of one more tea.
 pub const one_exchange = "b refund tea 1 50\na refund tea 1 50\na add jam 1 70\na commit\n"
 
+// Makes `one_exchange` that many times in one run, and returns how many sales were printed.
 pub fn exchange(count: Int) -> Int {
   run_sales(count, one_exchange).stdout().count("commits sale")
 }
 
-// What `show` prints after that sale, and then this many exchanges.
+// What `show` prints after `sale_of_teas`, and then this many exchanges.
 pub fn shown_after_exchanges(count: Int) -> CommandResult {
   ending = if count == 0 { "" } else { ", after refunds of units {count}, cents {count * 50}" }
   prints([

@@ -67,7 +67,7 @@ test "a run warns of just the items that the plain model hasn't met at each answ
   with_shop(() => { _ = compare_warnings_with_model(seed) })
 }
 
-test "so it does in fifty fixed scripts, which often warn" with scenarios {
+test "the warnings are the plain model's in fifty fixed scripts, which often warn" with scenarios {
   with_shop(() => {
     counts = List.filled_by(50, seed => compare_warnings_with_model(u64(seed)))
     expect counts.count(n => n > 1) >= 25
