@@ -1,5 +1,5 @@
 // Reports that run out of allowance, and the `allow` step that gives them a new one.
-import server/scenarios { CommandResult }
+import server/scenarios { CommandResult, run_command }
 import ./shop { lines, prints, run_script, with_shop }
 
 test "a waiting report goes on once a new allowance covers the item that stopped it"
@@ -247,6 +247,96 @@ test "a report that starts over finds what has changed among the old items" with
       "a commits sale 4: units 2, cents 140",
       "r reports cents 870, between 810 and 870, charged 60 of 100",
       "d rolls back",
+    ])
+  })
+}
+
+test "after a void, a report can be tightened below its charges, but not below its bounds"
+    with scenarios {
+  with_shop(() => {
+    script = [
+      "a add tea 1 5",
+      "a commit",
+      "r report units 9",
+      "r read 1",
+      "a add tea 2 5",
+      "a void tea 2 5",
+      "a add jam 1 5",
+      "r allow 1",
+      "r allow 3",
+      "r finish",
+      "a commit",
+    ]
+    expect run_script(script) == prints([
+      "a commits sale 1: units 1, cents 5",
+      "r can't allow 1: its bounds are already 2 apart",
+      "r now allows 3",
+      "r waits to read jam",
+      "a commits sale 2: units 1, cents 5",
+      "r reports units 2, between 2 and 4, charged 4 of 3",
+    ])
+  })
+}
+
+test "a report that opened after a basket began to wait starts over to let it through"
+    with scenarios {
+  with_shop(() => {
+    script = [
+      "a add tea 1 250",
+      "a commit",
+      "r report cents 0",
+      "r read 1",
+      "a add tea 1 250",
+      "a commit",
+      "s report cents 0 tea",
+      "s read 1",
+      "r finish",
+      "s finish",
+    ]
+    expect run_script(script) == prints([
+      "a commits sale 1: units 1, cents 250",
+      "a waits for r, which has read tea",
+      "r reports cents 250, between 250 and 250, charged 0 of 0",
+      "s starts over to let a through",
+      "a commits sale 2: units 1, cents 250",
+      "s reports cents 500, between 500 and 500, charged 0 of 0",
+    ])
+  })
+}
+
+test "reports that are partway through forty items are charged on both sides of their places"
+    with scenarios {
+  with_shop(() => {
+    stock = List.filled_by(40, i => "p add i{i + 1} 2 10\n").join("")
+    script = [
+      "p commit",
+      "q report cents 0",
+      "q finish",
+      "r report cents 30",
+      "r read 17",
+      "s report units 2 i40 i17 i3",
+      "s read 2",
+      "a add i17 1 10",
+      "b refund i3 1 10",
+      "c add i18 1 10",
+      "d add i32 1 10",
+      "r finish",
+      "s finish",
+      "d commit",
+      "c abort",
+      "b commit",
+      "a commit",
+    ]
+    expect run_command("run shop", input: stock + lines(script)) == prints([
+      "p commits sale 1: units 80, cents 800",
+      "q reports cents 800, between 800 and 800, charged 0 of 0",
+      "r waits to read i32",
+      "s reports units 6, between 5 and 7, charged 2 of 2",
+      "d commits sale 2: units 1, cents 10",
+      "r reports cents 820, between 800 and 830, charged 30 of 30",
+      "c rolls back",
+      "b commits sale 3: units -1, cents -10, after refunds of units 1, cents 10",
+      "a commits sale 4: units 1, cents 10",
     ])
   })
 }

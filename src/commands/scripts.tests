@@ -1,5 +1,5 @@
 // How a run reads its script: its end, mistakes, comments and byte-order marks.
-import server/scenarios { CommandResult, run_command }
+import server/scenarios { CommandResult, run_command, write_file }
 import ../drawn
 import ./shop { lines, prints, run_script, with_shop }
 import ./warnings { warning }
@@ -196,5 +196,46 @@ test "byte-order marks that begin lines change nothing that a run prints, saves 
     expect run_command("run marked", input: marked)
       == run_command("run shop", input: script.join("\n"))
     expect run_command("show marked") == run_command("show shop")
+  })
+}
+
+test "a script in a file leaves standard input unread, and what it left open ends in order of name"
+    with scenarios {
+  with_shop(() => {
+    write_file("days/monday.txt", lines([
+      "a add bag 2 0",
+      "a add tea 1 250",
+      "a void tea 1 250",
+      "a commit",
+      "z add jam 1 70",
+      "b add jam 2 70",
+      "s report units 0",
+      "r report cents 210",
+      "r read 3",
+    ]))
+    expect run_command("run shop days/monday.txt", input: "x add oil 1 5\nx commit\n") == prints([
+      "a commits sale 1: units 2, cents 0",
+      "b rolls back",
+      "z rolls back",
+      "r reports cents 210, between 0 and 210, charged 210 of 210",
+      "s reports units 2, between 2 and 2, charged 0 of 0",
+    ])
+  })
+}
+
+test "one scan of 2^63 cents is a mistake, though totals can be larger" with scenarios {
+  with_shop(() => {
+    add = "a add gold 9223372036854775807 1"
+    too_large = "b add gold 2 4611686018427387904"
+    script = [add, add, add, "a commit", "r report cents 0", "r finish", too_large]
+    total = "27670116110564327421"
+    expect run_script(script) == CommandResult {
+      exit_code: 1,
+      stdout: lines([
+        "a commits sale 1: units {total}, cents {total}",
+        "r reports cents {total}, between {total} and {total}, charged 0 of 0",
+      ]),
+      stderr: "totals: line 7: the units times the price has to be less than 2^63\n",
+    }
   })
 }

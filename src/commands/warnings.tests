@@ -91,3 +91,33 @@ test "an item that an earlier run wholly refunded gets no warning, unlike one th
       == warning("r", "jam")
   })
 }
+
+test "after a mistake, the next run has the sale that was queued, and warns of what rolled back"
+    with scenarios {
+  with_shop(() => {
+    stopped = run_script([
+      "a add tea 1 50",
+      "a commit",
+      "r report units 0",
+      "r read 1",
+      "a add tea 2 50",
+      "a commit",
+      "b add jam 2 70",
+      "b pay",
+      "b commit",
+    ])
+    expect stopped.exit_code == 1 and stopped.stderr.contains("line 8")
+    expect stopped.stdout == lines([
+      "a commits sale 1: units 1, cents 50",
+      "a waits for r, which has read tea",
+      "b rolls back",
+      "r reports units 1, between 1 and 1, charged 0 of 0",
+      "a commits sale 2: units 2, cents 100",
+    ])
+
+    expect run_script(["r report cents 0 tea jam", "r finish"]) == CommandResult {
+      stdout: "r reports cents 150, between 150 and 150, charged 0 of 0\n",
+      stderr: warning("r", "jam"),
+    }
+  })
+}
