@@ -1,7 +1,6 @@
 // Random scripts for the tests to share. The usual ones interleave three lanes and three reports on
 // four items, and about half of their scans are free.
 import random
-import ./reports
 import ./scripts { Script }
 import ./steps { Step }
 
@@ -118,96 +117,4 @@ pub fn steps_of(lines: [Text]) -> List<Step> {
   }
 
   accepted + script.closing_steps()
-}
-
-// A model's record of an add, or of a void or a refund if its units are negative.
-pub data Entry { item: Text, units: Int, price: Int, is_refund: Bool }
-
-pub fn entry_for(kind: reports.ChangeKind, scan: steps.Scan) -> Entry {
-  Entry {
-    item: scan.item,
-    units: if kind is :add { scan.units } else { -scan.units },
-    price: scan.price,
-    is_refund: kind is :refund,
-  }
-}
-
-pub fn worth(entries: [Entry], question: reports.Question) -> Int {
-  asked_for = entries.filter(entry => question.items.size == 0 or question.items.has(entry.item))
-  asked_for.sum(entry => if question.measure is :units {
-    entry.units
-  } else {
-    entry.units * entry.price
-  })
-}
-
-// What has been sold, going by the script and the refunds that its run refused.
-pub type Ledger { sale_count: Int = 0, sold: List<Entry> = [] }
-
-pub fn Ledger.new() -> Ledger { Ledger {} }
-
-// Follows a whole run. Every commit in it goes through in the end, however long it waits.
-pub fn Ledger.add_run(edit self, lines: [Text], printed: Str) {
-  var baskets = Map<Text, List<Entry>>(), refused = refusals_by_basket(printed)
-  for line in lines {
-    match steps.parse(line) else continue {
-      :basket(name, :change(kind, scan)) =>
-        baskets.get_or_insert(name, []).push(entry_for(kind, scan))
-      :basket(name, :commit) => {
-        for refund in refused[name].remove(0) {
-          baskets[name].remove(baskets[name].find(refund) else panic("it asked for that refund"))
-        }
-
-        @sold.append(replace(edit baskets[name], []))
-        @sale_count += 1
-      }
-      :basket(name, :abort) => {
-        refused[name].remove(0)
-        baskets[name].clear()
-      }
-      :report(_, _) | :allow(_, _) => {}
-    }
-  }
-}
-
-// For each name, the refunds that each of its baskets was refused.
-fn refusals_by_basket(printed: Str) -> Map<Text, List<List<Entry>>> {
-  var ended = Map<Text, List<List<Entry>>>(), open = Map<Text, List<Entry>>()
-  for line in printed.lines() {
-    words = line.words().list()
-    edit refused = open.get_or_insert(words[0], [])
-    if words[1] is "commits" | "rolls" {
-      ended.get_or_insert(words[0], []).push(replace(edit refused, []))
-    } else if words[1] == "can't" {
-      step = steps.parse(line.cut(':').0.replace("can't ", ""))
-      some(:basket(_, :change(:refund, scan))) = step else panic("a refusal repeats its step")
-      refused.push(entry_for(:refund, scan))
-    }
-  }
-
-  ended
-}
-
-// What `show` has to print.
-pub fn Ledger.shown(self) -> Text {
-  var text = ""
-  for item in item_names.sorted() {
-    of_item = @sold.filter(entry => entry.item == item)
-    if units(of_item) > 0 or of_item.any(entry => entry.is_refund) {
-      text.add("{item}: {describe(of_item)}\n")
-    }
-  }
-
-  text + "in all: sales {@sale_count}, {describe(@sold)}\n"
-}
-
-pub fn units(entries: [Entry]) -> Int { entries.sum(entry => entry.units) }
-
-pub fn cents(entries: [Entry]) -> Int { entries.sum(entry => entry.units * entry.price) }
-
-pub fn describe(entries: [Entry]) -> Text {
-  net = "units {units(entries)}, cents {cents(entries)}"
-  refunds = entries.filter(entry => entry.is_refund)
-  if refunds.is_empty() { return net }
-  "{net}, after refunds of units {-units(refunds)}, cents {-cents(refunds)}"
 }

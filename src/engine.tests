@@ -1,4 +1,5 @@
-import ./drawn { Entry, entry_for, random_script, worth }
+import ./drawn { random_script }
+import ./entries { Entry, entry_for, worth }
 import ./model { Model }
 import ./reports
 import ./scripts { Script }
@@ -422,7 +423,7 @@ fn expect_only_needed_waits(engine: Engine) {
 
 fn expect_no_item_is_below_zero(sales: [Entry]) {
   for _, of_item in sales.group_by(entry => entry.item) {
-    expect drawn.units(of_item) >= 0 and drawn.cents(of_item) >= 0
+    expect entries.units(of_item) >= 0 and entries.cents(of_item) >= 0
   }
 }
 

@@ -5,6 +5,7 @@ import server/scenarios {
 }
 import ./commands/shop { prints, run_script, with_shop }
 import ./drawn
+import ./ledger { Ledger }
 
 // With `frequent`, the log doesn't have to grow by megabytes before a checkpoint.
 pub type Checkpoints = usual | frequent
@@ -67,7 +68,7 @@ test "after each run, the store holds what the scripts have committed" (seeds: [
     with scenarios {
   has_refunds = each(false, true)
   with_shop(() => {
-    var ledger = drawn.Ledger()
+    var ledger = Ledger()
     for seed in seeds {
       script = if has_refunds {
         drawn.refund_lines(seed)

@@ -1,7 +1,7 @@
 // A slow, plain version of README.md's rules for charges and waits, which the engine is tested
 // against. It has no rows or running totals: it keeps every scan, and adds them up each time. Where
 // README.md leaves open who goes first, it takes turns in the order that the engine does.
-import ./drawn { Entry, entry_for, worth }
+import ./entries { Entry, entry_for, worth }
 import ./reports { Question }
 import ./steps { BasketStep, ReportStep, Step }
 
@@ -118,7 +118,7 @@ fn Model.try_step(edit self, lane: Str) -> Bool {
     :change(kind, scan) => return @try_scan(lane, entry_for(kind, scan))
     :commit => {
       @sale_count += 1
-      @printed.push("{lane} commits sale {@sale_count}: {drawn.describe(@lanes[lane].scans)}")
+      @printed.push("{lane} commits sale {@sale_count}: {entries.describe(@lanes[lane].scans)}")
       @sold.extend(@lanes[lane].scans)
     }
     :abort => @printed.push("{lane} rolls back")
@@ -141,10 +141,10 @@ fn Model.try_scan(edit self, lane: Str, scan: Entry) -> Bool {
   left = (@sold + @unfinished(scan.item).filter(other => other.is_refund)).filter(
     other => other.item == scan.item
   )
-  if scan.is_refund and (drawn.units(left + [scan]) < 0 or drawn.cents(left + [scan]) < 0) {
+  if scan.is_refund and (entries.units(left + [scan]) < 0 or entries.cents(left + [scan]) < 0) {
     step = "{scan.item} {-scan.units} {scan.price}"
     @printed.push(
-      "{lane} can't refund {step}: units {drawn.units(left)}, cents {drawn.cents(left)} left"
+      "{lane} can't refund {step}: units {entries.units(left)}, cents {entries.cents(left)} left"
     )
     @lanes[lane].was_refused = true
     return true
