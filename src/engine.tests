@@ -1,4 +1,4 @@
-import ./drawn { random_script }
+import ./drawn { Mix }
 import ./entries { Entry, entry_for, worth }
 import ./model { Model }
 import ./reports
@@ -433,12 +433,7 @@ test "every report's bounds hold the sum of the baskets committed before it, and
   var engine = Engine(), sales = List<Entry>()
   var scanned = Map<Text, List<Entry>>(), ending = Map<Text, Deque<List<Entry>>>()
   var asked = Map<Text, Deque<reports.Question>>()
-  script = each(
-    random_script(seed, drawn.tight_allowances),
-    drawn.refund_script(seed),
-    drawn.allow_script(seed),
-    drawn.urgent_allow_script(seed),
-  )
+  script = drawn.script(each(:tight, :refunds, :allows, :urgent_allows), seed)
   var has_allowed = false
   for step in script {
     match step {
@@ -515,16 +510,14 @@ fn expect_no_lane_is_overtaken(script: [Step]) -> Int {
 test "a lane has caught up once the reports that were open when it began to wait have finished" (
   seed: u64,
 ) {
-  _ = expect_no_lane_is_overtaken(random_script(seed, drawn.tight_allowances))
-  _ = expect_no_lane_is_overtaken(drawn.refund_script(seed))
-  _ = expect_no_lane_is_overtaken(drawn.allow_script(seed))
+  for mix in [Mix.tight, :refunds, :allows] {
+    _ = expect_no_lane_is_overtaken(drawn.script(mix, seed))
+  }
 }
 
 test "no lane is overtaken in a thousand fixed scripts, where lanes often outwait a report" {
-  long_waits = List.filled_by(
-    1000,
-    seed => expect_no_lane_is_overtaken(random_script(u64(seed), drawn.tight_allowances)),
-  )
+  long_waits =
+    List.filled_by(1000, seed => expect_no_lane_is_overtaken(drawn.script(:tight, u64(seed))))
   expect long_waits.count(n => n > 0) >= 200
 }
 
@@ -566,15 +559,14 @@ fn Engine.is_holding_back(self, report: Str) -> Bool {
 test "each basket that's held back names a report, and no other until that one has a break" (
   seed: u64,
 ) {
-  _ = expect_each_hold_is_said_once(random_script(seed, drawn.tight_allowances))
-  _ = expect_each_hold_is_said_once(drawn.urgent_script(seed))
-  _ = expect_each_hold_is_said_once(drawn.refund_script(seed))
-  _ = expect_each_hold_is_said_once(drawn.urgent_allow_script(seed))
+  for mix in [Mix.tight, :urgent, :refunds, :urgent_allows] {
+    _ = expect_each_hold_is_said_once(drawn.script(mix, seed))
+  }
 }
 
 test "each hold is said once in a thousand fixed scripts, where reports often wait again" {
   silences =
-    List.filled_by(1000, seed => expect_each_hold_is_said_once(drawn.urgent_script(u64(seed))))
+    List.filled_by(1000, seed => expect_each_hold_is_said_once(drawn.script(:urgent, u64(seed))))
   expect silences.count(n => n > 0) >= 200
 }
 
@@ -590,7 +582,7 @@ test "with room to spare, nobody waits, and a report is charged for exactly its 
 ) {
   var engine = Engine(), items = List<Text>(), sales = List<Entry>()
   var baskets = Map<Text, List<Entry>>(), open = Map<Text, ModelReport>()
-  for step in random_script(seed, ["1000000"]) {
+  for step in drawn.script(:roomy, seed) {
     happened = engine.submit(step)
     match step {
       :basket(name, :change(kind, scan)) => {
@@ -652,25 +644,20 @@ fn compare_with_model(script: [Step]) -> Text {
 }
 
 test "every wait, restart, charge and bound is the plain model's" (seed: u64) {
-  _ = compare_with_model(random_script(seed, drawn.tight_allowances))
-  _ = compare_with_model(drawn.urgent_script(seed))
-  _ = compare_with_model(drawn.refund_script(seed))
-  _ = compare_with_model(drawn.allow_script(seed))
-  _ = compare_with_model(drawn.urgent_allow_script(seed))
+  for mix in [Mix.tight, :urgent, :refunds, :allows, :urgent_allows] {
+    _ = compare_with_model(drawn.script(mix, seed))
+  }
 }
 
 test "the model agrees on a thousand fixed scripts, which often wait in every way" {
-  printed = List.filled_by(
-    1000,
-    seed => compare_with_model(random_script(u64(seed), drawn.tight_allowances)),
-  )
+  printed = List.filled_by(1000, seed => compare_with_model(drawn.script(:tight, u64(seed))))
   for words in ["waits to read", "waits for", "waits to start", "starts over"] {
     expect printed.count(text => text.contains(words)) >= 200
   }
 }
 
 test "the model agrees on a thousand fixed scripts with refunds, which go every way" {
-  printed = List.filled_by(1000, seed => compare_with_model(drawn.refund_script(u64(seed))))
+  printed = List.filled_by(1000, seed => compare_with_model(drawn.script(:refunds, u64(seed))))
   for words in [
     "can't refund", "after refunds", "waits to read", "waits for", "waits to start", "starts over",
   ] {
@@ -688,7 +675,7 @@ fn count_after_allow(printed: [Text], words: Str) -> Int {
 }
 
 test "the model agrees on a thousand fixed scripts with allows, which go every way" {
-  printed = List.filled_by(1000, seed => compare_with_model(drawn.allow_script(u64(seed))))
+  printed = List.filled_by(1000, seed => compare_with_model(drawn.script(:allows, u64(seed))))
   for words in ["can't allow", "has no open report", "starts over"] {
     expect printed.count(text => text.contains(words)) >= 200
   }

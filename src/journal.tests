@@ -75,19 +75,14 @@ test "after every save, the files hold just what the run has committed" (
   has_checkpoints: Bool,
 ) {
   var saved = sales_of(Engine())
-  has_refunds = each(false, true)
+  mix: drawn.Mix = each(:tight, :refunds)
   for seed in seeds {
     var (journal, running) = open("shop", if has_checkpoints { 1 } else { usual_checkpoint_bytes })
     expect sales_of(running) == saved
 
     // Each run is killed at some step, and loses the batch that it hasn't saved.
     var rng = random.new(seed), batch = List<Event>()
-    script = if has_refunds {
-      drawn.refund_script(seed)
-    } else {
-      drawn.random_script(seed, drawn.tight_allowances)
-    }
-
+    script = drawn.script(mix, seed)
     for step in script.first_items(rng.below(script.size + 1)) {
       batch.append(running.submit(step))
       if rng.below(8) > 0 { continue }

@@ -66,16 +66,11 @@ test "a free item and a sale of nothing are kept too" with scenarios {
 
 test "after each run, the store holds what the scripts have committed" (seeds: [u64; 3])
     with scenarios {
-  has_refunds = each(false, true)
+  mix: drawn.Mix = each(:tight, :refunds)
   with_shop(() => {
     var ledger = Ledger()
     for seed in seeds {
-      script = if has_refunds {
-        drawn.refund_lines(seed)
-      } else {
-        drawn.random_lines(seed, drawn.tight_allowances)
-      }
-
+      script = drawn.lines(mix, seed)
       ended = run_command("run shop", input: script.join("\n"))
       expect ended.exit_code == 0
       ledger.add_run(script, ended.stdout)

@@ -115,7 +115,7 @@ test "comments change nothing that a run prints, saves or exits with" (
 ) with scenarios {
   with_shop(() => {
     expect run_command("run commented").exit_code == 0
-    var script = drawn.random_lines(seed, drawn.tight_allowances), commented = List<u8>()
+    var script = drawn.lines(:tight, seed), commented = List<u8>()
     if ends_in_mistake { script.push("a add milk 2") }
     comment = concat([" # tea 1 ", words.replace("\n", " ")])
     for at, line in script {
@@ -187,7 +187,7 @@ test "byte-order marks that begin lines change nothing that a run prints, saves 
   with_shop(() => {
     expect run_command("run marked").exit_code == 0
     var script: List<Text> = ["", "# Tuesday", " "], marked = ""
-    script.append(drawn.refund_lines(seed))
+    script.append(drawn.lines(:refunds, seed))
     if ends_in_mistake { script.push("a add milk 2") }
     for at, line in script {
       marked.add("{"\u{feff}".repeat(mark_counts[at % 7] % 3)}{line}\n")

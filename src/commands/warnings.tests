@@ -10,12 +10,11 @@ pub fn warning(report: Str, item: Str) -> Text {
 
 // Returns how many warnings there were.
 fn compare_warnings_with_model(seed: u64) -> Int {
-  script = drawn.slip_lines(seed)
   var plain = Model()
-  for step in drawn.steps_of(script) { _ = plain.submit(step) }
+  for step in drawn.script(:rare_items, seed) { _ = plain.submit(step) }
 
   expect run_command("run shop{seed}").exit_code == 0
-  ended = run_command("run shop{seed}", input: script.join("\n"))
+  ended = run_command("run shop{seed}", input: drawn.lines(:rare_items, seed).join("\n"))
   expect ended.exit_code == 0
   expect ended.stderr == plain.unmet.map(((report, item)) => warning(report, item)).join("")
   plain.unmet.size
