@@ -2,9 +2,7 @@
 # Runs days of a million scans of 5,000 items through the built program, $PROGRAM, on stores with 100,000
 # items that are no longer sold. A day takes a second or two, or minutes if each read visits those.
 set -eu
-
-fail() { echo "$1"; failed=true; }
-failed=false
+. "$(dirname "$0")/support/days.sh"
 
 awk 'BEGIN {
   for (i = 0; i < 100000; i++) print "past add old" i, 1, 250
@@ -25,20 +23,18 @@ day() {
     step_count = split(steps, step, ",")
     for (i = 0; i < 1000000; i++) {
       if (i % period == 1000 % period) for (s = 1; s <= step_count; s++) print "r", step[s]
-      print "lane" i % 12, "add item" (x = (x * 75 + 74) % 65537) % 5000, 1, 250
+      print "lane" i % 12, "add item" next_random() % 5000, 1, 250
       if (i % 11 == 0) print "lane" i % 12, "commit"
     }
-  }' > script
+  }
+
+  # A linear congruential generator, which gives each number below 65,536 once before it repeats. It
+  # scatters the scans on both sides of a waiting report. Unlike rand(), it is the same in every awk.
+  function next_random() { return state = (state * 75 + 74) % 65537 }' > script
 
   rm -rf shop
   cp -R "$1" shop
-  title=$(echo "$*" | cut -c 1-80)
-  if (ulimit -t 20; exec "$PROGRAM" run shop script > out 2> err); then
-    [ "$(grep -c '^r reports' out)" -eq $((1000000 / $3)) ] || fail "answers are missing: $title"
-    [ "$(grep -c '^lane[0-9]* commits' out)" -eq 90910 ] || fail "sales are missing: $title"
-  else
-    fail "failed, or computed for over 20 s: $title"
-  fi
+  timed_day "$(echo "$*" | cut -c 1-80)" r $((1000000 / $3))
 }
 
 day old_first 'report cents 5000,finish' 1000000
@@ -53,5 +49,3 @@ day spread "report cents 2000$named,finish" 1000000
 # Many reports come and go, and none has to wait.
 day spread 'report cents 999999,read 60000,finish' 10
 day old_first 'report cents 999999 old5 item7,read 2,finish' 10
-
-! "$failed"

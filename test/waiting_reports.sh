@@ -2,9 +2,7 @@
 # Runs days of a million scans through the built program, $PROGRAM, while 10,000 reports pile up behind
 # an abandoned basket of gum. A day takes about a second, or minutes if each scan visits each report.
 set -eu
-
-fail() { echo "$1"; failed=true; }
-failed=false
+. "$(dirname "$0")/support/days.sh"
 
 # Each report takes the steps in $1, which commas separate. The lanes scan $2 items, and the lines in $3
 # come in every hundred scans. If there's a $4, the store has met that item before the gum.
@@ -23,12 +21,7 @@ day() {
 
   rm -rf shop
   [ -z "${4-}" ] || printf 'past add %s 1 7\npast commit\n' "$4" | "$PROGRAM" run shop > out 2> err
-  if (ulimit -t 20; exec "$PROGRAM" run shop script > out 2> err); then
-    [ "$(grep -c '^r[0-9]* reports' out)" -eq 10000 ] || fail "answers are missing: $*"
-    [ "$(grep -c '^lane[0-9]* commits' out)" -eq 90910 ] || fail "sales are missing: $*"
-  else
-    fail "failed, or computed for over 20 s: $*"
-  fi
+  timed_day "$*" 'r[0-9]*' 10000
 }
 
 day 'report cents 0 gum,finish' 5000 ''
@@ -46,5 +39,3 @@ day 'report cents 98,finish' 5000 "$(yes 'x add gum 1 99,x commit' | head -n 40 
 # Other reports come and go, which are charged for scans or hold baskets back.
 day 'report cents 0 gum,finish' 50 's report cents 999999,s read 50,x add item1 1 5,x commit,s finish'
 day 'report cents 0 gum,finish' 50 'u urgent cents 0 item1,u finish'
-
-! "$failed"
