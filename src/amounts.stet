@@ -51,11 +51,5 @@ pub fn Tally.minus(self, part: Tally) -> Tally {
 
 pub fn Tally.is_zero(self) -> Bool { @sold.is_zero() and @refunded.is_zero() }
 
-// One item's tally, as the log holds it. `amount` is what was sold, before any refunds.
-pub data Line { item: Text, amount: Amount, refunded: Amount = Amount {} }
-
-pub fn Line.new(item: Str, tally: Tally) -> Line {
-  Line { item, amount: tally.sold, refunded: tally.refunded }
-}
-
-pub fn Line.tally(self) -> Tally { Tally { sold: @amount, refunded: @refunded } }
+// What was sold and refunded of one item, in a sale or in a whole store.
+pub data ItemTally { item: Text, tally: Tally }

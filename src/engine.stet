@@ -9,11 +9,11 @@
 // A report that opened after a lane began to wait starts over too. Otherwise reports that overlap
 // each other could keep the lane waiting for good.
 import sorted { SortedMap }
-import ./amounts { Amount, Line, Measure, Quantity, Tally }
+import ./amounts { Amount, Measure, Quantity, Tally }
 import ./events { Event, count_sales, questions_answered, total_sold }
 import ./reads { is_blocked }
 import ./reports {
-  Change, ChangeKind, Figure, Question, Report, committed_total, fits_within, is_right, total_of,
+  Change, ChangeKind, Figure, Question, Report, committed_total, figure_of, fits_within, is_right,
   with_allowance,
 }
 import ./steps { BasketStep, Priority, ReportStep, Scan, Step }
@@ -102,37 +102,41 @@ pub type Engine {
   }
 
   // Sales only change by an event that tells of it.
-  claim every method except [restore, submit] { tells_of_each_sale(old self, self) }
+  claim every method except [restore_item, restore_sale_count, submit] {
+    tells_of_each_sale(old self, self)
+  }
 
   // No question is dropped or answered out of turn, and only an `allow` changes one.
   claim every method except [submit, allow] { keeps_questions(old self, self) }
 
 pub fn Engine.new() -> Engine { Engine {} }
 
-// Adds sales from an earlier run, before this one's first step. Returns false, and leaves just some
-// of them added, if they refund more of an item than was ever sold.
-pub fn Engine.restore(edit self, sale_count: Size, sold: [Line]) -> Bool {
-  require @lanes.is_empty() and @events.is_empty() and @store.reports.is_empty()
-  claim if sold.all(line => line.amount.includes(line.refunded)) { result }
+// Adds what an earlier run sold and refunded of the item, before this run's first step. Returns
+// false if that refunds more than was ever sold.
+pub fn Engine.restore_item(edit self, item: Str, tally: Tally) -> Bool {
+  require @is_idle()
+  claim if tally.sold.includes(tally.refunded) { result }
   claim if result {
-    @sale_count == old @sale_count + sale_count and every question: Question, figure: Figure {
-      committed_total(question, @store.rows, figure)
-        == committed_total(question, old @store.rows, figure) + total_of(question, sold, figure)
-    }
-  }
-
-  for done, line in sold {
-    invariant every question: Question, figure: Figure {
+    every question: Question, figure: Figure {
       committed_total(question, @store.rows, figure)
         == committed_total(question, old @store.rows, figure)
-          + total_of(question, sold[..done], figure)
+          + figure_of(question, item, tally, figure)
     }
-
-    if not @store.restore(line) { return false }
   }
 
-  @sale_count += sale_count
-  true
+  @store.restore(item, tally)
+}
+
+// Counts that many sales of an earlier run, before this run's first step.
+pub fn Engine.restore_sale_count(edit self, count: Size) {
+  require @is_idle()
+  claim @sale_count == old @sale_count + count and identical(@store, old @store)
+
+  @sale_count += count
+}
+
+fn Engine.is_idle(self) -> Bool {
+  @lanes.is_empty() and @events.is_empty() and @store.reports.is_empty()
 }
 
 // Takes a step that a Script has accepted, runs all that can run, and returns what happened.

@@ -1,10 +1,10 @@
 // What the engine tells its user, and the line that's printed for each event.
-import ./amounts { Amount, Line, Quantity, Tally }
+import ./amounts { Amount, ItemTally, Quantity, Tally }
 import ./reports { Answer, Figure, Question, total_of }
 import ./steps { Scan }
 
 pub type Event =
-  | committed(basket: Text, sale_number: Int, sold: List<Line>)
+  | committed(basket: Text, sale_number: Int, sold: List<ItemTally>)
   | rolled_back(basket: Text)
   | refund_refused(basket: Text, Scan, left: Amount)
   | basket_waits(basket: Text, report: Text, item: Text)
@@ -43,9 +43,9 @@ pub fn warnings(event: Event) -> List<Text> {
   unmet_items.map(item => "totals: {report} asked about \"{item}\", which the store hasn't met")
 }
 
-fn describe_sum(lines: [Line]) -> Text {
+fn describe_sum(sold: [ItemTally]) -> Text {
   var sum = Tally {}
-  for line in lines { sum = sum.plus(line.tally()) }
+  for part in sold { sum = sum.plus(part.tally) }
   describe_tally(sum)
 }
 
@@ -58,9 +58,9 @@ fn describe_tally(tally: Tally) -> Text {
 fn describe_amount(amount: Amount) -> Text { "units {amount.units}, cents {amount.cents}" }
 
 // Returns a line for each item in order of name, and then one for them all.
-pub fn describe_sales(sale_count: Int, take sold: List<Line>) -> List<Text> {
-  sold.sort_by(line => line.item[..])
-  var lines = sold.map(line => "{line.item}: {describe_tally(line.tally())}")
+pub fn describe_sales(sale_count: Int, take sold: List<ItemTally>) -> List<Text> {
+  sold.sort_by(part => part.item[..])
+  var lines = sold.map(part => "{part.item}: {describe_tally(part.tally)}")
   lines.push("in all: sales {sale_count}, {describe_sum(sold)}")
   lines
 }

@@ -4,23 +4,45 @@ import bytes { Bytes }
 import error
 import io
 import server/wal
-import ./amounts { Line }
+import ./amounts { Amount, ItemTally, Tally }
 import ./engine { Engine }
 import ./events { Event, count_sales, total_sold }
-import ./reports { Figure, Question, committed_total, total_of }
+import ./reports { Figure, Question, committed_total, figure_of, total_of }
 import ./seals { Seal, seal_file }
 
 const log_name = "sales"
 const log_files: List<Text> = ["{log_name}.0", "{log_name}.1"]
 pub const usual_checkpoint_bytes = 4 * 1024 * 1024
-const lines_per_checkpoint_record = 4096
+const items_per_checkpoint_record = 4096
 const read_retries = 4
 const repair_tries = 4
 
 // A record of the log, which adds to all those before it. It's kept whole or not at all.
-data Sales { count: Size = 0, lines: List<Line> = [] }
+data Sales { count: Size = 0, items: List<SavedItem> = [] }
 
-Sales is Bytes { is_saved = true }
+Sales is Bytes {
+  is_saved = true
+  items as "lines"
+}
+
+// How a record lays out an ItemTally. This shape, and the names after `as`, are what stores already
+// have on disk.
+data SavedItem { item: Text, sold: Amount, refunded: Amount = Amount {} }
+
+SavedItem is Bytes { sold as "amount" }
+
+fn SavedItem.tally(self) -> Tally { Tally { sold: @sold, refunded: @refunded } }
+
+fn Sales.add_items(edit self, sold: [ItemTally]) {
+  claim every question: Question, figure: Figure {
+    total_saved(question, @items, figure)
+      == total_saved(question, old @items, figure) + total_of(question, sold, figure)
+  }
+
+  for ItemTally { item, tally } in sold {
+    @items.push(SavedItem { item, sold: tally.sold, refunded: tally.refunded })
+  }
+}
 
 pub type Journal { folder: Path, log: wal.BlockingLog, has_saved: Bool = false }
 
@@ -123,7 +145,7 @@ fn sync_log(folder: Path) {
 
 fn replay(edit loaded: Engine, record: [u8]) -> Bool {
   claim if bytes.try_decode<Sales>(record) is some(sales) {
-    result or sales.lines.any(line => not line.amount.includes(line.refunded))
+    result or sales.items.any(saved => not saved.sold.includes(saved.refunded))
   }
 
   claim if result {
@@ -132,12 +154,24 @@ fn replay(edit loaded: Engine, record: [u8]) -> Bool {
       and every question: Question, figure: Figure {
         committed_total(question, loaded.store.rows, figure)
           == committed_total(question, (old loaded).store.rows, figure)
-            + total_of(question, sales.lines, figure)
+            + total_saved(question, sales.items, figure)
       }
   }
 
   sales = bytes.try_decode<Sales>(record) else return false
-  loaded.restore(sales.count, sales.lines)
+  for done, saved in sales.items {
+    invariant loaded.sale_count == (old loaded).sale_count
+    invariant every question: Question, figure: Figure {
+      committed_total(question, loaded.store.rows, figure)
+        == committed_total(question, (old loaded).store.rows, figure)
+          + total_saved(question, sales.items[..done], figure)
+    }
+
+    if not loaded.restore_item(saved.item, saved.tally()) { return false }
+  }
+
+  loaded.restore_sale_count(sales.count)
+  true
 }
 
 // Makes the sales among these events durable, with one sync for them all. `after` is the engine
@@ -153,7 +187,7 @@ pub fn Journal.save(edit self, happened: [Event], after: Engine) {
     bytes.try_decode<Sales>(record) is some(saved)
       and saved.count == count_sales(happened)
       and every question: Question, figure: Figure {
-        total_of(question, saved.lines, figure) == total_sold(question, happened, figure)
+        total_saved(question, saved.items, figure) == total_sold(question, happened, figure)
       }
   }
 
@@ -161,12 +195,12 @@ pub fn Journal.save(edit self, happened: [Event], after: Engine) {
   for done, event in happened {
     invariant sales.count == count_sales(happened[..done])
     invariant every question: Question, figure: Figure {
-      total_of(question, sales.lines, figure) == total_sold(question, happened[..done], figure)
+      total_saved(question, sales.items, figure) == total_sold(question, happened[..done], figure)
     }
 
     :committed(_, _, sold) = event else continue
     sales.count += 1
-    sales.lines.extend(sold)
+    sales.add_items(sold)
   }
 
   if sales.count == 0 { return }
@@ -205,22 +239,29 @@ fn try_repairs(edit log: wal.BlockingLog) -> Bool {
 fn checkpoint_of(state: Engine) -> List<Sales> {
   claim result.sum(record => record.count) == state.sale_count
   claim every question: Question, figure: Figure {
-    result.sum(record => total_of(question, record.lines, figure))
+    result.sum(record => total_saved(question, record.items, figure))
       == committed_total(question, state.store.rows, figure)
   }
 
-  sold = state.store.committed_lines()
+  sold = state.store.committed_tallies()
   var records: List<Sales> = [Sales { count: state.sale_count }]
-  for lines in sold.chunks(lines_per_checkpoint_record) {
+  for chunk in sold.chunks(items_per_checkpoint_record) {
     invariant every question: Question, figure: Figure {
-      left = _rest.remaining().flat_map(chunk => chunk)
-      records.sum(record => total_of(question, record.lines, figure))
+      left = _rest.remaining().flat_map(later => later)
+      records.sum(record => total_saved(question, record.items, figure))
           + total_of(question, left, figure)
         == total_of(question, sold, figure)
     }
 
-    records.push(Sales { lines })
+    var next = Sales {}
+    next.add_items(chunk)
+    records.push(next)
   }
 
   records
+}
+
+// What a record's items add to the true answer.
+spec fn total_saved(question: Question, items: [SavedItem], figure: Figure) -> Int {
+  items.sum(saved => figure_of(question, saved.item, saved.tally(), figure))
 }

@@ -14,8 +14,10 @@ fn play(edit journal: Journal, edit running: Engine, lines: [Str]) {
   }
 }
 
-fn tea(units: u16) -> Line {
-  Line { item: "tea", amount: Amount { units, cents: Int(units) * 5 } }
+fn cups(count: u16) -> Amount { Amount { units: count, cents: Int(count) * 5 } }
+
+fn tea(sold: u16, refunded: Amount = Amount {}) -> ItemTally {
+  ItemTally { item: "tea", tally: Tally { sold: cups(sold), refunded } }
 }
 
 fn has_file_with(text: Str) -> Bool { Fs.files.any((_, contents) => contents.contains(text)) }
@@ -34,7 +36,7 @@ test "only committed baskets reach the files" {
   var (journal, running) = open("shop")
   play(edit journal, edit running, ["a add tea 2 5", "b add tea 7 5", "b add jam 1 9", "a commit"])
   saved = read("shop")
-  expect saved.sale_count == 1 and saved.store.committed_lines() == [tea(2)]
+  expect saved.sale_count == 1 and saved.store.committed_tallies() == [tea(2)]
   expect has_file_with("tea") and not has_file_with("jam")
 }
 
@@ -48,7 +50,7 @@ test "a checkpoint leaves out the baskets that are open, and keeps the count of 
   expect count_records() < 200
 
   saved = read("shop")
-  expect saved.sale_count == 200 and saved.store.committed_lines() == [tea(200)]
+  expect saved.sale_count == 200 and saved.store.committed_tallies() == [tea(200)]
   expect not has_file_with("jam")
 }
 
@@ -60,14 +62,14 @@ test "a checkpoint keeps an item that was wholly refunded, and leaves out an ope
   }
 
   expect count_records() < 100
-  expect read("shop").store.committed_lines() == [
-    Line { item: "jam", amount: Amount { units: 1, cents: 9 } },
-    Line { ..tea(100), refunded: tea(100).amount },
+  expect read("shop").store.committed_tallies() == [
+    ItemTally { item: "jam", tally: Tally { sold: Amount { units: 1, cents: 9 } } },
+    tea(100, refunded: cups(100)),
   ]
 }
 
-fn sales_of(state: Engine) -> (Int, List<Line>) {
-  (state.sale_count, state.store.committed_lines().sorted_by(line => line.item[..]))
+fn sales_of(state: Engine) -> (Int, List<ItemTally>) {
+  (state.sale_count, state.store.committed_tallies().sorted_by(part => part.item[..]))
 }
 
 test "after every save, the files hold just what the run has committed" (
@@ -96,14 +98,14 @@ test "after every save, the files hold just what the run has committed" (
 }
 
 test "a checkpoint keeps every item, when they take several records" {
-  item_count = each(0, 1) + 2 * lines_per_checkpoint_record
+  item_count = each(0, 1) + 2 * items_per_checkpoint_record
   var (journal, running) = open("shop", checkpoint_bytes: 1)
   adds = List.filled_by(item_count, i => "a add item{i} 1 {i % 2}")
   play(edit journal, edit running, adds.map(line => line[..]) + ["a commit"])
 
-  // One record has the count of sales, and the others have the lines.
-  expect count_records() == 1 + item_count.ceil_div(lines_per_checkpoint_record)
-  expect running.store.committed_lines().size == item_count
+  // One record has the count of sales, and the others have the items.
+  expect count_records() == 1 + item_count.ceil_div(items_per_checkpoint_record)
+  expect running.store.committed_tallies().size == item_count
   expect sales_of(read("shop")) == sales_of(running)
 }
 
@@ -116,19 +118,20 @@ test "a record that holds something else is damage" {
   expect read("shop") fails error.Error { .. }
 }
 
-fn write_log(records: [Sales]) {
+// Writes a record for each sale, which is of just one item.
+fn write_log(sales: [ItemTally]) {
   var log = wal.open_blocking("shop", log_name, _ => true)
-  for record in records { log.append(bytes.encode(record)) }
-}
-
-fn refund_of_tea(refunded: Amount) -> Sales {
-  Sales { count: 1, lines: [Line { ..tea(0), refunded }] }
+  for sale in sales {
+    var record = Sales { count: 1 }
+    record.add_items([sale])
+    log.append(bytes.encode(record))
+  }
 }
 
 test "an item that the log has wholly refunded is still listed" {
-  write_log([Sales { count: 1, lines: [tea(2)] }, refund_of_tea(tea(2).amount)])
+  write_log([tea(2), tea(0, refunded: cups(2))])
   saved = read("shop")
-  expect events.describe_sales(saved.sale_count, saved.store.committed_lines()) == [
+  expect events.describe_sales(saved.sale_count, saved.store.committed_tallies()) == [
     "tea: units 0, cents 0, after refunds of units 2, cents 10",
     "in all: sales 2, units 0, cents 0, after refunds of units 2, cents 10",
   ]
@@ -136,7 +139,7 @@ test "an item that the log has wholly refunded is still listed" {
 
 test "a record that refunds more than was sold is damage" {
   too_much = each(Amount { units: 3, cents: 10 }, Amount { units: 2, cents: 11 })
-  write_log([Sales { count: 1, lines: [tea(2)] }, refund_of_tea(too_much)])
+  write_log([tea(2), tea(0, refunded: too_much)])
   expect read("shop") fails error.Error { .. }
   expect open("shop") fails error.Error { .. }
 }

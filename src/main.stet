@@ -92,7 +92,7 @@ fn run(folder: Path, script_file: Path?, checkpoint_bytes: Int) {
 
 fn show(folder: Path) {
   saved = journal.read(folder) catch e { fail Failure.cant_open(e) }
-  print(events.describe_sales(saved.sale_count, saved.store.committed_lines()))
+  print(events.describe_sales(saved.sale_count, saved.store.committed_tallies()))
 }
 
 fn report_failure(failure: Failure) -> u8 {

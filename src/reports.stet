@@ -1,5 +1,5 @@
 // A report's running total, and what has been charged against its allowance.
-import ./amounts { Amount, Line, Measure, Quantity, Tally }
+import ./amounts { Amount, ItemTally, Measure, Quantity, Tally }
 import ./rows { Reading, Row }
 
 // What a report asks for. With no items, it covers the whole store.
@@ -127,7 +127,7 @@ pub spec fn net_worth(question: Question, item: Str, tally: Tally) -> Int {
 // Reports give the net. What's committed and saved has to have the right refunds as well.
 pub type Figure = net | refunds
 
-spec fn figure_of(question: Question, item: Str, tally: Tally, figure: Figure) -> Int {
+pub spec fn figure_of(question: Question, item: Str, tally: Tally, figure: Figure) -> Int {
   if figure is :net {
     net_worth(question, item, tally)
   } else {
@@ -169,9 +169,9 @@ pub spec fn cost_of_reading(question: Question, row: Row) -> Int {
     + worth(question, row.item, row.unfinished.refunded)
 }
 
-// What the lines add to the true answer, once they're sold.
-pub spec fn total_of(question: Question, lines: [Line], figure: Figure) -> Int {
-  lines.sum(line => figure_of(question, line.item, line.tally(), figure))
+// What the tallies add to the true answer, once they're sold.
+pub spec fn total_of(question: Question, sold: [ItemTally], figure: Figure) -> Int {
+  sold.sum(part => figure_of(question, part.item, part.tally, figure))
 }
 
 // Rules 1 and 2 of NOTES.md, for an answer whose true total is `truth`.

@@ -1,12 +1,12 @@
 // The store in memory: a row for each item, the baskets that change the rows, and the reports
 // that read them. It says what may happen now, and leaves any waiting to its caller.
-import ./amounts { Amount, Line, Quantity, Tally }
+import ./amounts { Amount, ItemTally, Quantity, Tally }
 import ./read_index { Reach, ReadIndex, has_no_repeats }
 import ./reads { are_rows_of, is_blocked, read_every_row, read_named_rows }
 import ./reports {
   Answer, Change, Figure, Question, Report, can_afford, committed_total, cost_of_reading,
-  current_total, fits_within, has_counted, has_firm_bounds, highest_total, is_charged, lowest_total,
-  overlap, total_of, with_allowance, worth,
+  current_total, figure_of, fits_within, has_counted, has_firm_bounds, highest_total, is_charged,
+  lowest_total, overlap, total_of, with_allowance, worth,
 }
 import ./rows { Row }
 import ./subtotals { Subtotals }
@@ -65,19 +65,19 @@ pub fn Store.row_for(edit self, item: Str) -> Size {
 }
 
 // Adds what an earlier run committed. Returns false if that refunds more than was ever sold.
-pub fn Store.restore(edit self, line: Line) -> Bool {
+pub fn Store.restore(edit self, item: Str, tally: Tally) -> Bool {
   require @reports.is_empty()
-  claim if line.amount.includes(line.refunded) { result }
+  claim if tally.sold.includes(tally.refunded) { result }
   claim if result {
     every question: Question, figure: Figure {
       committed_total(question, @rows, figure)
-        == committed_total(question, old @rows, figure) + total_of(question, [line], figure)
+        == committed_total(question, old @rows, figure) + figure_of(question, item, tally, figure)
     }
   }
 
-  at = @row_for(line.item)
+  at = @row_for(item)
   @subtotals.forget(at)
-  @rows[at].restore(line.tally())
+  @rows[at].restore(tally)
 }
 
 // Returns what's left of the item to refund. One that the store hasn't met gets no row by this.
@@ -220,7 +220,7 @@ fn charge_all(edit open: Map<Text, Report>, slots: [Size], change: Change, item:
 }
 
 // Returns what was sold and refunded.
-pub fn Store.commit(edit self, take basket: Basket) -> List<Line> {
+pub fn Store.commit(edit self, take basket: Basket) -> List<ItemTally> {
   claim identical(@reports, old @reports)
   claim @rows.size == (old @rows).size
   claim every at, row in old @rows {
@@ -238,7 +238,7 @@ pub fn Store.commit(edit self, take basket: Basket) -> List<Line> {
       and current_total(question, @rows) == current_total(question, old @rows)
   }
 
-  var sold = List<Line>()
+  var sold = List<ItemTally>()
   for at, tally in basket.held {
     invariant every question: Question, figure: Figure {
       committed_total(question, @rows, figure)
@@ -256,7 +256,7 @@ pub fn Store.commit(edit self, take basket: Basket) -> List<Line> {
 
     @subtotals.forget(at)
     @rows[at].commit(tally)
-    if not tally.is_zero() { sold.push(Line(@rows[at].item, tally)) }
+    if not tally.is_zero() { sold.push(ItemTally { item: @rows[at].item, tally }) }
   }
 
   sold
@@ -296,22 +296,22 @@ pub fn Store.roll_back(edit self, take basket: Basket) {
 
 // Returns all that has been sold and refunded, with no trace of any basket that's open or was
 // rolled back.
-pub fn Store.committed_lines(self) -> List<Line> {
-  claim every line in result {
-    not line.tally().is_zero()
-      and any row in @rows { row.item == line.item and row.committed() == line.tally() }
+pub fn Store.committed_tallies(self) -> List<ItemTally> {
+  claim every part in result {
+    not part.tally.is_zero()
+      and any row in @rows { row.item == part.item and row.committed() == part.tally }
   }
 
   claim every row in @rows {
-    row.committed().is_zero() or result.has(Line(row.item, row.committed()))
+    row.committed().is_zero() or result.has(ItemTally { item: row.item, tally: row.committed() })
   }
 
   claim every question: Question, figure: Figure {
     total_of(question, result, figure) == committed_total(question, @rows, figure)
   }
 
-  lines = @rows.map(row => Line(row.item, row.committed()))
-  lines.filter(line => not line.tally().is_zero())
+  sold = @rows.map(row => ItemTally { item: row.item, tally: row.committed() })
+  sold.filter(part => not part.tally.is_zero())
 }
 
 pub fn Store.open_report(edit self, name: Str, take question: Question) {

@@ -3,7 +3,9 @@ import ./amounts { Measure }
 
 fn bottles(count: u8) -> Amount { Amount { units: count, cents: Int(count) * 100 } }
 
-fn milk(count: u8) -> Line { Line { item: "milk", amount: bottles(count) } }
+fn milk(sold: u8, refunded: u8 = 0) -> ItemTally {
+  ItemTally { item: "milk", tally: Tally { sold: bottles(sold), refunded: bottles(refunded) } }
+}
 
 fn add(at: Size, count: u8) -> Change { Change { kind: :add, at, amount: bottles(count) } }
 
@@ -13,7 +15,7 @@ fn refund(at: Size, count: u8) -> Change { Change { kind: :refund, at, amount: b
 
 fn store_with_milk(count: u8) -> Store {
   var store = Store()
-  expect store.restore(milk(count))
+  expect store.restore("milk", milk(count).tally)
   store
 }
 
@@ -23,10 +25,10 @@ test "a change is made in place, but only counts once it's committed" {
   store.apply(edit basket, add(at, 3))
   store.apply(edit basket, void(at, 1))
   expect store.rows[at].value == Tally { sold: bottles(2) }
-  expect store.committed_lines().is_empty()
+  expect store.committed_tallies().is_empty()
 
   expect store.commit(basket) == [milk(2)]
-  expect store.committed_lines() == [milk(2)]
+  expect store.committed_tallies() == [milk(2)]
 }
 
 test "a rollback leaves what another basket has in the same row" {
@@ -38,7 +40,7 @@ test "a rollback leaves what another basket has in the same row" {
   expect store.rows[at].value == Tally { sold: bottles(2) }
 
   _ = store.commit(kept)
-  expect store.committed_lines() == [milk(2)]
+  expect store.committed_tallies() == [milk(2)]
 }
 
 test "an item that was all voided isn't sold" {
@@ -47,7 +49,7 @@ test "an item that was all voided isn't sold" {
   store.apply(edit basket, add(at, 1))
   store.apply(edit basket, void(at, 1))
   expect store.commit(basket).is_empty()
-  expect store.committed_lines().is_empty()
+  expect store.committed_tallies().is_empty()
 }
 
 test "a report reads through an open basket, and stays charged when that rolls back" {
@@ -104,8 +106,9 @@ test "a report that starts over is in nobody's way" {
 
 test "an earlier run's refunds are kept apart, and a report is net of them" {
   var store = Store()
-  expect store.restore(milk(3)) and store.restore(Line("milk", Tally { refunded: bottles(1) }))
-  expect store.committed_lines() == [Line { ..milk(3), refunded: bottles(1) }]
+  expect store.restore("milk", Tally { sold: bottles(3) })
+  expect store.restore("milk", Tally { refunded: bottles(1) })
+  expect store.committed_tallies() == [milk(3, refunded: 1)]
 
   store.open_report("sales", Question { measure: :cents, allowance: 0 })
   store.read_up_to("sales", 1)
@@ -122,7 +125,7 @@ test "what's left to refund counts every basket's open refunds, and no open add"
   store.roll_back(dropped)
   expect store.refundable("milk") == bottles(4)
 
-  expect store.commit(kept) == [Line { ..milk(4), refunded: bottles(1) }]
+  expect store.commit(kept) == [milk(4, refunded: 1)]
   expect store.refundable("milk") == bottles(8)
   expect store.refundable("figs").is_zero() and store.rows.size == 1
 }
@@ -212,9 +215,7 @@ test "on a large store that keeps changing, a read finds what it would a row at 
   set_time_limit(120s)
   size = each(15, 16, 17, 300, 4096, 9000, 70_000)
   var store = Store(), basket = Basket(), rng = random.new(u64(size))
-  for at in 0..size {
-    expect store.restore(Line { item: "{at}", amount: bottles(200) })
-  }
+  for at in 0..size { expect store.restore("{at}", Tally { sold: bottles(200) }) }
 
   for round in 0..60 {
     items = Set.of(List.filled_by([0, 0, 3, 40][round % 4], _ => "{rng.below(size + 9)}"))
