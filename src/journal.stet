@@ -1,5 +1,6 @@
-// The store's files: a write-ahead log of committed sales. A basket's changes stay in memory until
-// it commits, so a kill leaves nothing to undo.
+// Opens, reads and adds to a store's three files. Two are a write-ahead log of committed sales, and
+// the third is its seal, by which seals.stet tells whether the log has been spoiled. A basket's
+// changes stay in memory until it commits, so a kill leaves nothing to undo.
 import bytes { Bytes }
 import error
 import io
@@ -8,13 +9,15 @@ import ./amounts { Amount, ItemTally, Tally }
 import ./engine { Engine }
 import ./events { Event, count_sales, total_sold }
 import ./reports { Figure, Question, committed_total, figure_of, total_of }
-import ./seals { Seal, seal_file }
+import ./seals
 
 const log_name = "sales"
 const log_files: List<Text> = ["{log_name}.0", "{log_name}.1"]
 pub const usual_checkpoint_bytes = 4 * 1024 * 1024
 const items_per_checkpoint_record = 4096
-const read_retries = 4
+
+// Each of these counts the first try too.
+const read_tries = 5
 const repair_tries = 4
 
 // A record of the log, which adds to all those before it. It's kept whole or not at all.
@@ -32,6 +35,8 @@ data SavedItem { item: Text, sold: Amount, refunded: Amount = Amount {} }
 SavedItem is Bytes { sold as "amount" }
 
 fn SavedItem.tally(self) -> Tally { Tally { sold: @sold, refunded: @refunded } }
+
+fn decode(record: [u8]) -> Sales? { bytes.try_decode<Sales>(record) }
 
 fn Sales.add_items(edit self, sold: [ItemTally]) {
   claim every question: Question, figure: Figure {
@@ -51,7 +56,7 @@ pub type Journal { folder: Path, log: wal.BlockingLog, has_saved: Bool = false }
 pub fn open(folder: Path, checkpoint_bytes: Int = usual_checkpoint_bytes) -> (Journal, Engine) {
   claim if succeeds { wal.BlockingLog.is_ok returned true }
 
-  check_before_opening(folder)
+  check_or_remove_seal(folder) catch io.Error(e) { fail as_store_error(e) }
   var loaded = Engine()
   var log = wal.open_blocking(folder, log_name, record => replay(edit loaded, record))
 
@@ -65,47 +70,47 @@ pub fn open(folder: Path, checkpoint_bytes: Int = usual_checkpoint_bytes) -> (Jo
   (Journal { folder, log }, loaded)
 }
 
-// Opening a log cuts off an end that's spoiled, after which nobody could tell that it was.
-fn check_before_opening(folder: Path) {
+// Fails if the log is spoiled. This has to come before the log is opened, which cuts off a spoiled
+// end, so that nobody could tell that there was one. A log that was only cut short loses its seal,
+// since it grows again once it's opened, and would then look spoiled.
+fn check_or_remove_seal(folder: Path) {
   seal = seals.read(folder) else return
-  var sale_count = 0
-  wal.read(folder, log_name, record => {
-    sales = bytes.try_decode<Sales>(record) else return false
-    sale_count += sales.count
-    true
-  }) catch e {
-    if e.cause is :damaged { return }  // Opening it fails too, and says more.
-    if e.cause is not :missing { fail e }
+  sale_count = count_logged_sales(folder) catch error.Error { cause: :damaged, .. } {
+    return  // Opening it fails too, and says more.
   }
 
-  check_seal(folder, seal, sale_count)
-
-  // A log that was cut short grows again once it's opened, and would then look spoiled.
-  if sale_count < seal.sale_count { seals.remove(folder) }
+  if seal.check_log(folder, sale_count) is :cut_short { seals.remove(folder) }
 }
 
-// Fails if a log that was found to hold `sale_count` sales is spoiled. The seal has to be read
-// before the log, since a run may add sales and seal them meanwhile.
-fn check_seal(folder: Path, seal: Seal, sale_count: Int) {
-  if sale_count >= seal.sale_count or seal.is_log_cut_short(folder) { return }
+// This is quicker than loading them. A log that's missing has none.
+fn count_logged_sales(folder: Path) -> Int {
+  var sale_count = 0
+  wal.read(folder, log_name, record => {
+    sales = decode(record) else return false
+    sale_count += sales.count
+    true
+  }) catch error.Error { cause: :missing, .. } {}
 
-  // It may have been short until just now, when a run opened it.
-  if seals.read(folder) != seal { return }
-
-  fail error.other(
-    "it's damaged, and just {sale_count} of its {seal.sale_count} sales can be read. Restore a backup, or remove {seal_file} to go on without the rest"
-  )
+  sale_count
 }
 
 // Loads the store without changing it, even while a run has it open.
 pub fn read(folder: Path) -> Engine {
-  // The log is busy if that run's checkpoint overtook this read.
-  for _ in 0..read_retries {
-    return read_once(folder) catch error.Error { cause: :busy, .. } { continue }
+  var tries = 0
+  loop {
+    tries += 1
+    return read_once(folder) catch failure {
+      match failure {
+        // The log is busy if that run's checkpoint overtook this read.
+        error.Error(e) => if e.cause is :busy and tries < read_tries { continue } else { fail e }
+        io.Error(e) => fail as_store_error(e)
+      }
+    }
   }
-
-  read_once(folder)
 }
+
+// Callers get one type of failure, whether it came from the log or straight from a file.
+fn as_store_error(e: io.Error) -> error.Error { error.other("{e}") }
 
 fn read_once(folder: Path) -> Engine {
   sealed = seals.read(folder)
@@ -118,17 +123,14 @@ fn read_once(folder: Path) -> Engine {
     fail e
   }
 
-  if sealed is some(seal) { check_seal(folder, seal, loaded.sale_count) }
+  if sealed is some(seal) { _ = seal.check_log(folder, loaded.sale_count) }
   sync_log(folder)
   loaded
 }
 
 // Returns a file of the log that's missing while the other is there, and may hold every sale.
 fn lost_file(folder: Path) -> Text? {
-  missing = log_files.filter(file => not io.exists("{folder}/{file}")) catch e {
-    fail error.other("{e}")
-  }
-
+  missing = log_files.filter(file => not io.exists("{folder}/{file}"))
   if missing is [file] { file } else { none }
 }
 
@@ -158,7 +160,7 @@ fn replay(edit loaded: Engine, record: [u8]) -> Bool {
       }
   }
 
-  sales = bytes.try_decode<Sales>(record) else return false
+  sales = decode(record) else return false
   for done, saved in sales.items {
     invariant loaded.sale_count == (old loaded).sale_count
     invariant every question: Question, figure: Figure {

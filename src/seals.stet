@@ -1,4 +1,5 @@
-// A note beside the log, of how it was when a run last ended normally.
+// Decides whether a store's log has been spoiled. It goes by the seal, a note beside the log of how
+// that was when a run last ended normally.
 //
 // The log alone can't tell a spoiled end from a write that a crash cut short, and drops both. But
 // no crash takes away a sale that has been sealed, so a seal stays true while later runs add to the
@@ -7,7 +8,7 @@ import bytes { Bytes }
 import error
 import io
 
-pub const seal_file = "sales.seal"
+const seal_file = "sales.seal"
 
 // `lengths` has each file of the log, and how much of it was in use.
 pub data Seal { sale_count: Size, lengths: Map<Text, Size> }
@@ -18,7 +19,7 @@ Seal is Bytes { is_saved = true }
 pub fn read(folder: Path) -> Seal? {
   saved = io.read("{folder}/{seal_file}") catch e {
     if e.reason is :missing | :not_folder { return none }
-    fail error.other("{e}")
+    fail e
   }
 
   bytes.try_decode<Seal>(saved)
@@ -37,15 +38,29 @@ pub fn save(folder: Path, sale_count: Size, log_files: [Text]) {
   io.save("{folder}/{seal_file}", bytes.encode(seal))
 }
 
-pub fn remove(folder: Path) {
-  io.remove("{folder}/{seal_file}") catch e { fail error.other("{e}") }
+pub fn remove(folder: Path) { io.remove("{folder}/{seal_file}") }
+
+// A log that may be opened either has every sealed sale, or has lost some along with its end.
+pub type LogState = whole | cut_short
+
+// Judges a log that was found to hold `sale_count` sales, and changes nothing. Fails if it's
+// spoiled, which means that sealed sales are gone though its files are as long as they were. The
+// seal has to be read before the log, since a run may add sales and seal them meanwhile.
+pub fn Seal.check_log(self, folder: Path, sale_count: Int) -> LogState {
+  if sale_count >= @sale_count { return :whole }
+  if @is_any_file_shorter(folder) { return :cut_short }
+
+  // It may have been short until just now, when a run opened it and removed this seal.
+  if read(folder) != self { return :cut_short }
+
+  fail error.other(
+    "it's damaged, and just {sale_count} of its {@sale_count} sales can be read. Restore a backup, or remove {seal_file} to go on without the rest"
+  )
 }
 
-// Returns whether a file of the log is missing, or has lost some of what was sealed.
-pub fn Seal.is_log_cut_short(self, folder: Path) -> Bool {
-  @lengths.any((file, length) => (io.stat("{folder}/{file}")?.size else 0) < length) catch e {
-    fail error.other("{e}")
-  }
+// A file that's missing counts as empty.
+fn Seal.is_any_file_shorter(self, folder: Path) -> Bool {
+  @lengths.any((file, length) => (io.stat("{folder}/{file}")?.size else 0) < length)
 }
 
 // This leaves out the zeros at the end, which are room for more records, and which a run may trim.
