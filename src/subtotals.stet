@@ -3,11 +3,14 @@
 import ./amounts { Measure }
 import ./rows { Reading, Row }
 
+// A span is one row, or else is made of this many spans of the next width down.
 const parts_per_span = 16
-const kept_widths: List<Width> = [16, 256, 4096, 65536]
-pub const widest_span = 65536
 
-pub type Width = Int where it is 1 | 16 | 256 | 4096 | 65536
+// Subtotals are kept for spans of four widths, but not for single rows.
+const kept_widths = List.filled_by(4, level => parts_per_span.pow(level + 1))
+pub const widest_span = kept_widths[kept_widths.size - 1]
+
+pub type Width = Int where it == 1 or kept_widths.has(it)
 
 // A span starts at a multiple of its width, so a row is in just one of each width.
 pub data Span { start: Size, width: Width }
@@ -25,7 +28,7 @@ pub fn span_at(start: Size, end: Size, widest: Width) -> Span {
   claim result.start == start and is_within(result, end)
 
   var span = Span { start, width: widest }
-  while (start % span.width != 0 or span.end() > end) and span.part_width() is some(width) {
+  while (span.end() > end or start % span.width != 0) and span.part_width() is some(width) {
     span.width = width
   }
 
