@@ -1,76 +1,67 @@
-// Finds the reports that have read a row, so that a change takes no time for the others.
-// A report goes by its slot, which is its position among the store's open reports.
+// Finds the reports that have read a row, so that a change takes no time for the others, and the
+// rows that a report names, so that a read takes no time for the rest.
+//
+// A report goes by its slot, which is its place in the store's Map of open reports.
 import sorted { SortedMap }
+import ./reads { are_rows_of }
+import ./reports { Report }
+import ./rows { Row }
 
-// A report has read the rows before `position` that it covers. Unless that's all of them, `named`
-// has those that it covers among the first `rows_known`.
-pub data Reach {
-  covers_all: Bool = false,
-  position: Size = 0,
-  named: List<Size> = [],
-  rows_known: Size = 0,
-}
+// The rows whose items a report names, in order, among the store's first `rows_searched`. A report
+// on the whole store names none.
+//
+// A change takes the report off the list of a row that it hasn't read, and `unlisted` has those
+// rows until it next moves. So one that often starts over isn't listed afresh under all the others.
+data NamedRows { rows: List<Size> = [], rows_searched: Size = 0, unlisted: List<Size> = [] }
 
-// Returns the named rows that it has yet to read.
-pub fn Reach.unread(self) -> [Size] { @named[@named.partition_point(at => at < @position)..] }
-
-pub spec fn Reach.has_read(self, at: Int) -> Bool {
-  at < @position and (@covers_all or @named.has(at))
-}
-
-// Reports on the whole store are in `by_position`, and the others are in `by_row`, under the rows
-// that they name. A change takes a report out from under a row that it hasn't read, and `unlisted`
-// has those rows until it moves. So one that often starts over isn't listed afresh each time.
 pub type ReadIndex {
-  pub readonly reaches: List<Reach> = [],
+  // For each slot.
+  named: List<NamedRows> = [],
+
+  // The position and the slot of each report on the whole store.
   by_position: SortedMap<(Int, Size), ()> = SortedMap.new(),
+
+  // The slots of the other reports, listed under the rows that they name.
   by_row: Map<Size, Set<Size>> = Map(),
-  unlisted: List<List<Size>> = [],
 }
-  claim @by_position.is_valid() and @unlisted.size == @reaches.size
-  claim every slot, reach in @reaches {
-    if reach.covers_all {
-      reach.named.is_empty() and @by_position.has((reach.position, slot))
-    }
+  claim @by_position.is_valid()
+
+  // No slot is in `by_position` twice, or in both that and `by_row`.
+  claim every slot: Size, position: Int {
+    if @by_position.has((position, slot)) { slot < @named.size and @named[slot].rows.is_empty() }
   }
 
-  claim every entry in @by_position.entries() {
-    (position, slot) = entry.key
-    slot < @reaches.size and @reaches[slot].covers_all and @reaches[slot].position == position
+  claim every slot: Size, one: Int, other: Int {
+    if @by_position.has((one, slot)) and @by_position.has((other, slot)) { one == other }
   }
 
-  claim every slot, reach in @reaches {
-    every at in reach.named {
-      is_listed(@by_row, at, slot) or (at >= reach.position and @unlisted[slot].has(at))
-    }
+  // A report is listed under just the rows that it names, apart from those that are unlisted.
+  claim every slot, named in @named {
+    (every at in named.rows { is_listed(@by_row, at, slot) or named.unlisted.has(at) })
+      and every at in named.unlisted { named.rows.has(at) }
   }
 
   claim every at: Size, slot: Size {
-    if is_listed(@by_row, at, slot) { slot < @reaches.size and @reaches[slot].named.has(at) }
-  }
-
-  claim every slot, reach in @reaches {
-    every at in @unlisted[slot] { reach.named.has(at) }
+    if is_listed(@by_row, at, slot) { slot < @named.size and @named[slot].rows.has(at) }
   }
 
 pub fn ReadIndex.new() -> ReadIndex { ReadIndex {} }
 
 // Returns the slots of all the reports that have read the row, and maybe others that name it.
 pub fn ReadIndex.readers_of(self, at: Size) -> List<Size> {
-  claim has_no_repeats(result) and every slot in result { slot < @reaches.size }
-  claim every slot, reach in @reaches {
-    if reach.has_read(at) { result.has(slot) }
+  claim has_no_repeats(result) and every slot in result { slot < @named.size }
+  claim every slot: Size {
+    if is_listed(@by_row, at, slot) { result.has(slot) }
+  }
+
+  claim every slot: Size, position: Int {
+    if position > at and @by_position.has((position, slot)) { result.has(slot) }
   }
 
   var slots = if @by_row.get(at) is some(listed) { listed.keys() } else { List<Size>() }
   spec listed_slots = slots
   spec past = @by_position.iter().at_least((at + 1, 0)).entries()
-  prove every passed in past {
-    passed.key.1 < @reaches.size
-      and @reaches[passed.key.1].covers_all
-      and @reaches[passed.key.1].position == passed.key.0
-  }
-
+  prove every passed in past { @by_position.has(passed.key) }
   prove every j in 0..past.size {
     every i in 0..j { past[i].key != past[j].key }
   }
@@ -87,85 +78,157 @@ pub fn ReadIndex.readers_of(self, at: Size) -> List<Size> {
   slots
 }
 
-// Stops listing the reports that name the row but haven't read it.
-pub fn ReadIndex.prune(edit self, at: Size) {
-  edit listed = @by_row.get(at) else return
-  for slot in listed.filter(slot => @reaches[slot].position <= at) {
-    listed.swap_remove(slot)
-    @unlisted[slot].push(at)
+// Returns the rows that the report names from `position` on, among those that have been searched.
+pub fn ReadIndex.unread(self, slot: Size, position: Size) -> [Size] {
+  rows = @named[slot].rows
+  rows[rows.partition_point(at => at < position)..]
+}
+
+// Returns the rows that the report names, among those that haven't been searched.
+pub fn ReadIndex.new_rows(
+  self,
+  slot: Size,
+  report: Report,
+  rows: [Row],
+  positions: Map<Text, Size>,
+) -> List<Size> {
+  proved require are_positions_of(positions, rows)
+
+  rows_of(report.question.items, @named[slot].rows_searched, rows, positions)
+}
+
+// Returns the items' rows from `start` on, in order. It goes by the items or the rows, whichever
+// are fewer.
+fn rows_of(items: Set<Text>, start: Size, rows: [Row], positions: Map<Text, Size>) -> List<Size> {
+  proved require are_positions_of(positions, rows)
+  claim are_rows_of(items, result, rows, start)
+
+  var found = List<Size>()
+  if items.size < rows.size - start {
+    for item in items {
+      invariant has_no_repeats(found)
+      invariant every at in found {
+        start <= at < rows.size and items.has(rows[at].item) and not _rest.has(rows[at].item)
+      }
+
+      invariant every at in start..rows.size {
+        if items.has(rows[at].item) and not _rest.has(rows[at].item) { found.has(at) }
+      }
+
+      if positions.get(item) is some(at) and at >= start { found.push(at) }
+    }
+
+    found.sort()
+  } else {
+    for at in start..rows.size {
+      if items.has(rows[at].item) { found.push(at) }
+    }
   }
+
+  found
+}
+
+// Searches the rows that the store has gained, so that `unread` leaves none out.
+pub fn ReadIndex.catch_up(
+  edit self,
+  slot: Size,
+  report: Report,
+  rows: [Row],
+  positions: Map<Text, Size>,
+) {
+  proved require are_positions_of(positions, rows)
+  proved require not report.question.items.is_empty() and @is_right_about(slot, report, rows)
+  claim @is_right_about(slot, report, rows) and @named[slot].rows_searched == rows.size
+
+  if @named[slot].rows_searched == rows.size { return }
+  found = @new_rows(slot, report, rows, positions)
+  @named[slot].rows.extend(found)
+  @named[slot].unlisted.extend(found)
+  @named[slot].rows_searched = rows.size
 }
 
 // Gives a new report the last slot.
-pub fn ReadIndex.open(edit self, covers_all: Bool) {
-  claim @reaches == old @reaches + [Reach { covers_all }]
-
-  @reaches.push(Reach {})
-  @unlisted.push([])
-  @fill(@reaches.size - 1, Reach { covers_all })
+pub fn ReadIndex.open(edit self, report: Report) {
+  @named.push(NamedRows {})
+  @fill(@named.size - 1, report, NamedRows {})
 }
 
-// The last report moves into the gap, as it does in a Map.
-pub fn ReadIndex.close(edit self, slot: Size) {
-  claim @reaches.size == (old @reaches).size - 1
-  claim every other, reach in @reaches {
-    reach == (old @reaches)[if other == slot { @reaches.size } else { other }]
+// Follows a report that has read on, or started over, since it was at `from`.
+pub fn ReadIndex.note_move(edit self, slot: Size, from: Size, report: Report) {
+  proved require not report.question.items.is_empty() or @by_position.has((from, slot))
+
+  if report.question.covers_all() {
+    _ = @by_position.remove((from, slot))
+    _ = @by_position.put((report.position, slot), ())
+  } else {
+    add_to_lists(edit @by_row, replace(edit @named[slot].unlisted, []), slot)
+  }
+}
+
+// Takes the reports that haven't read the row off its list, so that its changes skip them.
+pub fn ReadIndex.unlist_unread(edit self, at: Size, open: Map<Text, Report>) {
+  claim every row: Size, slot: Size {
+    if is_listed(old @by_row, row, slot)
+        and slot < open.size
+        and row < open.value_at(slot).position {
+      is_listed(@by_row, row, slot)
+    }
   }
 
-  _ = @vacate(slot)
-  last = @vacate(@reaches.size - 1)
-  _ = @reaches.pop()
-  _ = @unlisted.pop()
-  if slot < @reaches.size { @fill(slot, last) }
+  edit listed = @by_row.get(at) else return
+  for slot in listed.filter(slot => open.value_at(slot).position <= at) {
+    listed.swap_remove(slot)
+    @named[slot].unlisted.push(at)
+  }
 }
 
-// Adds the rows that the report names among those that are new to it.
-pub fn ReadIndex.name_rows(edit self, slot: Size, named: [Size], rows_known: Size) {
-  proved require slot < @reaches.size and not @reaches[slot].covers_all
-  proved require every at in named { at >= @reaches[slot].position }
-  spec before = (old @reaches)[slot]
-  claim @reaches == (old @reaches).with_item_at(slot, @reaches[slot])
-  claim @reaches[slot] == Reach { ..before, named: @reaches[slot].named, rows_known }
-  claim @reaches[slot].named == before.named + named
-
-  @reaches[slot].named.extend(named)
-  @reaches[slot].rows_known = rows_known
-  @unlisted[slot].extend(named)
-}
-
-pub fn ReadIndex.move_to(edit self, slot: Size, position: Size) {
-  claim @reaches == (old @reaches).with_item_at(slot, Reach { ..(old @reaches)[slot], position })
-
-  if @reaches[slot].covers_all {
-    _ = @by_position.remove((@reaches[slot].position, slot))
-    _ = @by_position.put((position, slot), ())
+// Drops a report that's about to be removed from `open`. The last one moves into its slot, as it
+// will in that Map.
+pub fn ReadIndex.close(edit self, slot: Size, open: Map<Text, Report>, rows: ProofOnly<List<Row>>) {
+  proved require @is_right_for(open, rows)
+  claim @named.size == open.size - 1
+  claim every other in 0..@named.size {
+    @is_right_about(other, open.value_at(if other == slot { @named.size } else { other }), rows)
   }
 
-  list_under(edit @by_row, replace(edit @unlisted[slot], []), slot)
-  @reaches[slot].position = position
+  last_slot = Size(open.size - 1)
+  _ = @vacate(slot, open.value_at(slot))
+  moved = @vacate(last_slot, open.value_at(last_slot))
+  _ = @named.pop()
+  if slot < last_slot { @fill(slot, open.value_at(last_slot), moved) }
 }
 
-// Takes the slot's report out of the index, and leaves one that covers nothing.
-fn ReadIndex.vacate(edit self, slot: Size) -> Reach {
-  claim result == (old @reaches)[slot] and @reaches == (old @reaches).with_item_at(slot, Reach {})
+// Takes the report out of the index, and leaves its slot empty.
+fn ReadIndex.vacate(edit self, slot: Size, report: Report) -> NamedRows {
+  claim result == (old @named)[slot] and @named == (old @named).with_item_at(slot, NamedRows {})
+  claim every at: Size, other: Size {
+    is_listed(@by_row, at, other) == (other != slot and is_listed(old @by_row, at, other))
+  }
 
-  reach = replace(edit @reaches[slot], Reach {})
-  _ = @by_position.remove((reach.position, slot))
-  unlist(edit @by_row, reach.named, slot)
-  @unlisted[slot].clear()
-  reach
+  claim every other: Size, position: Int {
+    is_removed = other == slot and position == report.position
+    @by_position.has((position, other))
+      == (not is_removed and (old @by_position).has((position, other)))
+  }
+
+  named = replace(edit @named[slot], NamedRows {})
+  _ = @by_position.remove((report.position, slot))
+  remove_from_lists(edit @by_row, named.rows, slot)
+  named
 }
 
-fn ReadIndex.fill(edit self, slot: Size, take reach: Reach) {
-  proved require @reaches.get(slot) == Reach {} and (reach.named.is_empty() or not reach.covers_all)
-  claim @reaches == (old @reaches).with_item_at(slot, old reach)
+// Puts the report in an empty slot.
+fn ReadIndex.fill(edit self, slot: Size, report: Report, take named: NamedRows) {
+  proved require @is_vacant(slot)
+    and (named.rows.is_empty() or not report.question.items.is_empty())
 
-  if reach.covers_all { _ = @by_position.put((reach.position, slot), ()) }
-  list_under(edit @by_row, reach.named, slot)
-  @reaches[slot] = reach
+  if report.question.covers_all() { _ = @by_position.put((report.position, slot), ()) }
+  add_to_lists(edit @by_row, named.rows, slot)
+  named.unlisted.clear()
+  @named[slot] = named
 }
 
-fn list_under(edit by_row: Map<Size, Set<Size>>, named: [Size], slot: Size) {
+fn add_to_lists(edit by_row: Map<Size, Set<Size>>, named: [Size], slot: Size) {
   claim every at: Size, other: Size {
     is_listed(by_row, at, other)
       == (is_listed(old by_row, at, other) or (other == slot and named.has(at)))
@@ -174,7 +237,7 @@ fn list_under(edit by_row: Map<Size, Set<Size>>, named: [Size], slot: Size) {
   for at in named { by_row.get_or_insert(at, Set()).add(slot) }
 }
 
-fn unlist(edit by_row: Map<Size, Set<Size>>, named: [Size], slot: Size) {
+fn remove_from_lists(edit by_row: Map<Size, Set<Size>>, named: [Size], slot: Size) {
   claim every at: Size, other: Size {
     is_listed(by_row, at, other)
       == (is_listed(old by_row, at, other) and not (other == slot and named.has(at)))
@@ -183,6 +246,33 @@ fn unlist(edit by_row: Map<Size, Set<Size>>, named: [Size], slot: Size) {
   for at in named {
     if edit by_row.get(at) is some(listed) { listed.swap_remove(slot) }
   }
+}
+
+// Nothing in the index is out of date.
+pub spec fn ReadIndex.is_right_for(self, open: Map<Text, Report>, rows: [Row]) -> Bool {
+  @named.size == open.size
+    and every slot, entry in open.entry_list() { @is_right_about(slot, entry.value, rows) }
+}
+
+spec fn ReadIndex.is_right_about(self, slot: Size, report: Report, rows: [Row]) -> Bool {
+  named = @named.get(slot) else return false
+  if report.question.items.is_empty() { return @by_position.has((report.position, slot)) }
+
+  report.position <= named.rows_searched <= rows.size
+    and are_rows_of(report.question.items, named.rows, rows[..named.rows_searched], 0)
+    and (every at in named.rows { at >= report.position or is_listed(@by_row, at, slot) })
+    and every position: Int { not @by_position.has((position, slot)) }
+}
+
+spec fn ReadIndex.is_vacant(self, slot: Size) -> Bool {
+  @named.get(slot) == NamedRows {}
+    and every position: Int { not @by_position.has((position, slot)) }
+}
+
+// Each item has one row, and `positions` says which.
+spec fn are_positions_of(positions: Map<Text, Size>, rows: [Row]) -> Bool {
+  (every item, at in positions { at < rows.size and rows[at].item == item })
+    and every at, row in rows { positions.get(row.item) == at }
 }
 
 spec fn is_listed(by_row: Map<Size, Set<Size>>, at: Size, slot: Size) -> Bool {

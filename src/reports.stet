@@ -5,7 +5,9 @@ import ./rows { Reading, Row }
 // What a report asks for. With no items, it covers the whole store.
 pub data Question { measure: Measure, allowance: Quantity, items: Set<Text> = Set() }
 
-pub fn Question.covers(self, item: Str) -> Bool { @items.is_empty() or @items.has(item) }
+pub fn Question.covers_all(self) -> Bool { @items.is_empty() }
+
+pub fn Question.covers(self, item: Str) -> Bool { @covers_all() or @items.has(item) }
 
 // How much an amount of the item adds to the total that was asked for.
 pub fn Question.share(self, item: Str, amount: Amount) -> Quantity {

@@ -1,8 +1,18 @@
 // The store in memory: a row for each item, the baskets that change the rows, and the reports
 // that read them. It says what may happen now, and leaves any waiting to its caller.
+//
+// A report goes through the rows in order. Its result is as if it had visited each one, but three
+// modules save it the time:
+// - reads.stet moves it on, and stops at the first row that it can't afford. A report on the whole
+//   store goes by spans of rows, and one that names items goes straight from one to the next.
+// - subtotals.stet keeps the sums of those spans. It's told of each row that changes.
+// - read_index.stet keeps the rows of those items. It also finds the reports that have passed a
+//   row, which a change is charged to. It's told of each report that opens, moves or closes.
+//
+// The subtotals and the index hold nothing that couldn't be worked out from `rows` and `reports`.
 import ./amounts { Amount, ItemTally, Quantity, Tally }
-import ./read_index { Reach, ReadIndex, has_no_repeats }
-import ./reads { are_rows_of, is_blocked, read_every_row, read_named_rows }
+import ./read_index { ReadIndex, has_no_repeats }
+import ./reads { is_blocked, read_every_row, read_named_rows }
 import ./reports {
   Answer, Change, Figure, Question, Report, can_afford, committed_total, cost_of_reading,
   current_total, figure_of, fits_within, has_counted, has_firm_bounds, highest_total, is_charged,
@@ -36,10 +46,7 @@ pub type Store {
 
   // The subtotals and the index are never out of date.
   claim @subtotals.are_right_for(@rows)
-  claim @index.reaches.size == @reports.size
-  claim every slot, entry in @reports.entry_list() {
-    is_reach_of(entry.value, @index.reaches[slot], @rows)
-  }
+  claim @index.is_right_for(@reports, @rows)
 
   // An open report stays open, on the same question, until it's finished or given a new allowance.
   claim every method except [open_report, allow, finish_report] {
@@ -103,6 +110,9 @@ pub fn Store.reports_in_the_way(self, change: Change) -> List<Text> {
   }
 
   slots.retain(slot => not @reports.value_at(slot).can_tolerate(change, item))
+
+  // The order decides which report a basket waits for, and which starts over first. It mustn't
+  // depend on how the index happens to list them.
   slots.sort()
   prove every slot, entry in @reports.entry_list() {
     slots.has(slot) == is_in_the_way(entry.value, change, @rows)
@@ -188,7 +198,7 @@ fn Store.charge_readers(edit self, change: Change) {
     is_charged((old @reports)[name], report, change, @rows[change.at].item)
   }
 
-  @index.prune(change.at)
+  @index.unlist_unread(change.at, @reports)
   charge_all(edit @reports, @index.readers_of(change.at), change, @rows[change.at].item)
 }
 
@@ -318,8 +328,9 @@ pub fn Store.open_report(edit self, name: Str, take question: Question) {
   require not @reports.has(name)
   claim identical(@reports[name].question, old question)
 
-  @index.open(covers_all: question.items.is_empty())
-  @reports[name] = Report(question)
+  report = Report(question)
+  @index.open(report)
+  @reports[name] = report
 }
 
 // Returns false, and changes nothing, if the report's bounds are already wider than that.
@@ -336,18 +347,20 @@ pub fn Store.allow(edit self, name: Str, allowance: Quantity) -> Bool {
 }
 
 // Returns the position after the next `count` items that the report covers, or after the last row.
-pub fn Store.end_of_next_items(edit self, name: Str, count: Int) -> Size {
+pub fn Store.end_of_next_items(self, name: Str, count: Int) -> Size {
   require count >= 1
-  claim identical(@rows, old @rows) and identical(@reports, old @reports)
 
   slot = @slot_of(name)
-  @name_new_rows(slot)
-  reach = @index.reaches[slot]
-  if reach.covers_all {
-    return reach.position + min(count, @rows.size - reach.position)
+  report = @reports.value_at(slot)
+  if report.question.covers_all() {
+    return report.position + min(count, @rows.size - report.position)
   }
 
-  if reach.unread().get(count - 1) is some(last) { last + 1 } else { @rows.size }
+  known = @index.unread(slot, report.position)
+  if count <= known.size { return known[count - 1] + 1 }
+
+  newer = @index.new_rows(slot, report, @rows, @positions)
+  if newer.get(count - 1 - known.size) is some(last) { last + 1 } else { @rows.size }
 }
 
 // Reads on until the report has read the rows before `end`, or gets to one that it can't afford.
@@ -364,64 +377,29 @@ pub fn Store.read_up_to(edit self, name: Str, end: Size) {
   claim @reports[name].position >= end or is_blocked(@reports[name], @rows)
 
   slot = @slot_of(name)
-  @name_new_rows(slot)
-  edit report = @reports[name]
-  if report.question.items.is_empty() {
+  edit report = @reports.value_at(slot)
+  from = report.position
+  if report.question.covers_all() {
     read_every_row(edit report, end, @rows, edit @subtotals)
   } else {
-    read_named_rows(edit report, end, @rows, @index.reaches[slot].unread())
+    @index.catch_up(slot, report, @rows, @positions)
+    read_named_rows(edit report, end, @rows, @index.unread(slot, from))
   }
 
-  @index.move_to(slot, report.position)
+  @index.note_move(slot, from, report)
 }
 
+// The index knows a report by its place in `reports`.
 fn Store.slot_of(self, name: Str) -> Size {
   @reports.position(name) else panic("the report is open")
 }
 
-// Tells the index which rows the report names, among those that it doesn't know of yet.
-fn Store.name_new_rows(edit self, slot: Size) {
-  claim @index.reaches[slot].covers_all or @index.reaches[slot].rows_known == @rows.size
-
-  reach = @index.reaches[slot]
-  if reach.covers_all { return }
-  named = @rows_of(@reports.value_at(slot).question.items, reach.rows_known)
-  @index.name_rows(slot, named, @rows.size)
-}
-
-// Returns the items' rows from `start` on, in order. It goes by the items or the rows, whichever
-// are fewer.
-fn Store.rows_of(self, items: Set<Text>, start: Size) -> List<Size> {
-  claim are_rows_of(items, result, @rows, start)
-
-  var found = List<Size>()
-  if items.size < @rows.size - start {
-    for item in items {
-      invariant has_no_repeats(found)
-      invariant every at in found {
-        start <= at < @rows.size and items.has(@rows[at].item) and not _rest.has(@rows[at].item)
-      }
-
-      invariant every at in start..@rows.size {
-        if items.has(@rows[at].item) and not _rest.has(@rows[at].item) { found.has(at) }
-      }
-
-      if @positions.get(item) is some(at) and at >= start { found.push(at) }
-    }
-
-    found.sort()
-  } else {
-    for at in start..@rows.size {
-      if items.has(@rows[at].item) { found.push(at) }
-    }
-  }
-
-  found
-}
-
 pub fn Store.start_report_over(edit self, name: Str) {
-  @index.move_to(@slot_of(name), 0)
-  @reports[name].start_over()
+  slot = @slot_of(name)
+  edit report = @reports.value_at(slot)
+  from = report.position
+  report.start_over()
+  @index.note_move(slot, from, report)
 }
 
 // The report has to have read every row, including any that were added after it opened.
@@ -433,7 +411,8 @@ pub fn Store.finish_report(edit self, name: Str) -> Answer {
   claim if question.allowance == 0 { result.total == committed_total(question, @rows, :net) }
 
   answer = @reports[name].answer
-  @index.close(@slot_of(name))
+  prove answer.low <= committed_total(question, @rows, :net) <= answer.high
+  @index.close(@slot_of(name), @reports, proof_only(@rows))
   @reports.swap_remove(name)
   answer
 }
@@ -442,15 +421,6 @@ pub spec fn Store.question_of(self, name: Str) -> Question? { @reports.get(name)
 
 pub spec fn is_in_the_way(report: Report, change: Change, rows: [Row]) -> Bool {
   change.at < rows.size and not can_afford(report, overlap(report, change, rows[change.at].item))
-}
-
-spec fn is_reach_of(report: Report, reach: Reach, rows: [Row]) -> Bool {
-  reach.position == report.position
-    and reach.covers_all == report.question.items.is_empty()
-    and if not reach.covers_all {
-      reach.position <= reach.rows_known <= rows.size
-        and are_rows_of(report.question.items, reach.named, rows[..reach.rows_known], 0)
-    }
 }
 
 spec fn has_same_sales(now: [Row], before: [Row]) -> Bool {
