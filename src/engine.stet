@@ -30,24 +30,30 @@ type Lane {
   reports_before: Size = 0,
 }
 
+// What came of trying a step, or a part of one.
+type Progress = goes_ahead | waits
+
 // How far a report has been asked to read.
 type Goal = up_to(Size) | finish
 
-// The open report of one name. It's waiting if it's stuck at a row. `deferred_lanes` are waiting to
-// start while it's stuck, and `held_lanes` are waiting to change a row while it isn't.
-// Reports are numbered from 1, in the order that they open.
-//
-// `announced_lanes` have said that they wait for this report, which has had no break since. Each
-// read that it gets through gives the deferred lanes a new turn, and they may then be deferred by
-// another report, so the two aren't always the same lanes.
+// The open report of one name, and the name's steps that are queued behind it.
 type Reader {
+  // Reports are numbered from 1, in the order that they open.
   number: Size = 0,
   priority: Priority = :lanes_first,
   goal: Goal = :up_to(0),
   queue: Deque<ReportStep> = Deque(),
   stuck_at: Size? = none,
-  held_lanes: List<Text> = [],
-  deferred_lanes: List<Text> = [],
+
+  // The lanes whose changes the report can't afford. It has none while it's waiting itself.
+  waiting_to_change: List<Text> = [],
+
+  // The lanes that the report holds back, because it's urgent and is waiting itself.
+  waiting_to_start: List<Text> = [],
+
+  // The lanes that have said that they wait to start for this report, which has had no break since.
+  // Each read that it gets through gives them a new turn, and another report may then hold them
+  // back, so these aren't always those in `waiting_to_start`.
   announced_lanes: Set<Text> = Set(),
 }
 
@@ -81,7 +87,9 @@ pub type Engine {
   }
 
   // A report that's waiting holds up no change, so the two never wait for each other.
-  claim every _, reader in @readers { reader.stuck_at is none or reader.held_lanes.is_empty() }
+  claim every _, reader in @readers {
+    reader.stuck_at is none or reader.waiting_to_change.is_empty()
+  }
 
   claim @waiting_urgent.is_valid()
   claim every entry in @waiting_urgent.entries() { entry.key < @readers.size }
@@ -229,12 +237,13 @@ fn Engine.allow(edit self, name: Str, allowance: Quantity) -> Bool {
     is_changed = result and other == name
     identical(
       @readers[other],
-      if is_changed { Reader { ..reader, held_lanes: [] } } else { reader },
+      if is_changed { Reader { ..reader, waiting_to_change: [] } } else { reader },
     )
   }
 
   claim @ready_lanes.items()
-    == (old @ready_lanes).items() + if result { (old @readers)[name].held_lanes[..] } else { [] }
+    == (old @ready_lanes).items()
+      + if result { (old @readers)[name].waiting_to_change[..] } else { [] }
 
   if not @store.reports.has(name) {
     @events.push(:no_open_report(name))
@@ -248,7 +257,7 @@ fn Engine.allow(edit self, name: Str, allowance: Quantity) -> Bool {
 
   @events.push(:allowance_changed(name, allowance))
   @waitlist.make_due(name)
-  release(edit @readers[name].held_lanes, edit @ready_lanes)
+  release(edit @readers[name].waiting_to_change, edit @ready_lanes)
   true
 }
 
@@ -269,7 +278,7 @@ fn Engine.run_next_step(edit self, name: Str) {
 
   // A refund that's refused starts its basket, and changes nothing else.
   claim if lane.queue[0] is :change(kind, scan)
-      and not is_held_back(old self, name)
+      and not must_wait_to_start(old self, name)
       and is_refused(old self, kind, scan) {
     @lanes[name].has_started and identical(@store, old @store) and identical(@readers, old @readers)
   }
@@ -277,8 +286,14 @@ fn Engine.run_next_step(edit self, name: Str) {
   step = @lanes[name].queue[0]
   match step {
     :change(kind, scan) => {
-      if @defer_start(name) { return }
-      if not @refuse(name, kind, scan) and not @try_change(name, kind, scan) { return }
+      if @try_start(name) is :waits { return }
+
+      if @too_little_left(kind, scan) is some(left) {
+        @refuse(name, scan, left)
+      } else if @try_change(name, kind, scan) is :waits {
+        return
+      }
+
       prove every at, row in old @store.rows { @store.rows[at].committed() == row.committed() }
     }
     :commit => @commit(name)
@@ -302,30 +317,32 @@ fn Engine.move_on(edit self, name: Str) {
   }
 }
 
-// Returns true if the change is a refund of more than is left.
-fn Engine.refuse(edit self, lane: Str, kind: ChangeKind, scan: Scan) -> Bool {
-  claim result == is_refused(old self, kind, scan)
-  claim result or identical(self, old self)
-  claim identical(@store, old @store)
+// Returns what's left of the item, if the change is a refund of more than that.
+fn Engine.too_little_left(self, kind: ChangeKind, scan: Scan) -> Amount? {
+  claim (result is not none) == is_refused(self, kind, scan)
 
-  if kind is not :refund { return false }
+  if kind is not :refund { return none }
   left = @store.refundable(scan.item)
-  if left.includes(scan.amount()) { return false }
-  @lanes[lane].has_started = true
-  @events.push(:refund_refused(lane, scan, left))
-  true
+  if left.includes(scan.amount()) { none } else { left }
 }
 
-// Returns false if the lane has to wait for a report.
-fn Engine.try_change(edit self, lane: Str, kind: ChangeKind, scan: Scan) -> Bool {
+fn Engine.refuse(edit self, lane: Str, refund: Scan, left: Amount) {
+  claim identical(@store, old @store)
+
+  @lanes[lane].has_started = true
+  @events.push(:refund_refused(lane, refund, left))
+}
+
+// Makes the change, unless the lane has to wait for a report.
+fn Engine.try_change(edit self, lane: Str, kind: ChangeKind, scan: Scan) -> Progress {
   proved require @lanes.has(lane) and not is_refused(self, kind, scan)
 
-  claim result == not scan_must_wait(old self, lane, kind, scan)
+  claim (result is :waits) == scan_must_wait(old self, lane, kind, scan)
   claim every at, row in old @store.rows { @store.rows[at].committed() == row.committed() }
 
   // The scan goes into this lane's basket, once, and under its own item.
-  spec units = if not result { 0 } else if kind is :void { -scan.units } else { scan.units }
-  claim @lanes[lane].has_started == (result or (old @lanes)[lane].has_started)
+  spec units = if result is :waits { 0 } else if kind is :void { -scan.units } else { scan.units }
+  claim @lanes[lane].has_started == (result is :goes_ahead or (old @lanes)[lane].has_started)
   claim any row in @store.rows { row.item == scan.item }
   claim every at, row in @store.rows {
     before = (old @lanes)[lane].basket.part_of(at)
@@ -339,12 +356,12 @@ fn Engine.try_change(edit self, lane: Str, kind: ChangeKind, scan: Scan) -> Bool
   }
 
   change = Change { kind, at: @store.row_for(scan.item), amount: scan.amount() }
-  if not @clear_the_way(lane, change) { return false }
+  if @clear_the_way(lane, change) is :waits { return :waits }
   edit scanning = @lanes[lane]
   scanning.has_started = true
   @store.apply(edit scanning.basket, change)
   if kind is :void { @waitlist.note_cheaper_row(change.at) }
-  true
+  :goes_ahead
 }
 
 fn Engine.commit(edit self, lane: Str) {
@@ -376,25 +393,25 @@ fn Engine.roll_back(edit self, lane: Str) {
   @events.push(:rolled_back(lane))
 }
 
-// Returns true if the lane's basket is new, and has to wait for an urgent report.
-fn Engine.defer_start(edit self, lane: Str) -> Bool {
-  claim result == is_held_back(old self, lane)
-  claim result or identical(self, old self)
+// Makes the lane wait if its basket has yet to start, and an urgent report is waiting.
+fn Engine.try_start(edit self, lane: Str) -> Progress {
+  claim (result is :waits) == must_wait_to_start(old self, lane)
+  claim result is :waits or identical(self, old self)
 
-  if @lanes[lane].has_started { return false }
-  first = @waiting_urgent.first() else return false
+  if @lanes[lane].has_started { return :goes_ahead }
+  first = @waiting_urgent.first() else return :goes_ahead
   name = copy @readers.key_at(first.key)
-  @readers[name].deferred_lanes.push(lane)
+  @readers[name].waiting_to_start.push(lane)
   if not @waiting_urgent.iter()
       .any((slot, _) => @readers.value_at(slot).announced_lanes.has(lane)) {
     @readers[name].announced_lanes.add(lane)
     @events.push(:basket_waits_to_start(lane, name))
   }
 
-  true
+  :waits
 }
 
-// Ends the wait that lanes have announced for this report. Those that another report has deferred
+// Ends the wait that lanes have announced for this report. Those that another report holds back
 // say so now, since they get no turn in which to do it.
 fn Engine.end_announced_waits(edit self, report: Str) {
   claim differ_only_in_announcements(old @readers, @readers)
@@ -407,7 +424,7 @@ fn Engine.end_announced_waits(edit self, report: Str) {
     invariant tells_of_each_sale(old self, self)
     invariant keeps_questions(old self, self)
 
-    for lane in @readers[name].deferred_lanes.filter(lane => ended.has(lane)) {
+    for lane in @readers[name].waiting_to_start.filter(lane => ended.has(lane)) {
       invariant differ_only_in_announcements(old @readers, @readers)
       invariant tells_of_each_sale(old self, self)
       invariant keeps_questions(old self, self)
@@ -418,22 +435,22 @@ fn Engine.end_announced_waits(edit self, report: Str) {
   }
 }
 
-// Returns true once no report is in the way of the change, or false if the lane has to wait.
-fn Engine.clear_the_way(edit self, lane: Str, change: Change) -> Bool {
+// Starts over the reports that are in the way of the change, unless the lane has to wait for one.
+fn Engine.clear_the_way(edit self, lane: Str, change: Change) -> Progress {
   proved require @lanes.has(lane)
-  claim result == not must_wait(old self, lane, change)
+  claim (result is :waits) == must_wait_to_change(old self, lane, change)
 
   // Only those that are in the way start over, and only if the change then goes ahead.
   claim every name, report in old @store.reports {
-    starts_over = result and is_in_the_way(report, change, @store.rows)
+    starts_over = result is :goes_ahead and is_in_the_way(report, change, @store.rows)
     identical(@store.reports[name], if starts_over { Report(report.question) } else { report })
   }
 
   in_the_way = @store.reports_in_the_way(change)
   if in_the_way.first_where(report => @readers[report].can_hold_up(@lanes[lane])) is some(report) {
-    @readers[report].held_lanes.push(lane)
+    @readers[report].waiting_to_change.push(lane)
     @events.push(:basket_waits(lane, report, @store.rows[change.at].item))
-    return false
+    return :waits
   }
 
   for done, report in in_the_way {
@@ -447,11 +464,11 @@ fn Engine.clear_the_way(edit self, lane: Str, change: Change) -> Bool {
     // One that isn't waiting reads its rows again at its next step.
     @store.start_report_over(report)
     @waitlist.make_due(report)
-    release(edit @readers[report].held_lanes, edit @ready_lanes)
+    release(edit @readers[report].waiting_to_change, edit @ready_lanes)
     @events.push(:report_starts_over(report, lane))
   }
 
-  true
+  :goes_ahead
 }
 
 // A report that has started over also waits until it can afford the row that stopped it. Reading
@@ -484,7 +501,7 @@ fn Engine.wait_at(edit self, name: Str, at: Size) {
   @waitlist.add(name, Need { at, measure: report.question.measure, room: report.room() })
   @readers[name].stuck_at = at
   if @readers[name].priority is :urgent { _ = @waiting_urgent.put(slot_of(name, @readers), ()) }
-  release(edit @readers[name].held_lanes, edit @ready_lanes)
+  release(edit @readers[name].waiting_to_change, edit @ready_lanes)
 }
 
 // Runs the reader's steps until it has none left, or is stuck.
@@ -492,7 +509,7 @@ fn Engine.run_reader(edit self, name: Str) {
   proved require is_free(name, @readers)
 
   first_number = @readers[name].number
-  while not @store.reports.has(name) or @reach_goal(name) {
+  while not @store.reports.has(name) or @reach_goal(name) is :goes_ahead {
     invariant tells_of_each_sale(old self, self)
     invariant keeps_questions(old self, self)
     invariant is_free(name, @readers)
@@ -554,10 +571,11 @@ fn Engine.remove_reader(edit self, name: Str) {
   @readers.swap_remove(name)
 }
 
-// Returns false if the report gets stuck on the way.
-fn Engine.reach_goal(edit self, name: Str) -> Bool {
-  claim result or (@store.reports.has(name) and is_blocked(@store.reports[name], @store.rows))
-  claim if result {
+// Reads as far as the report has been asked to, unless it has to wait on the way.
+fn Engine.reach_goal(edit self, name: Str) -> Progress {
+  claim result is :goes_ahead
+    or (@store.reports.has(name) and is_blocked(@store.reports[name], @store.rows))
+  claim if result is :goes_ahead {
     @readers[name].stuck_at == (old @readers)[name].stuck_at
   } else {
     @readers[name].stuck_at == @store.reports[name].position
@@ -571,18 +589,18 @@ fn Engine.reach_goal(edit self, name: Str) -> Bool {
   if at < end {
     @wait_at(name, at)
     @events.push(:report_waits(name, @store.rows[at].item))
-    return false
+    return :waits
   }
 
-  release(edit @readers[name].deferred_lanes, edit @ready_lanes)
+  release(edit @readers[name].waiting_to_start, edit @ready_lanes)
   if goal is :finish {
     question = @store.reports[name].question
     unmet_items = @store.unmet_items(question)
     @events.push(:answered(name, question, @store.finish_report(name), unmet_items))
-    release(edit @readers[name].held_lanes, edit @ready_lanes)
+    release(edit @readers[name].waiting_to_change, edit @ready_lanes)
   }
 
-  true
+  :goes_ahead
 }
 
 fn release(edit waiting: List<Text>, edit ready: Deque<Text>) {
@@ -607,7 +625,7 @@ spec fn queued_steps(name: Str, lanes: Map<Text, Lane>) -> [BasketStep] {
 
 spec fn has_reason_to_wait(engine: Engine, lane: Str) -> Bool {
   queued_steps(lane, engine.lanes).first() is some(:change(kind, scan))
-    and (is_held_back(engine, lane)
+    and (must_wait_to_start(engine, lane)
       or (not is_refused(engine, kind, scan) and scan_must_wait(engine, lane, kind, scan)))
 }
 
@@ -622,7 +640,7 @@ spec fn is_refused(engine: Engine, kind: ChangeKind, scan: Scan) -> Bool {
 }
 
 // The lane's basket has yet to start, and an urgent report is waiting.
-spec fn is_held_back(engine: Engine, lane: Str) -> Bool {
+spec fn must_wait_to_start(engine: Engine, lane: Str) -> Bool {
   engine.lanes.get(lane) is some(starting)
     and not starting.has_started
     and any _, reader in engine.readers {
@@ -632,12 +650,13 @@ spec fn is_held_back(engine: Engine, lane: Str) -> Bool {
 
 spec fn scan_must_wait(engine: Engine, lane: Str, kind: ChangeKind, scan: Scan) -> Bool {
   any at, row in engine.store.rows {
-    row.item == scan.item and must_wait(engine, lane, Change { kind, at, amount: scan.amount() })
+    row.item == scan.item
+      and must_wait_to_change(engine, lane, Change { kind, at, amount: scan.amount() })
   }
 }
 
 // Some report that can't afford the change isn't waiting, and opened before the lane began to.
-spec fn must_wait(engine: Engine, lane: Str, change: Change) -> Bool {
+spec fn must_wait_to_change(engine: Engine, lane: Str, change: Change) -> Bool {
   waiting = engine.lanes.get(lane) else return false
   any name, report in engine.store.reports {
     is_in_the_way(report, change, engine.store.rows)

@@ -400,16 +400,16 @@ test "a waiting refund is judged again at an allow" {
 // if it has yet to start, and the report is urgent.
 fn expect_only_needed_waits(engine: Engine) {
   for name, reader in engine.readers {
-    expect reader.deferred_lanes.is_empty()
+    expect reader.waiting_to_start.is_empty()
       or (reader.priority is :urgent and reader.stuck_at is not none)
     at = reader.stuck_at else continue
     expect not engine.store.reports[name].can_read(engine.store.rows[at])
-    expect reader.held_lanes.is_empty()
+    expect reader.waiting_to_change.is_empty()
   }
 
   for name, lane in engine.lanes {
     step = lane.queue.first() else continue
-    if engine.readers.any((_, reader) => reader.deferred_lanes.has(name)) {
+    if engine.readers.any((_, reader) => reader.waiting_to_start.has(name)) {
       expect lane.basket.held.is_empty() and not lane.has_started
       continue
     }
@@ -417,7 +417,7 @@ fn expect_only_needed_waits(engine: Engine) {
     :change(kind, scan) = step else panic("only a change waits")
     at = engine.store.rows.find_where(row => row.item == scan.item) else panic("it has a row")
     in_the_way = engine.store.reports_in_the_way(Change { kind, at, amount: scan.amount() })
-    expect in_the_way.any(report => engine.readers[report].held_lanes.has(name))
+    expect in_the_way.any(report => engine.readers[report].waiting_to_change.has(name))
   }
 }
 
@@ -499,8 +499,9 @@ fn expect_no_lane_is_overtaken(script: [Step]) -> Int {
     for name, lane in engine.lanes {
       if lane.queue.is_empty() { continue }
       if not ahead.has(name) { ahead[name] = Set.of(engine.store.reports.keys()) }
-      is_deferred = engine.readers.any((_, reader) => reader.deferred_lanes.has(name))
-      expect is_deferred or ahead[name].any(report => engine.readers[report].held_lanes.has(name))
+      is_held_back = engine.readers.any((_, reader) => reader.waiting_to_start.has(name))
+      expect is_held_back
+        or ahead[name].any(report => engine.readers[report].waiting_to_change.has(name))
     }
   }
 
@@ -543,7 +544,7 @@ fn expect_each_hold_is_said_once(script: [Step]) -> Int {
 
     named.retain((_, report) => engine.is_holding_back(report))
     for lane, _ in engine.lanes {
-      expect named.has(lane) == engine.readers.any((_, reader) => reader.deferred_lanes.has(lane))
+      expect named.has(lane) == engine.readers.any((_, reader) => reader.waiting_to_start.has(lane))
     }
   }
 
