@@ -8,9 +8,9 @@
 //
 // A report that opened after a lane began to wait starts over too. Otherwise reports that overlap
 // each other could keep the lane waiting for good.
-import sorted { SortedMap }
 import ./amounts { Amount, Measure, Quantity, Tally }
 import ./events { Event, count_sales, questions_answered, total_sold }
+import ./readers { Goal, Need, Reader, Readers, differ_only_in_announcements }
 import ./reads { is_blocked }
 import ./reports {
   Change, ChangeKind, Figure, Question, Report, committed_total, figure_of, fits_within, is_right,
@@ -18,7 +18,6 @@ import ./reports {
 }
 import ./steps { BasketStep, Priority, ReportStep, Scan, Step }
 import ./store { Basket, Store, is_in_the_way }
-import ./waitlist { Need, Waitlist }
 
 // The open basket of one name. The first of its queued steps is the one that's waiting.
 // `reports_before` is how many reports had been opened when that queue formed. A basket that a
@@ -33,42 +32,16 @@ type Lane {
 // What came of trying a step, or a part of one.
 type Progress = goes_ahead | waits
 
-// How far a report has been asked to read.
-type Goal = up_to(Size) | finish
-
-// The open report of one name, and the name's steps that are queued behind it.
-type Reader {
-  // Reports are numbered from 1, in the order that they open.
-  number: Size = 0,
-  priority: Priority = :lanes_first,
-  goal: Goal = :up_to(0),
-  queue: Deque<ReportStep> = Deque(),
-  stuck_at: Size? = none,
-
-  // The lanes whose changes the report can't afford. It has none while it's waiting itself.
-  waiting_to_change: List<Text> = [],
-
-  // The lanes that the report holds back, because it's urgent and is waiting itself.
-  waiting_to_start: List<Text> = [],
-
-  // The lanes that have said that they wait to start for this report, which has had no break since.
-  // Each read that it gets through gives them a new turn, and another report may then hold them
-  // back, so these aren't always those in `waiting_to_start`.
-  announced_lanes: Set<Text> = Set(),
-}
-
-fn Reader.can_hold_up(self, lane: Lane) -> Bool {
-  @stuck_at is none and @number <= lane.reports_before
+// A lane only waits for a report that isn't waiting itself, and opened before the lane began to.
+fn Lane.gives_way_to(self, reader: Reader) -> Bool {
+  not reader.is_waiting() and reader.number <= @reports_before
 }
 
 pub type Engine {
   pub readonly store: Store = Store(),
   pub readonly sale_count: Size = 0,
-  reports_opened: Size = 0,
   lanes: Map<Text, Lane> = Map(),
-  readers: Map<Text, Reader> = Map(),
-  waitlist: Waitlist = Waitlist(),
-  waiting_urgent: SortedMap<Size, ()> = SortedMap.new(),  // Those readers' slots.
+  readers: Readers = Readers(),
   ready_lanes: Deque<Text> = Deque(),
   events: List<Event> = [],
 }
@@ -87,15 +60,8 @@ pub type Engine {
   }
 
   // A report that's waiting holds up no change, so the two never wait for each other.
-  claim every _, reader in @readers {
-    reader.stuck_at is none or reader.waiting_to_change.is_empty()
-  }
-
-  claim @waiting_urgent.is_valid()
-  claim every entry in @waiting_urgent.entries() { entry.key < @readers.size }
-  claim every slot, entry in @readers.entry_list() {
-    @waiting_urgent.has(slot)
-      == (entry.value.priority is :urgent and entry.value.stuck_at is not none)
+  claim every _, reader in @readers.by_name {
+    reader.waits_for is none or reader.waiting_to_change.is_empty()
   }
 
   // Each answer is right for the sales that came before it.
@@ -179,14 +145,13 @@ pub fn Engine.submit(edit self, take step: Step) -> List<Event> {
       edit lane = @lanes.get_or_insert_by(name, () => Lane {})
       lane.queue.push_back(action)
       if lane.queue.size == 1 {
-        lane.reports_before = @reports_opened
+        lane.reports_before = @readers.reports_opened
         @ready_lanes.push_back(name)
       }
     }
     :report(name, action) => {
-      edit reader = @readers.get_or_insert(name, Reader {})
-      reader.queue.push_back(action)
-      if reader.stuck_at is none { @run_reader(name) }
+      @readers.enqueue(name, action)
+      if not @readers.named(name).is_waiting() { @run_reader(name) }
     }
     :allow(name, allowance) => if @allow(name, allowance) { @wake_readers() }
   }
@@ -233,17 +198,17 @@ fn Engine.allow(edit self, name: Str, allowance: Quantity) -> Bool {
     )
   }
 
-  claim every other, reader in old @readers {
+  claim every other, reader in old @readers.by_name {
     is_changed = result and other == name
     identical(
-      @readers[other],
-      if is_changed { Reader { ..reader, waiting_to_change: [] } } else { reader },
+      @readers.named(other),
+      if is_changed { reader.with_no_change_waiting() } else { reader },
     )
   }
 
   claim @ready_lanes.items()
     == (old @ready_lanes).items()
-      + if result { (old @readers)[name].waiting_to_change[..] } else { [] }
+      + if result { (old @readers).named(name).waiting_to_change[..] } else { [] }
 
   if not @store.reports.has(name) {
     @events.push(:no_open_report(name))
@@ -256,8 +221,8 @@ fn Engine.allow(edit self, name: Str, allowance: Quantity) -> Bool {
   }
 
   @events.push(:allowance_changed(name, allowance))
-  @waitlist.make_due(name)
-  release(edit @readers[name].waiting_to_change, edit @ready_lanes)
+  @readers.make_due(name)
+  release(edit @readers.named(name).waiting_to_change, edit @ready_lanes)
   true
 }
 
@@ -360,7 +325,7 @@ fn Engine.try_change(edit self, lane: Str, kind: ChangeKind, scan: Scan) -> Prog
   edit scanning = @lanes[lane]
   scanning.has_started = true
   @store.apply(edit scanning.basket, change)
-  if kind is :void { @waitlist.note_cheaper_row(change.at) }
+  if kind is :void { @readers.note_cheaper_row(change.at) }
   :goes_ahead
 }
 
@@ -371,7 +336,7 @@ fn Engine.commit(edit self, lane: Str) {
     @store.rows[at].committed() == row.committed().plus((old @lanes)[lane].basket.part_of(at))
   }
 
-  for at, _ in @lanes[lane].basket.held { @waitlist.note_cheaper_row(at) }
+  for at, _ in @lanes[lane].basket.held { @readers.note_cheaper_row(at) }
   sold = @store.commit(replace(edit @lanes[lane].basket, Basket()))
   @lanes[lane].has_started = false
   @sale_count += 1
@@ -387,7 +352,7 @@ fn Engine.roll_back(edit self, lane: Str) {
       == committed_total(question, old @store.rows, figure)
   }
 
-  for at, _ in @lanes[lane].basket.held { @waitlist.note_cheaper_row(at) }
+  for at, _ in @lanes[lane].basket.held { @readers.note_cheaper_row(at) }
   @store.roll_back(replace(edit @lanes[lane].basket, Basket()))
   @lanes[lane].has_started = false
   @events.push(:rolled_back(lane))
@@ -399,12 +364,10 @@ fn Engine.try_start(edit self, lane: Str) -> Progress {
   claim result is :waits or identical(self, old self)
 
   if @lanes[lane].has_started { return :goes_ahead }
-  first = @waiting_urgent.first() else return :goes_ahead
-  name = copy @readers.key_at(first.key)
-  @readers[name].waiting_to_start.push(lane)
-  if not @waiting_urgent.iter()
-      .any((slot, _) => @readers.value_at(slot).announced_lanes.has(lane)) {
-    @readers[name].announced_lanes.add(lane)
+  name = @readers.first_waiting_urgent() else return :goes_ahead
+  @readers.named(name).waiting_to_start.push(lane)
+  if not @readers.is_announced(lane) {
+    @readers.named(name).announced_lanes.add(lane)
     @events.push(:basket_waits_to_start(lane, name))
   }
 
@@ -416,20 +379,20 @@ fn Engine.try_start(edit self, lane: Str) -> Progress {
 fn Engine.end_announced_waits(edit self, report: Str) {
   claim differ_only_in_announcements(old @readers, @readers)
 
-  if @readers[report].announced_lanes.is_empty() { return }
+  if @readers.named(report).announced_lanes.is_empty() { return }
 
-  ended = replace(edit @readers[report].announced_lanes, Set())
-  for name in @waiting_urgent.iter().map((slot, _) => copy @readers.key_at(slot)) {
+  ended = replace(edit @readers.named(report).announced_lanes, Set())
+  for name in @readers.waiting_urgent() {
     invariant differ_only_in_announcements(old @readers, @readers)
     invariant tells_of_each_sale(old self, self)
     invariant keeps_questions(old self, self)
 
-    for lane in @readers[name].waiting_to_start.filter(lane => ended.has(lane)) {
+    for lane in @readers.named(name).waiting_to_start.filter(lane => ended.has(lane)) {
       invariant differ_only_in_announcements(old @readers, @readers)
       invariant tells_of_each_sale(old self, self)
       invariant keeps_questions(old self, self)
 
-      @readers[name].announced_lanes.add(lane)
+      @readers.named(name).announced_lanes.add(lane)
       @events.push(:basket_waits_to_start(lane, name))
     }
   }
@@ -447,8 +410,9 @@ fn Engine.clear_the_way(edit self, lane: Str, change: Change) -> Progress {
   }
 
   in_the_way = @store.reports_in_the_way(change)
-  if in_the_way.first_where(report => @readers[report].can_hold_up(@lanes[lane])) is some(report) {
-    @readers[report].waiting_to_change.push(lane)
+  if in_the_way.first_where(report => @lanes[lane].gives_way_to(@readers.named(report)))
+      is some(report) {
+    @readers.named(report).waiting_to_change.push(lane)
     @events.push(:basket_waits(lane, report, @store.rows[change.at].item))
     return :waits
   }
@@ -463,8 +427,8 @@ fn Engine.clear_the_way(edit self, lane: Str, change: Change) -> Progress {
 
     // One that isn't waiting reads its rows again at its next step.
     @store.start_report_over(report)
-    @waitlist.make_due(report)
-    release(edit @readers[report].waiting_to_change, edit @ready_lanes)
+    @readers.make_due(report)
+    release(edit @readers.named(report).waiting_to_change, edit @ready_lanes)
     @events.push(:report_starts_over(report, lane))
   }
 
@@ -474,78 +438,68 @@ fn Engine.clear_the_way(edit self, lane: Str, change: Change) -> Progress {
 // A report that has started over also waits until it can afford the row that stopped it. Reading
 // the rows before that any sooner would only put it in the lanes' way again.
 fn Engine.wake_readers(edit self) {
-  var due = @waitlist.take_due(@store.rows)
-  due.sort_by_int(name => slot_of(name, @readers))
-  for name in due {
+  for name in @readers.take_due(@store.rows) {
     invariant tells_of_each_sale(old self, self)
     invariant keeps_questions(old self, self)
 
-    at = @readers[name].stuck_at else panic("it was waiting")
-    if @store.reports[name].can_read(@store.rows[at]) {
-      @readers[name].stuck_at = none
-      _ = @waiting_urgent.remove(slot_of(name, @readers))
+    need = @readers.named(name).waits_for else panic("it was waiting")
+    if @store.reports[name].can_read(@store.rows[need.at]) {
+      @readers.wake(name)
       @run_reader(name)
     } else {
-      @wait_at(name, at)
+      @wait_at(name, need.at)
     }
   }
 }
 
-// Readers take turns in the order of their slots.
-fn slot_of(name: Str, readers: Map<Text, Reader>) -> Size {
-  readers.position(name) else panic("it has a reader")
-}
-
+// A report that waits holds up no change, so the lanes that were waiting for it get a turn.
 fn Engine.wait_at(edit self, name: Str, at: Size) {
   report = @store.reports[name]
-  @waitlist.add(name, Need { at, measure: report.question.measure, room: report.room() })
-  @readers[name].stuck_at = at
-  if @readers[name].priority is :urgent { _ = @waiting_urgent.put(slot_of(name, @readers), ()) }
-  release(edit @readers[name].waiting_to_change, edit @ready_lanes)
+  @readers.wait(name, Need { at, measure: report.question.measure, room: report.room() })
+  release(edit @readers.named(name).waiting_to_change, edit @ready_lanes)
 }
 
-// Runs the reader's steps until it has none left, or is stuck.
+// Runs the reader's steps until it has none left, or has to wait.
 fn Engine.run_reader(edit self, name: Str) {
-  proved require is_free(name, @readers)
+  proved require @readers.is_free(name)
 
-  first_number = @readers[name].number
+  first_number = @readers.named(name).number
   while not @store.reports.has(name) or @reach_goal(name) is :goes_ahead {
     invariant tells_of_each_sale(old self, self)
     invariant keeps_questions(old self, self)
-    invariant is_free(name, @readers)
+    invariant @readers.is_free(name)
 
-    if @readers[name].queue.is_empty() { break }
+    if @readers.named(name).queue.is_empty() { break }
     @set_next_goal(name)
   }
 
-  // A report that's stuck again at once has had no break, but the name's next one is another
+  // A report that waits again at once has had no break, but the name's next one is another
   // report.
-  if @readers[name].stuck_at is none or @readers[name].number != first_number {
+  if not @readers.named(name).is_waiting() or @readers.named(name).number != first_number {
     @end_announced_waits(name)
   }
 
-  if not @store.reports.has(name) { @remove_reader(name) }
+  if not @store.reports.has(name) { @readers.remove(name) }
 }
 
 // Takes the reader's first queued step, which may open a report.
 fn Engine.set_next_goal(edit self, name: Str) {
-  proved require is_free(name, @readers)
-  claim is_free(name, @readers)
+  proved require @readers.is_free(name)
+  claim @readers.is_free(name)
 
-  edit reader = @readers[name]
-  step = reader.queue.pop_front() else panic("it has a step")
+  step = @readers.named(name).queue.pop_front() else panic("it has a step")
   spec opened = opened_by(step)
-  reader.goal = match take step {
+  goal: Goal = match take step {
     :open(question, priority) => {
-      @reports_opened += 1
-      reader.number = @reports_opened
-      reader.priority = priority
+      @readers.open(name, priority)
       @store.open_report(name, question)
       :up_to(0)
     }
     :read_items(count) => :up_to(@store.end_of_next_items(name, count))
     :finish => :finish
   }
+
+  @readers.named(name).goal = goal
 
   prove identical(queued_questions(name, old @readers), opened + queued_questions(name, @readers))
   prove identical(open_question(name, @store), open_question(name, old @store) + opened)
@@ -560,28 +514,17 @@ fn Engine.set_next_goal(edit self, name: Str) {
   }
 }
 
-// The last reader moves into its slot.
-fn Engine.remove_reader(edit self, name: Str) {
-  proved require is_free(name, @readers) and @readers[name].queue.is_empty()
-
-  if @waiting_urgent.remove(Size(@readers.size - 1)) is not none {
-    _ = @waiting_urgent.put(slot_of(name, @readers), ())
-  }
-
-  @readers.swap_remove(name)
-}
-
 // Reads as far as the report has been asked to, unless it has to wait on the way.
 fn Engine.reach_goal(edit self, name: Str) -> Progress {
   claim result is :goes_ahead
     or (@store.reports.has(name) and is_blocked(@store.reports[name], @store.rows))
   claim if result is :goes_ahead {
-    @readers[name].stuck_at == (old @readers)[name].stuck_at
+    @readers.named(name).waits_for == (old @readers).named(name).waits_for
   } else {
-    @readers[name].stuck_at == @store.reports[name].position
+    @readers.named(name).waits_for?.at == @store.reports[name].position
   }
 
-  goal = @readers[name].goal
+  goal = @readers.named(name).goal
   end = if goal is :up_to(position) { position } else { @store.rows.size }
   @store.read_up_to(name, end)
 
@@ -592,12 +535,12 @@ fn Engine.reach_goal(edit self, name: Str) -> Progress {
     return :waits
   }
 
-  release(edit @readers[name].waiting_to_start, edit @ready_lanes)
+  release(edit @readers.named(name).waiting_to_start, edit @ready_lanes)
   if goal is :finish {
     question = @store.reports[name].question
     unmet_items = @store.unmet_items(question)
     @events.push(:answered(name, question, @store.finish_report(name), unmet_items))
-    release(edit @readers[name].waiting_to_change, edit @ready_lanes)
+    release(edit @readers.named(name).waiting_to_change, edit @ready_lanes)
   }
 
   :goes_ahead
@@ -605,18 +548,6 @@ fn Engine.reach_goal(edit self, name: Str) -> Progress {
 
 fn release(edit waiting: List<Text>, edit ready: Deque<Text>) {
   for lane in take replace(edit waiting, []) { ready.push_back(lane) }
-}
-
-// The name has a reader, which isn't waiting.
-spec fn is_free(name: Str, readers: Map<Text, Reader>) -> Bool {
-  readers.get(name) is some(reader) and reader.stuck_at is none
-}
-
-spec fn differ_only_in_announcements(before: Map<Text, Reader>, after: Map<Text, Reader>) -> Bool {
-  every name, was in before {
-    after.get(name) is some(now)
-      and identical(now, Reader { ..was, announced_lanes: now.announced_lanes })
-  }
 }
 
 spec fn queued_steps(name: Str, lanes: Map<Text, Lane>) -> [BasketStep] {
@@ -643,8 +574,8 @@ spec fn is_refused(engine: Engine, kind: ChangeKind, scan: Scan) -> Bool {
 spec fn must_wait_to_start(engine: Engine, lane: Str) -> Bool {
   engine.lanes.get(lane) is some(starting)
     and not starting.has_started
-    and any _, reader in engine.readers {
-      reader.priority is :urgent and reader.stuck_at is not none
+    and any _, reader in engine.readers.by_name {
+      reader.priority is :urgent and reader.waits_for is not none
     }
 }
 
@@ -660,8 +591,8 @@ spec fn must_wait_to_change(engine: Engine, lane: Str, change: Change) -> Bool {
   waiting = engine.lanes.get(lane) else return false
   any name, report in engine.store.reports {
     is_in_the_way(report, change, engine.store.rows)
-      and engine.readers.get(name) is some(reader)
-      and reader.stuck_at is none
+      and engine.readers.by_name.get(name) is some(reader)
+      and reader.waits_for is none
       and reader.number <= waiting.reports_before
   }
 }
@@ -701,8 +632,8 @@ spec fn open_question(name: Str, store: Store) -> [Question] {
   if store.question_of(name) is some(question) { [question] } else { [] }
 }
 
-spec fn queued_questions(name: Str, readers: Map<Text, Reader>) -> [Question] {
-  reader = readers.get(name) else return []
+spec fn queued_questions(name: Str, readers: Readers) -> [Question] {
+  reader = readers.by_name.get(name) else return []
   reader.queue.items().flat_map(step => opened_by(step))
 }
 

@@ -399,17 +399,17 @@ test "a waiting refund is judged again at an allow" {
 // Whoever is waiting can't afford to go on, and a basket only waits for a report that's waiting
 // if it has yet to start, and the report is urgent.
 fn expect_only_needed_waits(engine: Engine) {
-  for name, reader in engine.readers {
+  for name, reader in engine.readers.by_name {
     expect reader.waiting_to_start.is_empty()
-      or (reader.priority is :urgent and reader.stuck_at is not none)
-    at = reader.stuck_at else continue
+      or (reader.priority is :urgent and reader.waits_for is not none)
+    at = reader.waits_for?.at else continue
     expect not engine.store.reports[name].can_read(engine.store.rows[at])
     expect reader.waiting_to_change.is_empty()
   }
 
   for name, lane in engine.lanes {
     step = lane.queue.first() else continue
-    if engine.readers.any((_, reader) => reader.waiting_to_start.has(name)) {
+    if engine.readers.by_name.any((_, reader) => reader.waiting_to_start.has(name)) {
       expect lane.basket.held.is_empty() and not lane.has_started
       continue
     }
@@ -417,7 +417,7 @@ fn expect_only_needed_waits(engine: Engine) {
     :change(kind, scan) = step else panic("only a change waits")
     at = engine.store.rows.find_where(row => row.item == scan.item) else panic("it has a row")
     in_the_way = engine.store.reports_in_the_way(Change { kind, at, amount: scan.amount() })
-    expect in_the_way.any(report => engine.readers[report].waiting_to_change.has(name))
+    expect in_the_way.any(report => engine.readers.named(report).waiting_to_change.has(name))
   }
 }
 
@@ -473,7 +473,7 @@ test "every report's bounds hold the sum of the baskets committed before it, and
   }
 
   expect ending.all((_, queue) => queue.is_empty()) and asked.all((_, queue) => queue.is_empty())
-  expect engine.lanes.is_empty() and engine.readers.is_empty()
+  expect engine.lanes.is_empty() and engine.readers.by_name.is_empty()
   for row in engine.store.rows {
     of_item = sales.filter(entry => entry.item == row.item)
     expect row.value.net(:units) == of_item.sum(entry => entry.units)
@@ -499,9 +499,9 @@ fn expect_no_lane_is_overtaken(script: [Step]) -> Int {
     for name, lane in engine.lanes {
       if lane.queue.is_empty() { continue }
       if not ahead.has(name) { ahead[name] = Set.of(engine.store.reports.keys()) }
-      is_held_back = engine.readers.any((_, reader) => reader.waiting_to_start.has(name))
+      is_held_back = engine.readers.by_name.any((_, reader) => reader.waiting_to_start.has(name))
       expect is_held_back
-        or ahead[name].any(report => engine.readers[report].waiting_to_change.has(name))
+        or ahead[name].any(report => engine.readers.named(report).waiting_to_change.has(name))
     }
   }
 
@@ -544,7 +544,8 @@ fn expect_each_hold_is_said_once(script: [Step]) -> Int {
 
     named.retain((_, report) => engine.is_holding_back(report))
     for lane, _ in engine.lanes {
-      expect named.has(lane) == engine.readers.any((_, reader) => reader.waiting_to_start.has(lane))
+      expect named.has(lane)
+        == engine.readers.by_name.any((_, reader) => reader.waiting_to_start.has(lane))
     }
   }
 
@@ -552,9 +553,9 @@ fn expect_each_hold_is_said_once(script: [Step]) -> Int {
 }
 
 fn Engine.is_holding_back(self, report: Str) -> Bool {
-  @readers.get(report) is some(reader)
+  @readers.by_name.get(report) is some(reader)
     and reader.priority is :urgent
-    and reader.stuck_at is not none
+    and reader.waits_for is not none
 }
 
 test "each basket that's held back names a report, and no other until that one has a break" (
