@@ -79,18 +79,24 @@ fn Engine.reach_goal(edit self, name: Str) -> Progress {
   }
 
   release(edit @readers.named(name).waiting_to_start, edit @ready_lanes)
-  if goal is :finish {
-    question = @store.reports[name].question
-    unmet_items = @store.unmet_items(question)
-    @events.push(:answered(name, question, @store.finish_report(name), unmet_items))
-    release(edit @readers.named(name).waiting_to_change, edit @ready_lanes)
-  }
-
+  if goal is :finish { @answer(name) }
   :goes_ahead
+}
+
+// Ends a report that has read every row, and gives a turn to the lanes that were waiting for it.
+fn Engine.answer(edit self, name: Str) {
+  claim @readers.named(name).waits_for == (old @readers).named(name).waits_for
+
+  question = @store.reports[name].question
+  unmet_items = @store.unmet_items(question)
+  @events.push(:answered(name, question, @store.finish_report(name), unmet_items))
+  release(edit @readers.named(name).waiting_to_change, edit @ready_lanes)
 }
 
 // A report that waits holds up no change, so the lanes that were waiting for it get a turn.
 fn Engine.wait_at(edit self, name: Str, at: Size) {
+  claim @readers.named(name).waits_for?.at == at and identical(@store, old @store)
+
   report = @store.reports[name]
   @readers.wait(name, Need { at, measure: report.question.measure, room: report.room() })
   release(edit @readers.named(name).waiting_to_change, edit @ready_lanes)
