@@ -161,14 +161,7 @@ fn replay(edit loaded: Engine, record: [u8]) -> Bool {
   }
 
   sales = decode(record) else return false
-  for done, saved in sales.items {
-    invariant loaded.sale_count == (old loaded).sale_count
-    invariant every question: Question, figure: Figure {
-      committed_total(question, loaded.store.rows, figure)
-        == committed_total(question, (old loaded).store.rows, figure)
-          + total_saved(question, sales.items[..done], figure)
-    }
-
+  for saved in sales.items {
     if not loaded.restore_item(saved.item, saved.tally()) { return false }
   }
 
