@@ -81,7 +81,7 @@ pub fn Readers.open(edit self, name: Str, priority: Priority) {
 
 // The last reader takes over its rank.
 pub fn Readers.remove(edit self, name: Str) {
-  proved require @is_free(name)
+  proved require @is_free(name) and @by_name[name].queue.is_empty()
 
   if @urgent_ranks.remove(Size(@by_name.size - 1)) is not none {
     _ = @urgent_ranks.put(rank_of(name, @by_name), ())
